@@ -1,0 +1,27 @@
+// chat --listen HOST:PORT
+//
+// A chat server whose clients can resume where they left off. README.md has the protocol.
+import cli
+import net { LocalPort, Signal }
+import serving
+import tasks
+import ./server
+
+data Options is cli.Cli {
+  listen: net.Address,  // where clients connect
+}
+
+// The exit code is 2 for a bad option, and 1 for any other failure.
+fn main() {
+  options = cli.read<Options>("chat")
+  serve(options.listen)
+}
+
+// Serves until SIGTERM or SIGINT.
+fn serve(address: net.Address) {
+  _serving = serving.begin()
+  listener = net.listen(address.host, address.port)
+  port = LocalPort.of_conn(listener) else address.port.number()
+  Console.line("listening on {address.line_with_port(port)}")
+  tasks.cancel_when(() => server.run(listener.id()), () => _ = Signal.wait_for_term())
+}

@@ -1,0 +1,18 @@
+fn parse_text(text: Str) -> Command { parse(:whole(copy text.bytes)) }
+
+test "a line that isn't a command names its problem" {
+  expect parse(:too_long) fails :too_long
+  expect parse(:whole([0xff])) fails :not_utf8
+  expect parse_text("") fails :empty_line
+  expect parse_text(each("ping", " PING", "GET / HTTP/1.1")) fails :unknown_command
+}
+
+test "PING takes no arguments" {
+  expect parse_text("PING") == :ping
+  expect parse_text(each("PING x", "PING ")) fails :extra_argument
+}
+
+test "a character that could break a line or drive a terminal is refused" {
+  char = each("\r", "\u{0}", "\u{1b}", "\u{7f}", "\u{85}", "\u{2028}")
+  expect parse_text("PING {char}") fails :control_char
+}

@@ -1,0 +1,108 @@
+// The event loop that holds every connection. Each round waits for input, runs all of it, and then
+// queues what each client is owed.
+import conns { Conns }
+import net
+import tasks
+import ./session { Session }
+
+const limits = conns.Limits {
+  max_unsent_bytes: 32 << 10,
+  max_connections: 2_048,
+  idle_timeout: forever,  // A member may only listen. TCP keepalive drops a dead connection.
+  write_timeout: 60s,
+}
+
+const goodbye_timeout = 2s
+
+type Client {
+  session: Session,
+  held: Text = "",  // Output that didn't fit in the socket's buffer. It waits for :writable.
+  is_blocked: Bool = false,
+}
+
+type Server {
+  sockets: Conns<Int> = Conns.new(limits),
+  clients: Map<Int, Client> = Map(),
+  last_number: Int = 0,
+}
+
+// Serves the clients of `listener` until the task is canceled.
+pub fn run(listener: net.ConnId) {
+  var server = Server {}
+  while tasks.yield_now() {
+    server.sockets.wait_and_accept([listener])
+    while server.sockets.next() is some(event) { server.handle(event) }
+    server.send_output()
+  }
+
+  server.dismiss_everyone("shutdown")
+  tasks.uncanceled(goodbye_timeout, () => server.wait_for_closes())
+}
+
+fn Server.handle(edit self, take event: conns.Event<Int>) {
+  match take event {
+    :accepted(socket, _) => @admit(socket)
+    :data(number, bytes) => if edit @clients.get(number) is some(client) {
+      client.session.receive(bytes)
+    }
+    :read_closed(number) => if edit @clients.get(number) is some(client) {
+      client.session.end_input()
+    }
+    :writable(number) => if edit @clients.get(number) is some(client) {
+      client.is_blocked = false
+      @sockets.pause(number, false)
+    }
+    :closed(number, _) => _ = @clients.swap_remove(number)
+  }
+}
+
+fn Server.admit(edit self, take socket: net.Conn) {
+  @last_number += 1
+  if @sockets.add(@last_number, socket) {
+    @clients[@last_number] = Client { session: Session.new(@last_number) }
+  }
+}
+
+fn Server.send_output(edit self) {
+  for number, edit client in @clients { client.send_output(edit @sockets, number) }
+}
+
+// Fills the socket's buffer. A client that isn't reading isn't read from either, so its replies
+// can't pile up.
+fn Client.send_output(edit self, edit sockets: Conns<Int>, number: Int) {
+  while not @is_blocked {
+    if @held.is_empty() { @held = @session.take_output() }
+    if @held.is_empty() {
+      if @session.is_ending { sockets.close(number) }
+      return
+    }
+
+    match sockets.send(number, @held) {
+      :queued => @held = ""
+      :full => {
+        @is_blocked = true
+        sockets.pause(number, true)
+      }
+      :closed => return
+    }
+  }
+}
+
+fn Server.dismiss_everyone(edit self, reason: Str) {
+  for number in @clients.keys() { @dismiss(number, reason) }
+}
+
+// Closes a connection, and drops any output that isn't in its buffer yet. A client that's behind
+// doesn't get the last line, which would have to follow what was dropped.
+fn Server.dismiss(edit self, number: Int, reason: Str) {
+  client = @clients.swap_remove(number) else return
+  if client.held.is_empty() { _ = @sockets.send(number, "BYE {reason}\n") }
+  @sockets.close(number)
+}
+
+fn Server.wait_for_closes(edit self) {
+  while not @sockets.is_empty() and tasks.yield_now() {
+    @sockets.wait()
+    while @sockets.next() is not none {}
+  }
+}
