@@ -1,42 +1,45 @@
 // The lines that clients send, and those that they get back. README.md describes them.
 import ./lines { Line }
+import ./refusal { Refusal }
 
-pub type Command = ping
-
-// Why a line isn't a command. The case's name is the code that the client sees.
-pub table Problem | explanation: Str {
-  too_long        | "a line may have at most {lines.max_line_size} bytes"
-  unfinished_line | "the connection ended in the middle of a line"
-  not_utf8        | "a line has to be UTF-8"
-  control_char    | "a line can't have control characters other than tab"
-  empty_line      | "a line has to have a command"
-  unknown_command | "there is no such command"
-  extra_argument  | "the command has too many arguments"
-}
+pub type Command = hello(token: Text) | ping
 
 // Some clients would take these for the end of a line, and terminals obey others.
 fn is_control(char: Char) -> Bool {
   Int(char) is 0..=8 | 0x0a..=0x1f | 0x7f..=0x9f | 0x2028 | 0x2029
 }
 
-pub fn parse(line: Line) -> Command fails Problem {
-  :whole(bytes) = line else fail Problem.too_long
-  text = bytes.utf8() else fail Problem.not_utf8
-  if text.is_empty() { fail Problem.empty_line }
-  if text.chars.any(is_control) { fail Problem.control_char }
+// A name is one field of the lines that other members get.
+pub fn is_member_name(name: Str) -> Bool {
+  not name.is_empty() and not name.chars.any(char => char.is_space() or is_control(char))
+}
 
-  (verb, arguments) = text.cut(' ')
-  match verb {
-    "PING" => {
-      expect_end(arguments)
-      :ping
-    }
-    else => fail Problem.unknown_command
+pub fn parse(line: Line) -> Command fails Refusal {
+  :whole(bytes) = line else fail Refusal.too_long
+  text = bytes.utf8() else fail Refusal.not_utf8
+  if text.is_empty() { fail Refusal.empty_line }
+  if text.chars.any(is_control) { fail Refusal.control_char }
+
+  (verb, rest) = text.cut(' ')
+  var arguments = Arguments { rest }
+  command: Command = match verb {
+    "HELLO" => :hello(arguments.word(:missing_token))
+    "PING" => :ping
+    else => fail Refusal.unknown_command
   }
+
+  if arguments.rest is not none { fail Refusal.extra_argument }
+  command
 }
 
-fn expect_end(rest: Str?) {
-  if rest is not none { fail Problem.extra_argument }
+// The part of a line that hasn't been read. One space comes before each argument.
+type Arguments { rest: Str? }
+
+fn Arguments.word(edit self, if_missing: Refusal) -> Text {
+  (word, rest) = (@rest else fail if_missing).cut(' ')
+  if word.is_empty() { fail if_missing }
+  @rest = rest
+  word
 }
 
-pub fn error_line(code: Str, explanation: Str) -> Text { "ERR {code} {explanation}\n" }
+pub fn refusal_line(reason: Refusal) -> Text { "ERR {reason.name} {reason.explanation}\n" }

@@ -16,3 +16,9 @@ test "a character that could break a line or drive a terminal is refused" {
   char = each("\r", "\u{0}", "\u{1b}", "\u{7f}", "\u{85}", "\u{2028}")
   expect parse_text("PING {char}") fails :control_char
 }
+
+test "HELLO takes one token" {
+  expect parse_text("HELLO s3cret") == :hello("s3cret")
+  expect parse_text(each("HELLO", "HELLO ", "HELLO  s3cret")) fails :missing_token
+  expect parse_text("HELLO ann s3cret") fails :extra_argument
+}

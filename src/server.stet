@@ -3,6 +3,7 @@
 import conns { Conns }
 import net
 import tasks
+import server/config { Tokens }
 import ./session { Session }
 
 const limits = conns.Limits {
@@ -21,14 +22,15 @@ type Client {
 }
 
 type Server {
+  tokens: Tokens,
   sockets: Conns<Int> = Conns.new(limits),
   clients: Map<Int, Client> = Map(),
   last_number: Int = 0,
 }
 
 // Serves the clients of `listener` until the task is canceled.
-pub fn run(listener: net.ConnId) {
-  var server = Server {}
+pub fn run(listener: net.ConnId, tokens: Tokens) {
+  var server = Server { tokens }
   while tasks.yield_now() {
     server.sockets.wait_and_accept([listener])
     while server.sockets.next() is some(event) { server.handle(event) }
@@ -43,7 +45,7 @@ fn Server.handle(edit self, take event: conns.Event<Int>) {
   match take event {
     :accepted(socket, _) => @admit(socket)
     :data(number, bytes) => if edit @clients.get(number) is some(client) {
-      client.session.receive(bytes)
+      client.session.receive(bytes, @tokens)
     }
     :read_closed(number) => if edit @clients.get(number) is some(client) {
       client.session.end_input()
@@ -58,9 +60,8 @@ fn Server.handle(edit self, take event: conns.Event<Int>) {
 
 fn Server.admit(edit self, take socket: net.Conn) {
   @last_number += 1
-  if @sockets.add(@last_number, socket) {
-    @clients[@last_number] = Client { session: Session.new(@last_number) }
-  }
+  client = Client { session: Session.new(@last_number, socket.id()) }
+  if @sockets.add(@last_number, socket) { @clients[@last_number] = client }
 }
 
 fn Server.send_output(edit self) {

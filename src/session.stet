@@ -1,56 +1,80 @@
-// One client's conversation. It takes bytes and gives lines, and never waits or touches a socket.
+// One client's conversation. It takes bytes and gives lines, and never waits.
 import logging
+import net
+import server/auth_throttle
+import server/config { Tokens }
 import ./lines { Line, Splitter }
-import ./protocol { Command, Problem }
+import ./protocol { Command }
+import ./refusal { Refusal }
 
 pub type Session {
-  number: Int,  // Tells connections apart in the log.
+  number: Int,         // Tells connections apart in the log.
+  socket: net.ConnId,  // Wrong tokens are counted against its address.
   splitter: Splitter = Splitter.new(),
+  pub readonly member: Text? = none,
   replies: Text = "",
   pub readonly is_ending: Bool = false,  // No more commands are taken.
 }
 
-pub fn Session.new(number: Int) -> Session { Session { number } }
+pub fn Session.new(number: Int, socket: net.ConnId) -> Session { Session { number, socket } }
 
 // Runs each line that these bytes complete.
-pub fn Session.receive(edit self, bytes: [u8]) {
+pub fn Session.receive(edit self, bytes: [u8], tokens: Tokens) {
   for byte in bytes {
-    if @splitter.push(byte) is some(line) { @answer(line) }
+    if @is_ending { return }
+    if @splitter.push(byte) is some(line) { @answer(line, tokens) }
   }
 }
 
 // The client will send nothing more. A line without its LF may have been cut, so it isn't run.
 pub fn Session.end_input(edit self) {
-  if @splitter.is_mid_line() {
-    @refuse(Problem.unfinished_line.name, Problem.unfinished_line.explanation)
-  }
-
+  if @splitter.is_mid_line() { @refuse(:unfinished_line) }
   @is_ending = true
 }
 
 // Returns the next lines to send, or "" if there are none for now.
 pub fn Session.take_output(edit self) -> Text { replace(edit @replies, "") }
 
-fn Session.answer(edit self, line: Line) {
-  reply = @run(protocol.parse(line)) catch problem {
-    return @refuse(problem.name, problem.explanation)
-  }
-
+fn Session.answer(edit self, line: Line, tokens: Tokens) {
+  reply = @run(protocol.parse(line), tokens) catch reason { return @refuse(reason) }
   @replies.add("{reply}\n")
 }
 
-fn Session.run(edit self, command: Command) -> Text {
+fn Session.run(edit self, command: Command, tokens: Tokens) -> Text fails Refusal {
+  if @member is none {
+    :hello(token) = command else fail Refusal.not_signed_in
+    return "OK {@sign_in(token, tokens)}"
+  }
+
   match command {
+    :hello(_) => fail Refusal.already_signed_in
     :ping => "OK"
   }
 }
 
-// The line itself isn't logged, since it may be private.
-fn Session.refuse(edit self, code: Str, explanation: Str) {
-  @log("refused a line", [("problem", "{code}")])
-  @replies.add(protocol.error_line(code, explanation))
+fn Session.sign_in(edit self, token: Str, tokens: Tokens) -> Text {
+  name = match auth_throttle.verify_token_text(@socket, token, tokens) {
+    :valid(owner) => owner
+    :invalid => fail Refusal.bad_token
+    :try_later => fail Refusal.too_many_tries
+  }
+
+  @member = name
+  @log("signed in")
+  name
 }
 
-fn Session.log(self, event: LogLine, details: [(LogLine, LogLine)]) {
-  logging.log(:info, event, details, [("connection", @number)])
+fn Session.refuse(edit self, reason: Refusal) {
+  // The line itself isn't logged, since it may hold a token or a message.
+  @log("refused a line", [("problem", "{reason.name}")])
+  @replies.add(protocol.refusal_line(reason))
+
+  // A stranger gets one try. It may be guessing tokens, or speaking another protocol.
+  if @member is none { @is_ending = true }
+}
+
+fn Session.log(self, event: LogLine, details: [(LogLine, LogLine)] = []) {
+  var fields = copy details
+  if @member is some(name) { fields.push(("member", "{name}")) }
+  logging.log(:info, event, fields, [("connection", @number)])
 }
