@@ -14,4 +14,7 @@ pub table Refusal   | explanation: Str {
   too_many_tries    | "too many wrong tokens came from this address, so try again later"
   not_signed_in     | "the first command has to be HELLO"
   already_signed_in | "this connection is already signed in"
+  no_such_message   | "the room has no message with that id"
+  not_author        | "only its author can edit or delete a message"
+  deleted           | "that message has been deleted"
 }

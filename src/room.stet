@@ -1,0 +1,101 @@
+// One room's history. Every post, edit and deletion is a change, and takes the next id, from 1 up.
+// A message's id is that of its post. Only a message's latest text is kept.
+import ./refusal { Refusal }
+
+pub type Action = post(text: Text) | rewrite(message_id: Int, text: Text) | delete(message_id: Int)
+
+// A deleted message has no text.
+pub data Message { author: Text, text: Text? }
+
+// What's kept of a change. A revision is an edit or a deletion.
+pub type Entry = message(Message) | revision(message_id: Int)
+
+// The change with id n is at index n - 1.
+pub type Room { pub readonly entries: List<Entry> = [] }
+  // A revision is always of an earlier message.
+  claim every index, entry in @entries {
+    if entry is :revision(id) { 1 <= id <= index and @entries[id - 1] is :message(_) }
+  }
+
+pub fn Room.new() -> Room { Room {} }
+
+// The id of the latest change, or 0 if there's none.
+pub fn Room.last_id(self) -> Size { @entries.size }
+
+// Returns the message whose post has this id.
+pub fn Room.message(self, id: Int) -> read Message? {
+  if 1 <= id <= @entries.size and @entries[id - 1] is :message(found) { found } else { none }
+}
+
+// Fails if `member` may not take this action.
+pub fn Room.check(self, member: Str, action: Action) fails Refusal {
+  match action {
+    :post(_) => {}
+    :rewrite(id, _) | :delete(id) => {
+      message = @message(id) else fail Refusal.no_such_message
+      if message.author != member { fail Refusal.not_author }
+      if message.text is none { fail Refusal.deleted }
+    }
+  }
+}
+
+// Takes the action, and returns the id of the change.
+pub fn Room.apply(edit self, member: Str, action: Action) -> Int fails Refusal {
+  // Anyone may post, and a message's author may edit or delete it until it's deleted.
+  claim succeeds == match action {
+    :post(_) => true
+    :rewrite(id, _) | :delete(id) => {
+      (old self).message(id) is some(message)
+        and message.author == member
+        and message.text is not none
+    }
+  }
+
+  claim if fails { identical(self, old self) }
+
+  // A change takes the next id, and does just what was asked.
+  claim if succeeds { result == (old self).last_id() + 1 and @last_id() == result }
+  claim if succeeds {
+    match action {
+      :post(text) => @holds(result, member, text)
+      :rewrite(id, text) => @holds(id, member, text) and @entries[result - 1] == :revision(id)
+      :delete(id) => @holds(id, member, none) and @entries[result - 1] == :revision(id)
+    }
+  }
+
+  claim every index, entry in old @entries {
+    (action is :rewrite(id, _) | :delete(id) and id == index + 1) or @entries[index] == entry
+  }
+
+  // Whatever is asked, no message is lost or changes hands, nobody touches another member's, and a
+  // deleted one never comes back.
+  claim every index, entry in old @entries {
+    if entry is :message(before) {
+      @entries[index] is :message(after)
+        and after.author == before.author
+        and (after.text == before.text or (before.author == member and before.text is not none))
+    }
+  }
+
+  @check(member, action)
+  match action {
+    :post(text) => @entries.push(:message(Message { author: member, text }))
+    :rewrite(id, text) => {
+      @entries[id - 1] = :message(Message { author: member, text })
+      @entries.push(:revision(id))
+    }
+    :delete(id) => {
+      @entries[id - 1] = :message(Message { author: member, text: none })
+      @entries.push(:revision(id))
+    }
+  }
+
+  @last_id()
+}
+
+spec fn Room.holds(self, id: Int, author: Str, text: Text?) -> Bool {
+  1 <= id <= @entries.size
+    and @entries[id - 1] is :message(message)
+    and message.author == author
+    and message.text == text
+}

@@ -1,0 +1,34 @@
+fn room_with_greeting() -> Room {
+  var room = Room.new()
+  expect room.apply("ann", :post("hi")) == 1
+  room
+}
+
+test "posts, edits and deletions share one run of ids" {
+  var room = room_with_greeting()
+  expect room.apply("ann", :rewrite(1, "hello")) == 2
+  expect room.apply("bob", :post("hey")) == 3
+  expect room.apply("bob", :delete(3)) == 4
+  expect room.apply("bob", :post("hey again")) == 5
+  expect room.message(1) == Message { author: "ann", text: "hello" }
+  expect room.message(3) == Message { author: "bob", text: none }
+}
+
+test "only the author can edit or delete a message" {
+  var room = room_with_greeting()
+  expect room.apply(each("bob", "Ann", ""), each(:rewrite(1, "x"), :delete(1))) fails :not_author
+  expect room == room_with_greeting()
+}
+
+test "a deleted message can't be edited or deleted again" {
+  var room = room_with_greeting()
+  _ = room.apply("ann", :delete(1))
+  expect room.apply("ann", each(:rewrite(1, "x"), :delete(1))) fails :deleted
+}
+
+test "only a post's id names a message" {
+  var room = room_with_greeting()
+  edit_id = room.apply("ann", :rewrite(1, "hello"))
+  id = each(Int.min_value(), 0, edit_id, 3, Int.max_value())
+  expect room.apply("ann", :delete(id)) fails :no_such_message
+}
