@@ -17,4 +17,5 @@ pub table Refusal   | explanation: Str {
   no_such_message   | "the room has no message with that id"
   not_author        | "only its author can edit or delete a message"
   deleted           | "that message has been deleted"
+  unknown_id        | "the room hasn't reached that id"
 }
