@@ -6,6 +6,7 @@ import net { LocalPort, Signal }
 import serving
 import tasks
 import server/config { Tokens }
+import ./history { History, Rooms }
 import ./protocol
 import ./server
 
@@ -16,7 +17,8 @@ data Options is cli.Cli {
 // The exit code is 2 for a bad option or setting, and 1 for any other failure.
 fn main() {
   options = cli.read<Options>("chat")
-  serve(options.listen, read_tokens())
+  tokens = read_tokens()
+  with History = Rooms.new() { serve(options.listen, tokens) }
 }
 
 fn read_tokens() -> Tokens {

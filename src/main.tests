@@ -1,5 +1,6 @@
 // These tests run the real main on a simulated network, disk and clock.
-import server/scenarios { checkpoint, send_sigterm, start, wait, write_bytes }
+import tasks
+import server/scenarios { checkpoint, close, send_sigterm, start, wait, write_bytes }
 import ./refusal { Refusal }
 
 with scenarios
@@ -22,6 +23,12 @@ fn receive(connection: Str) -> Text { send(connection, "") }
 fn sign_in(connection: Str) {
   (member, _) = connection.cut(' ')
   expect send(connection, "HELLO {token(member)}\n") == "OK {member}\n"
+}
+
+// Signs in, and joins the room "tea" while it's still empty.
+fn enter(connection: Str) {
+  sign_in(connection)
+  expect send(connection, "JOIN tea\n") == "OK 0\n"
 }
 
 fn refused(reason: Refusal) -> Text { "ERR {reason.name} {reason.explanation}\n" }
@@ -62,7 +69,8 @@ test "a stranger is disconnected at its first refused line" {
   (line, reason) = each(
     ("HELLO ann", Refusal.bad_token),
     ("PING", Refusal.not_signed_in),
-    ("POST / HTTP/1.1", Refusal.unknown_command),
+    ("GET / HTTP/1.1", Refusal.unknown_command),
+    ("POST / HTTP/1.1", Refusal.bad_room),
   )
   with_server(() => {
     reply = write_bytes("stranger", "{line}\nHELLO {token("ann")}\n", 1s)
@@ -87,5 +95,84 @@ test "the server won't start with a name that could pass for two fields" {
     since = checkpoint()
     start(["TOKENS=ann lee:{token("ann")}"])
     expect since.exit_codes() == [2]
+  })
+}
+
+// ## Rooms
+
+test "a post reaches everyone in its room until they leave, and nobody else" {
+  with_server(() => {
+    enter("ann")
+    enter("bob")
+    sign_in("cy")
+    expect send("cy", "JOIN chess\nPOST chess e4\n") == "OK 0\nOK 1\nPOSTED chess 1 cy e4\n"
+    expect send("ann", "POST tea hi all\n") == "OK 1\nPOSTED tea 1 ann hi all\n"
+    expect send("bob", "LEAVE tea\n") == "POSTED tea 1 ann hi all\nOK\n"
+    expect send("ann", "POST tea bye\n") == "OK 2\nPOSTED tea 2 ann bye\n"
+    expect receive("bob") == "" and receive("cy") == ""
+  })
+}
+
+test "a client resumes each room from its own id, and that's logged" {
+  with_server(() => {
+    since = checkpoint()
+    enter("ann")
+    _ = send("ann", "JOIN chess\nPOST tea one\nPOST tea two\nPOST chess e4\n")
+    sign_in("bob")
+    expect send("bob", "JOIN tea 1\n") == "OK 2\nPOSTED tea 2 ann two\n"
+    expect send("bob", "JOIN chess 1\n") == "OK 1\n"
+    expect since.was_logged(`joined room="tea" member="ann"`)
+    expect since.was_logged(`resumed room="tea" after=1 member="bob"`)
+  })
+}
+
+test "a command in the wrong room or state is refused, and changes nothing" {
+  with_server(() => {
+    enter("ann")
+    expect send("ann", "POST chess e4\n") == refused(:not_joined)
+    expect send("ann", "LEAVE chess\n") == refused(:not_joined)
+    expect send("ann", "JOIN tea\n") == refused(:already_joined)
+    expect send("ann", "JOIN chess 1\n") == refused(:unknown_id)
+    expect send("ann", "POST tea {"x".repeat(4_088)}\n") == refused(:too_long)
+    expect send("ann", "JOIN chess\n") == "OK 0\n"
+  })
+}
+
+test "a connection may be in 256 rooms" {
+  with_server(() => {
+    sign_in("ann")
+    joins = List.filled_by(257, index => "JOIN room-{index}\n").join("")
+    expect send("ann", joins) == "OK 0\n".repeat(256) + refused(:too_many_rooms)
+  })
+}
+
+test "a post that's cut off by a lost connection isn't posted" {
+  with_server(() => {
+    enter("ann")
+    enter("bob")
+    expect send("ann", "POST tea I do") == ""
+    close("ann")
+    expect receive("bob") == ""
+  })
+}
+
+test "members who post at once get different ids, and all see the same order" {
+  with_server(() => {
+    members: List<Text> = ["ann", "bob", "cy"]
+    for member in members { enter(member) }
+    first_parts =
+      simulate(only: [], () => tasks.map(members, member => send(member, "POST tea hi\n")))
+
+    var views = List<List<Text>>()
+    for index, member in members {
+      received = first_parts[index] + receive(member)
+      reply = received.lines().first_where(line => line.starts_with("OK ")) else panic("no reply")
+      expect received.contains("POSTED tea {reply.trim_prefix("OK ")} {member} hi\n")
+      views.push(received.lines().filter(line => line != reply).map(line => "{line}"))
+    }
+
+    expect views[0].map(line => "{line.first_bytes(12)}")
+      == ["POSTED tea 1", "POSTED tea 2", "POSTED tea 3"]
+    expect views[1] == views[0] and views[2] == views[0]
   })
 }

@@ -1,8 +1,19 @@
 // The lines that clients send, and those that they get back. README.md describes them.
+import ./feed { Change }
 import ./lines { Line }
 import ./refusal { Refusal }
+import ./room { Action }
 
-pub type Command = hello(token: Text) | ping
+pub const max_room_name_size = 64
+
+pub type Command =
+  | hello(token: Text)
+  | ping
+  | join(room: Text, seen: Size)
+  | leave(room: Text)
+  | act(room: Text, action: Action)
+
+// ## Reading
 
 // Some clients would take these for the end of a line, and terminals obey others.
 fn is_control(char: Char) -> Bool {
@@ -12,6 +23,11 @@ fn is_control(char: Char) -> Bool {
 // A name is one field of the lines that other members get.
 pub fn is_member_name(name: Str) -> Bool {
   not name.is_empty() and not name.chars.any(char => char.is_space() or is_control(char))
+}
+
+fn is_room_name(name: Str) -> Bool {
+  1 <= name.size <= max_room_name_size
+    and name.bytes.all(byte => byte is 'a'..='z' | '0'..='9' | '-' | '_')
 }
 
 pub fn parse(line: Line) -> Command fails Refusal {
@@ -25,6 +41,9 @@ pub fn parse(line: Line) -> Command fails Refusal {
   command: Command = match verb {
     "HELLO" => :hello(arguments.word(:missing_token))
     "PING" => :ping
+    "JOIN" => :join(arguments.room(), if arguments.rest is none { 0 } else { arguments.id() })
+    "LEAVE" => :leave(arguments.room())
+    "POST" => :act(arguments.room(), :post(arguments.text()))
     else => fail Refusal.unknown_command
   }
 
@@ -40,6 +59,36 @@ fn Arguments.word(edit self, if_missing: Refusal) -> Text {
   if word.is_empty() { fail if_missing }
   @rest = rest
   word
+}
+
+fn Arguments.room(edit self) -> Text {
+  name = @word(:missing_room)
+  if not is_room_name(name) { fail Refusal.bad_room }
+  name
+}
+
+fn Arguments.id(edit self) -> Size {
+  number = @word(:missing_id).parse_digits(10) else fail Refusal.bad_id
+  Size.of(number) else fail Refusal.bad_id
+}
+
+// The rest of the line, exactly as it was sent.
+fn Arguments.text(edit self) -> Text {
+  text = @rest.take() else fail Refusal.missing_text
+  if text.is_empty() { fail Refusal.missing_text }
+  text
+}
+
+// ## Writing
+
+pub fn change_line(room_name: Str, change: Change) -> Text {
+  Change { id, message_id, message } = change
+  text = message.text else return "DELETED {room_name} {id} {message_id}\n"
+  if id == message_id {
+    "POSTED {room_name} {id} {message.author} {text}\n"
+  } else {
+    "EDITED {room_name} {id} {message_id} {message.author} {text}\n"
+  }
 }
 
 pub fn refusal_line(reason: Refusal) -> Text { "ERR {reason.name} {reason.explanation}\n" }

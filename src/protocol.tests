@@ -22,3 +22,22 @@ test "HELLO takes one token" {
   expect parse_text(each("HELLO", "HELLO ", "HELLO  s3cret")) fails :missing_token
   expect parse_text("HELLO ann s3cret") fails :extra_argument
 }
+
+test "JOIN takes a room, and may take an id" {
+  expect parse_text("JOIN tea-room_2") == :join("tea-room_2", 0)
+  expect parse_text("JOIN tea 17") == :join("tea", 17)
+  expect parse_text("JOIN tea ") fails :missing_id
+  expect parse_text("JOIN tea {each("-1", "+1", "1.5", "x", "9".repeat(30))}") fails :bad_id
+  expect parse_text("JOIN tea 1 2") fails :extra_argument
+}
+
+test "a room's name has one spelling, and at most 64 bytes" {
+  expect parse_text("LEAVE {"a".repeat(64)}") == :leave("a".repeat(64))
+  expect parse_text("LEAVE {each("a".repeat(65), "Tea", "thé", "#tea")}") fails :bad_room
+  expect parse_text(each("LEAVE", "JOIN", "POST")) fails :missing_room
+}
+
+test "a post's text is kept exactly" {
+  expect parse_text("POST tea  two\tthés ") == :act("tea", :post(" two\tthés "))
+  expect parse_text(each("POST tea", "POST tea ")) fails :missing_text
+}

@@ -1,4 +1,6 @@
 import ./lines
+import ./protocol
+import ./session
 
 // Why a line was refused. The client is sent the case's name and its explanation.
 pub table Refusal   | explanation: Str {
@@ -10,10 +12,18 @@ pub table Refusal   | explanation: Str {
   unknown_command   | "there is no such command"
   extra_argument    | "the command has too many arguments"
   missing_token     | "the command needs a token"
+  missing_room      | "the command needs a room"
+  missing_id        | "the command needs an id"
+  missing_text      | "the command needs a text"
+  bad_room          | "a room's name is 1 to {protocol.max_room_name_size} of a-z, 0-9, - and _"
+  bad_id            | "an id is a whole number in decimal digits"
   bad_token         | "no member has that token"
   too_many_tries    | "too many wrong tokens came from this address, so try again later"
   not_signed_in     | "the first command has to be HELLO"
   already_signed_in | "this connection is already signed in"
+  not_joined        | "join the room first"
+  already_joined    | "this connection is already in that room"
+  too_many_rooms    | "a connection may be in at most {session.max_rooms} rooms"
   no_such_message   | "the room has no message with that id"
   not_author        | "only its author can edit or delete a message"
   deleted           | "that message has been deleted"

@@ -3,15 +3,24 @@ import logging
 import net
 import server/auth_throttle
 import server/config { Tokens }
+import ./feed { Feed }
+import ./history { History }
 import ./lines { Line, Splitter }
 import ./protocol { Command }
 import ./refusal { Refusal }
+
+pub const max_rooms = 256
+
+const batch_size = 16 << 10  // About how many bytes of changes are taken at a time.
+
+type Subscription { room: Text, feed: Feed }
 
 pub type Session {
   number: Int,         // Tells connections apart in the log.
   socket: net.ConnId,  // Wrong tokens are counted against its address.
   splitter: Splitter = Splitter.new(),
   pub readonly member: Text? = none,
+  subscriptions: List<Subscription> = [],
   replies: Text = "",
   pub readonly is_ending: Bool = false,  // No more commands are taken.
 }
@@ -33,7 +42,26 @@ pub fn Session.end_input(edit self) {
 }
 
 // Returns the next lines to send, or "" if there are none for now.
-pub fn Session.take_output(edit self) -> Text { replace(edit @replies, "") }
+pub fn Session.take_output(edit self) -> Text {
+  var output = replace(edit @replies, "")
+  for index in 0..@subscriptions.size {
+    @subscriptions[index].add_changes(edit output)
+    if output.size >= batch_size {
+      // This room goes to the back, so that a long backlog can't hold up the others.
+      @subscriptions.push(@subscriptions.remove(index))
+      break
+    }
+  }
+
+  output
+}
+
+fn Subscription.add_changes(edit self, edit output: Text) {
+  while output.size < batch_size {
+    change = History.next_change(@room, edit @feed) else return
+    output.add(protocol.change_line(@room, change))
+  }
+}
 
 fn Session.answer(edit self, line: Line, tokens: Tokens) {
   reply = @run(protocol.parse(line), tokens) catch reason { return @refuse(reason) }
@@ -41,7 +69,7 @@ fn Session.answer(edit self, line: Line, tokens: Tokens) {
 }
 
 fn Session.run(edit self, command: Command, tokens: Tokens) -> Text fails Refusal {
-  if @member is none {
+  member = @member else {
     :hello(token) = command else fail Refusal.not_signed_in
     return "OK {@sign_in(token, tokens)}"
   }
@@ -49,6 +77,36 @@ fn Session.run(edit self, command: Command, tokens: Tokens) -> Text fails Refusa
   match command {
     :hello(_) => fail Refusal.already_signed_in
     :ping => "OK"
+    :join(room, seen) => {
+      @join(room, seen)
+      "OK {History.last_id(room)}"
+    }
+    :leave(room) => {
+      _ = @subscriptions.remove(@find_room(room) else fail Refusal.not_joined)
+      @log("left", [("room", "{room}")])
+      "OK"
+    }
+    :act(room, action) => {
+      if @find_room(room) is none { fail Refusal.not_joined }
+      "OK {History.commit(room, member, action)}"
+    }
+  }
+}
+
+fn Session.find_room(self, room: Str) -> Size? {
+  @subscriptions.find_where(subscription => subscription.room == room)
+}
+
+fn Session.join(edit self, room: Str, seen: Size) {
+  // A second feed would repeat the room's changes.
+  if @find_room(room) is not none { fail Refusal.already_joined }
+  if @subscriptions.size >= max_rooms { fail Refusal.too_many_rooms }
+
+  @subscriptions.push(Subscription { room, feed: History.resume(room, seen) })
+  if seen == 0 {
+    @log("joined", [("room", "{room}")])
+  } else {
+    @log("resumed", [("room", "{room}"), ("after", "{seen}")])
   }
 }
 
