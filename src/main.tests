@@ -176,3 +176,62 @@ test "members who post at once get different ids, and all see the same order" {
     expect views[1] == views[0] and views[2] == views[0]
   })
 }
+
+// ## Edits and deletions
+
+test "edits and deletions arrive live, and only the author's devices can make them" {
+  with_server(() => {
+    for connection in ["ann", "ann phone", "bob"] { enter(connection) }
+    _ = send("ann", "POST tea helo\n")
+    expect receive("bob") == "POSTED tea 1 ann helo\n"
+    expect send("bob", "EDIT tea 1 mine\nDELETE tea 1\n") == refused(:not_author).repeat(2)
+
+    _ = receive("ann phone")
+    expect send("ann phone", "EDIT tea 1 hello\n") == "OK 2\nEDITED tea 2 1 ann hello\n"
+    expect receive("bob") == "EDITED tea 2 1 ann hello\n"
+    expect send("ann phone", "DELETE tea 1\n") == "OK 3\nDELETED tea 3 1\n"
+    expect receive("bob") == "DELETED tea 3 1\n"
+    expect send("ann phone", "EDIT tea 1 back\n") == refused(:deleted)
+    expect send("ann phone", "EDIT tea 2 what\n") == refused(:no_such_message)
+  })
+}
+
+test "a resume has what's new, and what happened to older messages, but no old text" {
+  with_server(() => {
+    enter("ann")
+    _ = send("ann", "POST tea one\nPOST tea two\nPOST tea three\nEDIT tea 3 THREE\n")
+    _ = send("ann", "EDIT tea 1 ONE\nDELETE tea 2\n")
+    _ = send("ann", "POST tea draft\nPOST tea secret\nEDIT tea 7 final\nDELETE tea 8\n")
+
+    sign_in("bob")
+    expect send("bob", "JOIN tea 4\n") == """
+      OK 10
+      EDITED tea 5 1 ann ONE
+      DELETED tea 6 2
+      POSTED tea 7 ann final
+      DELETED tea 8 8
+      EDITED tea 9 7 ann final
+      DELETED tea 10 8
+
+      """
+  })
+}
+
+test "an edit that races a deletion never brings the message back" {
+  with_server(() => {
+    for connection in ["ann", "ann phone"] { enter(connection) }
+    _ = send("ann", "POST tea oops\n")
+    _ = simulate(
+      only: [],
+      () => tasks.all(
+        () => send("ann", "DELETE tea 1\n"),
+        () => send("ann phone", "EDIT tea 1 fixed\n"),
+      ),
+    )
+
+    sign_in("bob")
+    history = send("bob", "JOIN tea\n")
+    tombstones = "DELETED tea 1 1\nDELETED tea 2 1\n"
+    expect history == "OK 2\n{tombstones}" or history == "OK 3\n{tombstones}DELETED tea 3 1\n"
+  })
+}

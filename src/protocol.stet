@@ -44,6 +44,8 @@ pub fn parse(line: Line) -> Command fails Refusal {
     "JOIN" => :join(arguments.room(), if arguments.rest is none { 0 } else { arguments.id() })
     "LEAVE" => :leave(arguments.room())
     "POST" => :act(arguments.room(), :post(arguments.text()))
+    "EDIT" => :act(arguments.room(), :rewrite(arguments.id(), arguments.text()))
+    "DELETE" => :act(arguments.room(), :delete(arguments.id()))
     else => fail Refusal.unknown_command
   }
 

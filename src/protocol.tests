@@ -41,3 +41,42 @@ test "a post's text is kept exactly" {
   expect parse_text("POST tea  two\tthés ") == :act("tea", :post(" two\tthés "))
   expect parse_text(each("POST tea", "POST tea ")) fails :missing_text
 }
+
+test "EDIT and DELETE name a message" {
+  expect parse_text("EDIT tea 3 4 cups") == :act("tea", :rewrite(3, "4 cups"))
+  expect parse_text("DELETE tea 3") == :act("tea", :delete(3))
+  expect parse_text(each("EDIT tea", "DELETE tea")) fails :missing_id
+  expect parse_text(each("EDIT tea three cups", "DELETE tea three")) fails :bad_id
+  expect parse_text(each("EDIT tea 3", "EDIT tea 3 ")) fails :missing_text
+  expect parse_text("DELETE tea 3 4") fails :extra_argument
+}
+
+fn spell(command: Command) -> Text {
+  match command {
+    :hello(token) => "HELLO {token}"
+    :ping => "PING"
+    :join(room, seen) => "JOIN {room} {seen}"
+    :leave(room) => "LEAVE {room}"
+    :act(room, :post(text)) => "POST {room} {text}"
+    :act(room, :rewrite(id, text)) => "EDIT {room} {id} {text}"
+    :act(room, :delete(id)) => "DELETE {room} {id}"
+  }
+}
+
+type Word = number | blank | other(Text)
+type Words = List<Word> where it.size <= 3
+
+test "a command accounts for every byte of its line" (words: Words) {
+  var line: Text =
+    each("HELLO", "PING", "JOIN tea", "LEAVE", "POST tea", "EDIT tea 1", "DELETE tea")
+  for word in words {
+    line.add(match word {
+      :number => " 12"
+      :blank => " "
+      :other(text) => " x{text}"
+    })
+  }
+
+  command = parse_text(line) catch _ { return }
+  expect spell(command) == if line == "JOIN tea" { "JOIN tea 0" } else { line }
+}
