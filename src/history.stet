@@ -1,4 +1,10 @@
-// Every room's history. A room comes into being with its first post.
+// Every room's history, which is held in memory and logged to disk. A room comes into being with
+// its first post.
+import bytes { Bytes }
+import logging
+import tasks
+import server/config
+import server/wal
 import ./feed { Change, Feed }
 import ./refusal { Refusal }
 import ./room { Action, Room }
@@ -7,15 +13,33 @@ const empty_room = Room.new()
 
 pub shared port History = Rooms { commit, last_id, resume, next_change }
 
+// What's in the log.
+type Record = change(room: Text, id: Int, member: Text, action: Action)
+
+Record is Bytes
+
 pub type Rooms { by_name: Map<Text, Room> = Map() }
 
 pub fn Rooms.new() -> Rooms { Rooms {} }
 
 fn Rooms.room(self, name: Str) -> read Room { @by_name.get(name) else empty_room }
 
-// Takes a member's action, and returns the id of the change.
+// Takes a member's action, and returns the id of the change. A crash can still undo it, so nobody
+// may hear of it until `wait_until_saved` has returned true.
 pub fn Rooms.commit(edit self, name: Str, member: Str, action: Action) -> Int fails Refusal {
   @room(name).check(member, action)
+  if action is not :delete(_) and not config.has_memory_for_growth() { fail Refusal.full }
+
+  id = @last_id(name) + 1
+  _ = wal.write(bytes.encode(Record.change(name, id, member, action))) catch e {
+    logging.error("can't log a change", [("cause", "{e}")])
+    fail Refusal.not_saved
+  }
+
+  @apply(name, member, action) catch _ { panic("the action was checked above") }
+}
+
+fn Rooms.apply(edit self, name: Str, member: Str, action: Action) -> Int fails Refusal {
   @by_name.get_or_insert(name, Room.new()).apply(member, action)
 }
 
@@ -26,3 +50,30 @@ pub fn Rooms.resume(self, name: Str, seen: Size) -> Feed fails Refusal {
 }
 
 pub fn Rooms.next_change(self, name: Str, edit place: Feed) -> Change? { place.next(@room(name)) }
+
+// ## The log
+
+// Opens the log in `folder`, and replays it into `rooms`.
+pub fn open_log(folder: Path, edit rooms: Rooms) -> wal.Writer {
+  var log = wal.open(folder, "history", record => rooms.replay(record))
+  log.disable_checkpoints()
+  log
+}
+
+// Returns false if the record doesn't follow from the ones before it.
+fn Rooms.replay(edit self, record: [u8]) -> Bool {
+  match bytes.try_decode<Record>(record) else return false {
+    :change(name, id, member, action) => {
+      (@apply(name, member, action) catch _ { return false }) == id
+    }
+  }
+}
+
+// Syncs the log in the background until it's canceled, and then closes it.
+pub fn run_log_writer() { wal.run_writer(_ => false, _ => false) }
+
+// Waits until every change so far would survive a power failure, even during a shutdown. Returns
+// false if the disk fails or hangs, and then the latest changes may or may not survive.
+pub fn wait_until_saved() -> Bool {
+  tasks.uncanceled(forever, () => wal.wait_synced(wal.last_seq()))
+}

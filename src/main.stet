@@ -1,24 +1,35 @@
-// TOKENS=name:token,… chat --listen HOST:PORT
+// TOKENS=name:token,… chat --listen HOST:PORT [--data DIR]
 //
 // A chat server whose clients can resume where they left off. README.md has the protocol.
 import cli
 import net { LocalPort, Signal }
 import serving
+import system
 import tasks
 import server/config { Tokens }
+import server/wal
 import ./history { History, Rooms }
 import ./protocol
 import ./server
 
 data Options is cli.Cli {
   listen: net.Address,  // where clients connect
+  data: cli.File?,      // the folder that holds the history (data by default)
 }
 
-// The exit code is 2 for a bad option or setting, and 1 for any other failure.
+// The exit code is 2 for a bad option or setting, 3 if the data is in use, 4 if it's damaged, and 1
+// for any other failure.
 fn main() {
+  system.private_file_modes()
   options = cli.read<Options>("chat")
   tokens = read_tokens()
-  with History = Rooms.new() { serve(options.listen, tokens) }
+  var rooms = Rooms.new()
+  var log = history.open_log(options.data?.path() else "data", edit rooms)
+  with wal.Wal = edit log {
+    with History = take rooms {
+      tasks.cancel_when(() => serve(options.listen, tokens), history.run_log_writer)
+    }
+  }
 }
 
 fn read_tokens() -> Tokens {

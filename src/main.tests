@@ -1,6 +1,8 @@
 // These tests run the real main on a simulated network, disk and clock.
 import tasks
-import server/scenarios { checkpoint, close, send_sigterm, start, wait, write_bytes }
+import server/scenarios {
+  checkpoint, close, kill, power_loss, send_sigterm, set_disk_fault, start, wait, write_bytes,
+}
 import ./refusal { Refusal }
 
 with scenarios
@@ -233,5 +235,98 @@ test "an edit that races a deletion never brings the message back" {
     history = send("bob", "JOIN tea\n")
     tombstones = "DELETED tea 1 1\nDELETED tea 2 1\n"
     expect history == "OK 2\n{tombstones}" or history == "OK 3\n{tombstones}DELETED tea 3 1\n"
+  })
+}
+
+// ## Restarts and a failing disk
+
+type Stop = sigterm | kill | power_loss
+
+fn restart(how: Stop) {
+  match how {
+    :sigterm => send_sigterm()
+    :kill => kill()
+    :power_loss => power_loss()
+  }
+
+  start([])
+}
+
+// Joins "tea" on a new connection, and returns all that comes.
+fn read_history(connection: Str) -> Text {
+  sign_in(connection)
+  send(connection, "JOIN tea\n")
+}
+
+test "history, authors and ids outlast a restart" {
+  how = each(Stop.all)
+  with_server(() => {
+    enter("ann")
+    _ = send("ann", "POST tea one\nEDIT tea 1 ONE\nPOST tea two\nDELETE tea 3\n")
+    restart(how)
+    expect read_history("bob")
+      == "OK 4\nPOSTED tea 1 ann ONE\nEDITED tea 2 1 ann ONE\nDELETED tea 3 3\nDELETED tea 4 3\n"
+    expect send("bob", "DELETE tea 1\n") == refused(:not_author)
+    expect send("bob", "POST tea three\n") == "OK 5\nPOSTED tea 5 bob three\n"
+  })
+}
+
+test "a full disk refuses a change without using up an id, and reading goes on" {
+  with_server(() => {
+    enter("ann")
+    _ = send("ann", "POST tea one\n")
+    set_disk_fault(:full)
+    expect send("ann", "EDIT tea 1 lost\n") == refused(:not_saved)
+    expect read_history("bob") == "OK 1\nPOSTED tea 1 ann one\n"
+
+    set_disk_fault(:ok)
+    wait(2s)
+    expect send("ann", "POST tea two\n") == "OK 2\nPOSTED tea 2 ann two\n"
+  })
+}
+
+test "nobody hears of a change that can't be synced, and the server recovers with the disk" {
+  with_server(() => {
+    for member in ["ann", "bob"] { enter(member) }
+    set_disk_fault(:error)
+    expect write_bytes("ann", "POST tea maybe\n", 40s).bytes() == "BYE storage\n"
+    expect receive("bob") == "BYE storage\n"
+    expect send("cy", "HELLO {token("cy")}\nJOIN tea\n") == "BYE storage\n"
+
+    set_disk_fault(:ok)
+    wait(10s)
+    expect read_history("bob again") == "OK 1\nPOSTED tea 1 ann maybe\n"
+  })
+}
+
+test "a shutdown waits for a change that's being saved" {
+  with_server(() => {
+    enter("ann")
+    set_disk_fault(:slow(500ms))
+    (reply, _) = tasks.all(
+      () => write_bytes("ann", "POST tea last\n", 5s).bytes().utf8_lossy(),
+      () => {
+        wait(100ms)
+        send_sigterm()
+      },
+    )
+    expect reply == "OK 1\nPOSTED tea 1 ann last\nBYE shutdown\n"
+  })
+}
+
+test "whatever fails, a post that anyone heard of is kept under its id" {
+  with_server(() => {
+    for member in ["ann", "bob"] { enter(member) }
+    heard = simulate(() => send("ann", "POST tea one\n") + receive("bob"))
+
+    wait(10s)
+    first = read_history("cy")
+    expect first == "OK 1\nPOSTED tea 1 ann one\n"
+      or (first == "OK 0\n" and not heard.contains("1"))
+
+    id = first.lines().size
+    expect send("cy", "POST tea two\n") == "OK {id}\nPOSTED tea {id} cy two\n"
+    restart(:power_loss)
+    expect read_history("cy again") == "OK {id}\n{first[5..]}POSTED tea {id} cy two\n"
   })
 }

@@ -28,4 +28,6 @@ pub table Refusal   | explanation: Str {
   not_author        | "only its author can edit or delete a message"
   deleted           | "that message has been deleted"
   unknown_id        | "the room hasn't reached that id"
+  not_saved         | "the server can't save changes now, so nothing was done"
+  full              | "the server has no memory for more history, so nothing was done"
 }

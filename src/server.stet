@@ -1,9 +1,12 @@
-// The event loop that holds every connection. Each round waits for input, runs all of it, and then
-// queues what each client is owed.
+// The event loop that holds every connection. Each round waits for input, runs all of it, waits for
+// the disk, and only then queues what each client is owed. So a round's changes share one sync, and
+// nobody sees an id that a crash could take back.
 import conns { Conns }
+import logging
 import net
 import tasks
 import server/config { Tokens }
+import ./history
 import ./session { Session }
 
 const limits = conns.Limits {
@@ -34,7 +37,13 @@ pub fn run(listener: net.ConnId, tokens: Tokens) {
   while tasks.yield_now() {
     server.sockets.wait_and_accept([listener])
     while server.sockets.next() is some(event) { server.handle(event) }
-    server.send_output()
+    if history.wait_until_saved() {
+      server.send_output()
+    } else {
+      // What any client is owed may depend on an unsaved change. Each finds out when it resumes.
+      logging.error("can't sync the history, so every client is disconnected")
+      server.dismiss_everyone("storage")
+    }
   }
 
   server.dismiss_everyone("shutdown")
