@@ -7,14 +7,17 @@ import server/config
 import server/wal
 import ./feed { Change, Feed }
 import ./refusal { Refusal }
-import ./room { Action, Room }
+import ./room { Action, Entry, Room }
 
 const empty_room = Room.new()
 
-pub shared port History = Rooms { commit, last_id, resume, next_change }
+pub shared port History = Rooms { commit, last_id, resume, next_change, dump }
 
-// What's in the log.
-type Record = change(room: Text, id: Int, member: Text, action: Action)
+// The log begins with a checkpoint, which has each room's entries as they then stood, and goes on
+// with the changes since. So a checkpoint erases the text that was edited away or deleted.
+type Record =
+  | entry(room: Text, id: Int, entry: Entry)
+  | change(room: Text, id: Int, member: Text, action: Action)
 
 Record is Bytes
 
@@ -55,22 +58,47 @@ pub fn Rooms.next_change(self, name: Str, edit place: Feed) -> Change? { place.n
 
 // Opens the log in `folder`, and replays it into `rooms`.
 pub fn open_log(folder: Path, edit rooms: Rooms) -> wal.Writer {
-  var log = wal.open(folder, "history", record => rooms.replay(record))
-  log.disable_checkpoints()
-  log
+  wal.open(folder, "history", record => rooms.replay(record))
 }
 
 // Returns false if the record doesn't follow from the ones before it.
 fn Rooms.replay(edit self, record: [u8]) -> Bool {
   match bytes.try_decode<Record>(record) else return false {
+    :entry(name, id, entry) => {
+      edit restored = @by_name.get_or_insert(name, Room.new())
+      restored.restore(entry) and restored.last_id() == id
+    }
     :change(name, id, member, action) => {
       (@apply(name, member, action) catch _ { return false }) == id
     }
   }
 }
 
-// Syncs the log in the background until it's canceled, and then closes it.
-pub fn run_log_writer() { wal.run_writer(_ => false, _ => false) }
+// Gives `checkpoint` the records that rebuild every room.
+pub fn Rooms.dump(self, checkpoint: wal.Checkpoint) {
+  for name, saved in @by_name {
+    for index, entry in saved.entries {
+      checkpoint.put(bytes.encode(Record.entry(name, index + 1, entry)))
+    }
+  }
+}
+
+// Syncs the log and makes its checkpoints until it's canceled, and then closes it.
+pub fn run_log_writer() {
+  wal.run_writer(
+    checkpoint => {
+      History.dump(checkpoint)
+      true
+    },
+    record => bytes.try_decode<Record>(record) is not none,
+  )
+}
+
+// Call this at startup. The log's timer only counts new records, so it would leave the last run's
+// old text on the disk. If this fails, as on a full disk, the old log stays in use.
+pub fn compact() {
+  if not wal.checkpoint_now() { logging.warn("can't compact the history") }
+}
 
 // Waits until every change so far would survive a power failure, even during a shutdown. Returns
 // false if the disk fails or hangs, and then the latest changes may or may not survive.

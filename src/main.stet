@@ -43,6 +43,7 @@ fn read_tokens() -> Tokens {
 
 // Serves until SIGTERM or SIGINT.
 fn serve(address: net.Address, tokens: Tokens) {
+  history.compact()
   _serving = serving.begin()
   listener = net.listen(address.host, address.port)
   port = LocalPort.of_conn(listener) else address.port.number()

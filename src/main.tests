@@ -1,7 +1,8 @@
 // These tests run the real main on a simulated network, disk and clock.
 import tasks
 import server/scenarios {
-  checkpoint, close, kill, power_loss, send_sigterm, set_disk_fault, start, wait, write_bytes,
+  checkpoint, close, count_files_containing, kill, power_loss, send_sigterm, set_disk_fault, start,
+  wait, write_bytes,
 }
 import ./refusal { Refusal }
 
@@ -328,5 +329,46 @@ test "whatever fails, a post that anyone heard of is kept under its id" {
     expect send("cy", "POST tea two\n") == "OK {id}\nPOSTED tea {id} cy two\n"
     restart(:power_loss)
     expect read_history("cy again") == "OK {id}\n{first[5..]}POSTED tea {id} cy two\n"
+  })
+}
+
+// ## Checkpoints
+
+const revised_history =
+  "OK 4\nPOSTED tea 1 ann final\nDELETED tea 2 2\nEDITED tea 3 1 ann final\nDELETED tea 4 2\n"
+
+fn make_revised_history() {
+  enter("ann")
+  _ = send("ann", "POST tea draft\nPOST tea secret\nEDIT tea 1 final\nDELETE tea 2\n")
+}
+
+test "old text is erased from the disk in time, and the history stays the same" {
+  how = each(Stop.all)
+  with_server(() => {
+    make_revised_history()
+    expect count_files_containing("secret") == 1
+    if each(false, true) { restart(how) }
+    wait(70m)
+    expect count_files_containing("secret") == 0 and count_files_containing("draft") == 0
+
+    restart(how)
+    expect read_history("bob") == revised_history
+    expect send("bob", "EDIT tea 1 mine\n") == refused(:not_author)
+    _ = read_history("ann again")
+    expect send("ann again", "EDIT tea 2 back\n") == refused(:deleted)
+    expect send("ann again", "DELETE tea 1\n") == "OK 5\nDELETED tea 5 1\n"
+  })
+}
+
+test "whatever fails during a checkpoint, the history stays the same" {
+  set_time_limit(120s)
+  with_server(() => {
+    make_revised_history()
+    wait(59m, jumps: 5)
+    simulate(() => wait(2m))
+
+    wait(10s)
+    restart(:power_loss)
+    expect read_history("bob") == revised_history
   })
 }

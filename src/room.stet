@@ -93,6 +93,15 @@ pub fn Room.apply(edit self, member: Str, action: Action) -> Int fails Refusal {
   @last_id()
 }
 
+// Adds an entry from a saved copy of a room. Returns false if it can't come next.
+pub fn Room.restore(edit self, take entry: Entry) -> Bool {
+  claim @entries == if result { old @entries + [entry] } else { old @entries }
+
+  if entry is :revision(id) and @message(id) is none { return false }
+  @entries.push(entry)
+  true
+}
+
 spec fn Room.holds(self, id: Int, author: Str, text: Text?) -> Bool {
   1 <= id <= @entries.size
     and @entries[id - 1] is :message(message)

@@ -32,3 +32,9 @@ test "only a post's id names a message" {
   id = each(Int.min_value(), 0, edit_id, 3, Int.max_value())
   expect room.apply("ann", :delete(id)) fails :no_such_message
 }
+
+test "a saved revision has to be of an earlier message" {
+  var room = room_with_greeting()
+  expect room.restore(:revision(1))
+  expect not room.restore(:revision(each(0, 2, 3)))
+}
