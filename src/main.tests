@@ -2,7 +2,7 @@
 import tasks
 import server/scenarios {
   checkpoint, close, count_files_containing, kill, power_loss, send_sigterm, set_disk_fault, start,
-  wait, write_bytes,
+  wait, write_bytes, write_bytes_until,
 }
 import ./refusal { Refusal }
 
@@ -370,5 +370,52 @@ test "whatever fails during a checkpoint, the history stays the same" {
     wait(10s)
     restart(:power_loss)
     expect read_history("bob") == revised_history
+  })
+}
+
+// ## Slow clients and crowds
+
+// Reads until `last` has come.
+fn receive_through(connection: Str, last: Str) -> Text {
+  write_bytes_until(connection, "", 30s, reply => reply.bytes().ends_with(last))
+    .bytes()
+    .utf8_lossy()
+}
+
+// Has ann post more to "tea" than a connection's buffers hold, and returns the lines for it.
+fn post_backlog() -> Text {
+  text = "x".repeat(4_000)
+  enter("ann")
+  var expected = ""
+  for id in 1..=100 {
+    line = "POSTED tea {id} ann {text}\n"
+    expect send("ann", "POST tea {text}\n") == "OK {id}\n{line}"
+    expected.add(line)
+  }
+
+  expected
+}
+
+test "a client that stops reading holds nobody up, and then misses nothing" {
+  with_server(() => {
+    enter("bob")
+    expected = post_backlog()
+    _ = send("ann", "POST tea end\n")
+    expect receive_through("bob", "end\n") == "{expected}POSTED tea 101 ann end\n"
+  })
+}
+
+test "a client that never reads is dropped, and can resume" {
+  with_server(() => {
+    enter("bob")
+    expected = post_backlog()
+    wait(2m)
+    reply = write_bytes("bob", "", 1s)
+    expect reply.is_closed() and expected.starts_with(reply.bytes().utf8_lossy())
+
+    seen = reply.bytes().count(byte => byte == '\n')
+    sign_in("bob again")
+    missed = expected.lines()[seen..].join("\n")
+    expect send("bob again", "JOIN tea {seen}\n") == "OK 100\n{missed}\n"
   })
 }

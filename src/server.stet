@@ -59,10 +59,7 @@ fn Server.handle(edit self, take event: conns.Event<Int>) {
     :read_closed(number) => if edit @clients.get(number) is some(client) {
       client.session.end_input()
     }
-    :writable(number) => if edit @clients.get(number) is some(client) {
-      client.is_blocked = false
-      @sockets.pause(number, false)
-    }
+    :writable(number) => if edit @clients.get(number) is some(client) { client.is_blocked = false }
     :closed(number, _) => _ = @clients.swap_remove(number)
   }
 }
@@ -74,11 +71,15 @@ fn Server.admit(edit self, take socket: net.Conn) {
 }
 
 fn Server.send_output(edit self) {
-  for number, edit client in @clients { client.send_output(edit @sockets, number) }
+  for number, edit client in @clients {
+    client.send_output(edit @sockets, number)
+
+    // Waiting changes cost nothing, since they stay in their rooms, but replies would pile up.
+    @sockets.pause(number, client.session.has_many_replies())
+  }
 }
 
-// Fills the socket's buffer. A client that isn't reading isn't read from either, so its replies
-// can't pile up.
+// Fills the socket's buffer, and closes a finished session once it's owed nothing more.
 fn Client.send_output(edit self, edit sockets: Conns<Int>, number: Int) {
   while not @is_blocked {
     if @held.is_empty() { @held = @session.take_output() }
@@ -89,10 +90,7 @@ fn Client.send_output(edit self, edit sockets: Conns<Int>, number: Int) {
 
     match sockets.send(number, @held) {
       :queued => @held = ""
-      :full => {
-        @is_blocked = true
-        sockets.pause(number, true)
-      }
+      :full => @is_blocked = true
       :closed => return
     }
   }

@@ -41,6 +41,9 @@ pub fn Session.end_input(edit self) {
   @is_ending = true
 }
 
+// Whether the client should read some replies before it sends more.
+pub fn Session.has_many_replies(self) -> Bool { @replies.size >= batch_size }
+
 // Returns the next lines to send, or "" if there are none for now.
 pub fn Session.take_output(edit self) -> Text {
   var output = replace(edit @replies, "")
