@@ -9,13 +9,7 @@ import server/config { Tokens }
 import ./history
 import ./session { Session }
 
-const limits = conns.Limits {
-  max_unsent_bytes: 32 << 10,
-  max_connections: 2_048,
-  idle_timeout: forever,  // A member may only listen. TCP keepalive drops a dead connection.
-  write_timeout: 60s,
-}
-
+const max_clients_per_member = 32
 const goodbye_timeout = 2s
 
 type Client {
@@ -26,14 +20,22 @@ type Client {
 
 type Server {
   tokens: Tokens,
-  sockets: Conns<Int> = Conns.new(limits),
+  max_clients: u16,
+  sockets: Conns<Int>,
   clients: Map<Int, Client> = Map(),
   last_number: Int = 0,
 }
 
 // Serves the clients of `listener` until the task is canceled.
-pub fn run(listener: net.ConnId, tokens: Tokens) {
-  var server = Server { tokens }
+pub fn run(listener: net.ConnId, tokens: Tokens, max_clients: u16 = 2_048) {
+  limits = conns.Limits {
+    max_unsent_bytes: 32 << 10,
+    max_connections: Int(max_clients) + 64,  // A newcomer is accepted before room is made for it.
+    idle_timeout: forever,  // A member may only listen. TCP keepalive drops a dead connection.
+    write_timeout: 60s,
+  }
+
+  var server = Server { tokens, max_clients, sockets: Conns.new(limits) }
   while tasks.yield_now() {
     server.sockets.wait_and_accept([listener])
     while server.sockets.next() is some(event) { server.handle(event) }
@@ -53,9 +55,7 @@ pub fn run(listener: net.ConnId, tokens: Tokens) {
 fn Server.handle(edit self, take event: conns.Event<Int>) {
   match take event {
     :accepted(socket, _) => @admit(socket)
-    :data(number, bytes) => if edit @clients.get(number) is some(client) {
-      client.session.receive(bytes, @tokens)
-    }
+    :data(number, bytes) => @receive(number, bytes)
     :read_closed(number) => if edit @clients.get(number) is some(client) {
       client.session.end_input()
     }
@@ -68,6 +68,40 @@ fn Server.admit(edit self, take socket: net.Conn) {
   @last_number += 1
   client = Client { session: Session.new(@last_number, socket.id()) }
   if @sockets.add(@last_number, socket) { @clients[@last_number] = client }
+
+  // Strangers can't keep members out. If every other client is a member, the newcomer goes.
+  if @clients.size > @max_clients { @drop_oldest(@connections_of(none), "the server is full") }
+}
+
+fn Server.receive(edit self, number: Int, bytes: [u8]) {
+  edit client = @clients.get(number) else return
+  was_stranger = client.session.member is none
+  client.session.receive(bytes, @tokens)
+  if not was_stranger { return }
+
+  // A flaky link leaves dead connections behind, so it's the oldest that goes.
+  member = copy (client.session.member else return)
+  connections = @connections_of(member)
+  if connections.size > max_clients_per_member {
+    @drop_oldest(connections.filter(other => other != number), "its member has too many")
+  }
+}
+
+// With none, returns the connections that haven't signed in.
+fn Server.connections_of(self, member: Text?) -> List<Int> {
+  @clients.filter_map((number, client) => if client.session.member == member {
+    number
+  } else {
+    none
+  })
+}
+
+// Resets the connection, which frees its place at once.
+fn Server.drop_oldest(edit self, connections: [Int], reason: LogLine) {
+  oldest = connections.min() else return
+  logging.log(:warn, "dropped a connection", [("reason", reason)], [("connection", oldest)])
+  _ = @clients.swap_remove(oldest)
+  @sockets.abort(oldest)
 }
 
 fn Server.send_output(edit self) {

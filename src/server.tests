@@ -25,7 +25,10 @@ fn with_server<E>(scene: fn() fails E) {
   tokens = config.tokens_from_env("TOKENS")
   tasks.cancel_when(
     scene,
-    () => tasks.cancel_when(() => run(listener.id(), tokens), history.run_log_writer),
+    () => tasks.cancel_when(
+      () => run(listener.id(), tokens, max_clients: 40),
+      history.run_log_writer,
+    ),
   )
 }
 
@@ -91,5 +94,32 @@ test "a client that doesn't read its replies isn't read from" {
     flood = "SHOUT\n".repeat(100_000)
     expect tasks.limit_waits(10s, () => Net.write(ann.socket, flood)) is :timed_out
     _ = sign_in("bob")
+  })
+}
+
+fn Peer.is_connected(edit self) -> Bool {
+  @socket.add("PING\n") catch _ { return false }
+  (@next_line() catch _ { none }) == "OK"
+}
+
+test "a member's 33rd connection takes the place of their oldest" {
+  with_server(() => {
+    var bob = sign_in("bob"), anns = List<Peer>()
+    for _ in 0..33 { anns.push(sign_in("ann")) }
+
+    for index, edit ann in anns { expect ann.is_connected() == (index > 0) }
+
+    expect bob.is_connected()
+  })
+}
+
+test "a crowd of strangers can't keep a member out, or push one out" {
+  with_server(() => {
+    var ann = sign_in("ann"), strangers = List<Peer>()
+    for _ in 0..200 { strangers.push(connect()) }
+
+    var bob = sign_in("bob")
+    expect ann.is_connected() and bob.is_connected()
+    expect strangers[0].next_line() fails _
   })
 }
