@@ -1,10 +1,12 @@
 // These tests run the event loop on simulated sockets. Unlike those in main.tests, they control
 // each read, and can look at the rooms while it runs.
 import fake_net
+import sim
 import streams { LineReader }
 import system { FakeDisk, FakeEnv, FakeLog }
 import server/config
 import server/wal
+import ./feed { Change }
 import ./history { History, Rooms }
 
 const port: net.Port = 7000
@@ -122,4 +124,106 @@ test "a crowd of strangers can't keep a member out, or push one out" {
     expect ann.is_connected() and bob.is_connected()
     expect strangers[0].next_line() fails _
   })
+}
+
+// ## Resuming on a flaky network
+
+// What a client has made of the lines that it got. Each text is a number that rises with time.
+data View { ids: List<Int> = [], texts: Map<Int, Int> = Map() }
+
+const tombstone = Int.max_value()
+
+shared port Views = ClientViews { get, hear }
+
+type ClientViews { views: List<View> = [View {}, View {}] }
+
+fn ClientViews.get(self, client: Int) -> View { @views[client] }
+
+fn ClientViews.hear(edit self, client: Int, id: Int, message_id: Int, text: Int) {
+  @views[client].ids.push(id)
+  @views[client].texts[message_id] = text
+}
+
+fn number(word: Str) -> Int { word.to_int() else panic("{word} isn't a number") }
+
+fn text_of(change: Change) -> Int { change.message.text.map(text => number(text)) else tombstone }
+
+fn room_history() -> List<Change> {
+  var place = History.resume("tea", 0) catch _ { panic("0 is always known") }
+  var changes = List<Change>()
+  while History.next_change("tea", edit place) is some(change) { changes.push(change) }
+
+  changes
+}
+
+// A view has the room's first ids, once each and in order, and just their messages. It can only be
+// out of date about a message if a change to that message is still to come.
+fn agrees(view: View, changes: [Change]) -> Bool {
+  seen = view.ids.size
+  if seen > changes.size or view.ids != changes[..seen].map(change => change.id) { return false }
+
+  posts = changes[..seen].filter(change => change.id == change.message_id)
+  view.texts.keys() == posts.map(post => post.id) and posts.all(post => {
+    view.texts.get(post.id) == text_of(post)
+      or changes[seen..].any(later => later.message_id == post.id)
+  })
+}
+
+fn views_agree() -> Bool {
+  [0, 1].all(client => agrees(Views.get(client), room_history()))
+}
+
+// Connects, resumes, sends `commands`, and hangs up after at most `max_lines` lines.
+fn visit(client: Int, commands: Str, max_lines: Int) {
+  at_start = room_history()
+  var peer = connect()
+  seen = Views.get(client).ids.last() else 0
+  peer.socket.add("HELLO {token(["ann", "bob"][client])}\nJOIN tea {seen}\n{commands}")
+  for _ in 0..max_lines {
+    line = peer.next_line() else return
+    (id, message_id, text) = match line.words().list() {
+      ["POSTED", "tea", post, _, word] => (number(post), number(post), number(word))
+      ["EDITED", "tea", change, post, _, word] => (number(change), number(post), number(word))
+      ["DELETED", "tea", change, post] => (number(change), number(post), tombstone)
+      ["OK" | "ERR" | "BYE", ..] => continue
+      else => panic("a strange line: {line}")
+    }
+
+    // No text comes that had already been replaced when this client connected.
+    if at_start.get(message_id - 1) is some(post) { expect text >= text_of(post) }
+    Views.hear(client, id, message_id, text)
+  }
+}
+
+test "on a flaky network, each resumed view agrees with the room at every step"
+    with Views = ClientViews {} {
+  set_time_limit(120s)
+  with_server(() => always(views_agree, () => {
+    _ = History.commit("tea", "ann", :post("0"))
+    _ = History.commit("tea", "bob", :post("0"))
+    Network.set_faults(fake_net.Faults {
+      short_io_per_1000: 300,
+      resets_per_1000: 50,
+      buffer_bytes: 64,
+    })
+
+    simulate(() => tasks.each_index(2, client => {
+      for round in 1..=4 {
+        own = client + 1
+        last = if round == 3 { "DELETE tea {own}" } else { "EDIT tea {own} {round}" }
+        commands = "POST tea {round}\n{last}\n"
+        tasks.limit_waits(1s, () => visit(client, commands, Sim.below(10))) catch _ {}
+        _ = tasks.sleep(100ms)
+      }
+    }))
+
+    // Once the faults are over, one more resume brings each view up to date.
+    Network.set_faults(fake_net.no_faults)
+    _ = tasks.sleep(15m)  // A simulated disk may hang for ten.
+    for client in 0..2 {
+      // An accept that began during the faults may still be a slow one.
+      tasks.limit_waits(1m, () => visit(client, "", 100)) catch _ {}
+      expect Views.get(client).ids.size == History.last_id("tea")
+    }
+  }))
 }
