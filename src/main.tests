@@ -419,3 +419,79 @@ test "a client that never reads is dropped, and can resume" {
     expect send("bob again", "JOIN tea {seen}\n") == "OK 100\n{missed}\n"
   })
 }
+
+// ## A plain model
+
+type Member = ann | bob
+type Target = Int where 0 <= it <= 5
+type Step = post(Member) | rewrite(Member, Target) | delete(Member, Target) | restart(Stop)
+type Steps = List<Step> where it.size <= 12
+
+// The model keeps every change as it was asked for, and works out a message's text when it's read.
+data ModelChange { message_id: Int, author: Member, text: Text? }
+
+fn latest(model: [ModelChange], message_id: Int) -> ModelChange? {
+  model.last_where(change => change.message_id == message_id)
+}
+
+fn model_refusal(model: [ModelChange], change: ModelChange) -> Refusal? {
+  current = latest(model, change.message_id) else return :no_such_message
+  if current.author != change.author { return :not_author }
+  if current.text is none { :deleted } else { none }
+}
+
+fn model_resume(model: [ModelChange], seen: Int) -> Text {
+  var output = "OK {model.size}\n"
+  for id in seen + 1..=model.size {
+    ModelChange { message_id, author, .. } = model[id - 1]
+    output.add(match latest(model, message_id)?.text {
+      none => "DELETED tea {id} {message_id}\n"
+      some(text) if id == message_id => "POSTED tea {id} {author.name} {text}\n"
+      some(text) => "EDITED tea {id} {message_id} {author.name} {text}\n"
+    })
+  }
+
+  output
+}
+
+// Sends a command to "tea" on a new connection, and returns its reply.
+fn ask_once(member: Member, command: Str) -> Text {
+  received = send("once", "HELLO {token(member.name)}\nJOIN tea\n{command}\nLEAVE tea\n")
+  close("once")
+  "{received.lines()[2]}\n"
+}
+
+test "replies, and resumes from every id, agree with a plain model" (steps: Steps) {
+  with_server(() => {
+    var model = List<ModelChange>()
+    for index, step in [Step.post(:ann), :post(:bob)] + steps {
+      text = "text {index}"
+      (command, change) = match step {
+        :post(author) =>
+          ("POST tea {text}", ModelChange { message_id: model.size + 1, author, text })
+        :rewrite(author, id) =>
+          ("EDIT tea {id} {text}", ModelChange { message_id: id, author, text })
+        :delete(author, id) =>
+          ("DELETE tea {id}", ModelChange { message_id: id, author, text: none })
+        :restart(how) => {
+          restart(how)
+          continue
+        }
+      }
+
+      reply = ask_once(change.author, command)
+      if step is not :post(_) and model_refusal(model, change) is some(reason) {
+        expect reply == refused(reason)
+      } else {
+        model.push(change)
+        expect reply == "OK {model.size}\n"
+      }
+    }
+
+    sign_in("cy")
+    for seen in 0..=model.size {
+      expect send("cy", "JOIN tea {seen}\n") == model_resume(model, seen)
+      expect send("cy", "LEAVE tea\n") == "OK\n"
+    }
+  })
+}
