@@ -30,6 +30,10 @@ fn Rooms.room(self, name: Str) -> read Room { @by_name.get(name) else empty_room
 // Takes a member's action, and returns the id of the change. A crash can still undo it, so nobody
 // may hear of it until `wait_until_saved` has returned true.
 pub fn Rooms.commit(edit self, name: Str, member: Str, action: Action) -> Int fails Refusal {
+  // A change is made only once the log has taken it.
+  claim before Room.apply(_, _, _) { wal.write returned _ }
+  claim if fails { identical(self, old self) }
+
   @room(name).check(member, action)
   if action is not :delete(_) and not config.has_memory_for_growth() { fail Refusal.full }
 

@@ -1,6 +1,8 @@
 // TOKENS=name:token,… chat --listen HOST:PORT [--data DIR]
 //
 // A chat server whose clients can resume where they left off. README.md has the protocol.
+must only panic explicitly
+
 import cli
 import net { LocalPort, Signal }
 import serving

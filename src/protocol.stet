@@ -31,6 +31,21 @@ fn is_room_name(name: Str) -> Bool {
 }
 
 pub fn parse(line: Line) -> Command fails Refusal {
+  claim if line is :too_long { fails Refusal.too_long }
+
+  // A line is only taken for the command and room that it names, and a post is never cut.
+  claim if succeeds and line is :whole(sent) {
+    match result {
+      :hello(token) => sent == "HELLO ".bytes + token.bytes
+      :ping => sent == "PING".bytes
+      :join(room, _) => sent.starts_with("JOIN ".bytes + room.bytes)
+      :leave(room) => sent == "LEAVE ".bytes + room.bytes
+      :act(room, :post(posted)) => sent == "POST ".bytes + room.bytes + " ".bytes + posted.bytes
+      :act(room, :rewrite(_, _)) => sent.starts_with("EDIT ".bytes + room.bytes + " ".bytes)
+      :act(room, :delete(_)) => sent.starts_with("DELETE ".bytes + room.bytes + " ".bytes)
+    }
+  }
+
   :whole(bytes) = line else fail Refusal.too_long
   text = bytes.utf8() else fail Refusal.not_utf8
   if text.is_empty() { fail Refusal.empty_line }

@@ -6,7 +6,8 @@ import logging
 import net
 import tasks
 import server/config { Tokens }
-import ./history
+import server/wal
+import ./history { History }
 import ./session { Session }
 
 const max_clients_per_member = 32
@@ -28,6 +29,11 @@ type Server {
 
 // Serves the clients of `listener` until the task is canceled.
 pub fn run(listener: net.ConnId, tokens: Tokens, max_clients: u16 = 2_048) {
+  // Nothing is taken for sending until every change before it is on disk.
+  claim before Session.take_output(_) {
+    after History.commit(_, _, _) returned _ { wal.wait_synced returned true }
+  }
+
   limits = conns.Limits {
     max_unsent_bytes: 32 << 10,
     max_connections: Int(max_clients) + 64,  // A newcomer is accepted before room is made for it.
