@@ -76,7 +76,7 @@ fn Server.admit(edit self, take socket: net.Conn) {
   if @sockets.add(@last_number, socket) { @clients[@last_number] = client }
 
   // Strangers can't keep members out. If every other client is a member, the newcomer goes.
-  if @clients.size > @max_clients { @drop_oldest(@connections_of(none), "the server is full") }
+  if @clients.size > @max_clients { @drop_oldest(@connections_of(none), "server_full") }
 }
 
 fn Server.receive(edit self, number: Int, bytes: [u8]) {
@@ -89,17 +89,18 @@ fn Server.receive(edit self, number: Int, bytes: [u8]) {
   member = copy (client.session.member else return)
   connections = @connections_of(member)
   if connections.size > max_clients_per_member {
-    @drop_oldest(connections.filter(other => other != number), "its member has too many")
+    @drop_oldest(connections.filter(other => other != number), "member_limit")
   }
 }
 
 // With none, returns the connections that haven't signed in.
 fn Server.connections_of(self, member: Text?) -> List<Int> {
-  @clients.filter_map((number, client) => if client.session.member == member {
-    number
-  } else {
-    none
-  })
+  var numbers = List<Int>()
+  for number, client in @clients {
+    if client.session.member == member { numbers.push(number) }
+  }
+
+  numbers
 }
 
 // Resets the connection, which frees its place at once.

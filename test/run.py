@@ -1,0 +1,136 @@
+#!/usr/bin/env python3
+"""Checks the built server for what a simulation can't show: real sockets, signals and sizes.
+
+The test runner starts this in an empty folder, and sets PROGRAM and PORT.
+"""
+import os
+import resource
+import socket
+import subprocess
+import threading
+
+PORT = int(os.environ["PORT"])
+MAX_LINE = 4096
+MAX_CLIENTS = 2048
+MEMBERS = ["ann", "bob"] + [f"member{n}" for n in range(70)]
+
+
+def token(member):
+    return f"{member}-0123456789abcdef"
+
+
+def launch(port):
+    tokens = ",".join(f"{member}:{token(member)}" for member in MEMBERS)
+    with open("server.log", "a") as log:
+        return subprocess.Popen(
+            [os.environ["PROGRAM"], "--listen", f"127.0.0.1:{port}"],
+            env={**os.environ, "TOKENS": tokens},
+            stdout=subprocess.PIPE,
+            stderr=log,
+        )
+
+
+def start():
+    server = launch(PORT)
+    assert server.stdout.readline().startswith(b"listening on "), open("server.log").read()
+    return server
+
+
+def connect():
+    return socket.create_connection(("127.0.0.1", PORT), timeout=60)
+
+
+class Client:
+    def __init__(self, member):
+        self.socket = connect()
+        self.reader = self.socket.makefile("rb")
+        assert self.ask(f"HELLO {token(member)}") == f"OK {member}"
+
+    def line(self):
+        return self.reader.readline().decode().removesuffix("\n")
+
+    def ask(self, command):
+        self.socket.sendall(f"{command}\n".encode())
+        return self.line()
+
+    def send_in_background(self, commands):
+        def send():
+            try:
+                self.socket.sendall("".join(f"{command}\n" for command in commands).encode())
+            except OSError:
+                pass  # The server was killed, which the reader notices too.
+
+        threading.Thread(target=send, daemon=True).start()
+
+
+def check_line_limit():
+    ann = Client("ann")
+    assert ann.ask("JOIN long") == "OK 0"
+    longest = "POST long ".ljust(MAX_LINE, "x")
+    assert ann.ask(longest + "x").startswith("ERR too_long ")
+    assert ann.ask(longest + "x" * 50_000_000).startswith("ERR too_long ")
+    assert ann.ask(longest) == "OK 1"
+    assert ann.line() == "POSTED long 1 ann " + longest.removeprefix("POST long ")
+
+
+def flood_text(id):
+    return str(id).ljust(4000 if id % 20 == 0 else 50, ".")
+
+
+def kill_during_flood(server):
+    """Returns the last id that a client heard of."""
+    ann = Client("ann")
+    assert ann.ask("JOIN flood") == "OK 0"
+    ann.send_in_background(f"POST flood {flood_text(id)}" for id in range(1, 120_001))
+    while ann.line() != "OK 100000":
+        assert server.poll() is None
+    server.kill()
+    server.wait()
+    return 100_000
+
+
+def check_resume(confirmed):
+    """Reads the flood back over connections that each drop partway."""
+    seen, last = 0, confirmed
+    while seen < last:
+        bob = Client("bob")
+        last = int(bob.ask(f"JOIN flood {seen}").removeprefix("OK "))
+        assert last >= confirmed
+        for seen in range(seen + 1, min(seen + 7001, last) + 1):
+            assert bob.line() == f"POSTED flood {seen} ann {flood_text(seen)}"
+    assert bob.ask("POST flood after") == f"OK {last + 1}"
+
+
+def check_crowds():
+    strangers = [connect() for _ in range(MAX_CLIENTS + 200)]
+    crowd = [Client(MEMBERS[2 + n % 70]) for n in range(MAX_CLIENTS)]
+    for client in crowd:
+        assert client.ask("JOIN hall") == "OK 0"
+    assert crowd[0].ask("POST hall hello") == "OK 1"
+    for client in crowd:
+        assert client.line() == "POSTED hall 1 member0 hello"
+    for stranger in strangers:
+        stranger.close()
+    return crowd
+
+
+def main():
+    _, max_files = resource.getrlimit(resource.RLIMIT_NOFILE)
+    resource.setrlimit(resource.RLIMIT_NOFILE, (min(max_files, 8192), max_files))
+    server = start()
+    try:
+        assert launch(PORT + 1).wait(timeout=60) == 3, "a second server opened the same data"
+        check_line_limit()
+        confirmed = kill_during_flood(server)
+        server = start()
+        check_resume(confirmed)
+        crowd = check_crowds()
+        server.terminate()
+        for client in crowd:
+            assert client.line() == "BYE shutdown"
+        assert server.wait(timeout=30) == 0
+    finally:
+        server.kill()
+
+
+main()
