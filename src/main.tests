@@ -286,6 +286,23 @@ test "a full disk refuses a change without using up an id, and reading goes on" 
   })
 }
 
+test "after a crash, a change that wasn't synced isn't shown until the disk has room to save it" {
+  with_server(() => {
+    enter("ann")
+    set_disk_fault(:slow(5s))
+    expect send("ann", "POST tea one\n") == ""
+    kill()
+    set_disk_fault(:full)
+    start([])
+    expect send("cy", "HELLO {token("cy")}\nJOIN tea\n") == "BYE storage\n"
+
+    set_disk_fault(:ok)
+    wait(1m)
+    expect read_history("bob") == "OK 1\nPOSTED tea 1 ann one\n"
+    expect send("bob", "POST tea two\n") == "OK 2\nPOSTED tea 2 bob two\n"
+  })
+}
+
 test "nobody hears of a change that can't be synced, and the server recovers with the disk" {
   with_server(() => {
     for member in ["ann", "bob"] { enter(member) }
