@@ -107,5 +107,9 @@ pub fn compact() {
 // Waits until every change so far would survive a power failure, even during a shutdown. Returns
 // false if the disk fails or hangs, and then the latest changes may or may not survive.
 pub fn wait_until_saved() -> Bool {
+  claim before wal.wait_synced(record) {
+    any wal.last_seq() returned newest { record == newest }
+  }
+
   tasks.uncanceled(forever, () => wal.wait_synced(wal.last_seq()))
 }

@@ -24,6 +24,9 @@ pub fn Room.last_id(self) -> Size { @entries.size }
 
 // Returns the message whose post has this id.
 pub fn Room.message(self, id: Int) -> read Message? {
+  claim (result is not none) == (1 <= id <= @entries.size and @entries[id - 1] is :message(_))
+  claim if result is some(message) { @entries[id - 1] == :message(message) }
+
   if 1 <= id <= @entries.size and @entries[id - 1] is :message(found) { found } else { none }
 }
 
@@ -54,7 +57,7 @@ pub fn Room.apply(edit self, member: Str, action: Action) -> Int fails Refusal {
   claim if fails { identical(self, old self) }
 
   // A change takes the next id, and does just what was asked.
-  claim if succeeds { result == (old self).last_id() + 1 and @last_id() == result }
+  claim if succeeds { result == old @entries.size + 1 and @entries.size == result }
   claim if succeeds {
     match action {
       :post(text) => @holds(result, member, text)
