@@ -19,3 +19,26 @@
 5. Whatever the server has confirmed or shown to anyone is still there after a restart or a crash.
 6. Each line that I send is one command, or gets an error that names the problem.
 7. A line that's too long is refused whole. No part of a line is ever run as a command.
+
+## Other rules
+- A room comes into being with its first post. A member who joins later can read all of its history.
+- A message belongs to a name, so it stays its author's when their token changes, and passes to
+  whoever is given that name next.
+- A text can't be empty, or have a control character other than tab, or U+2028 or U+2029.
+- A last line with no LF may have been cut, so it's refused. A client that has finished sending
+  still gets all that it's owed before the connection closes.
+- A refused line closes the connection only if it hasn't signed in.
+- Joining a room twice on one connection is refused, and so is an id that the room hasn't reached.
+- A connection may be in 256 rooms. A member may have 32 connections, and another resets their
+  oldest. The server holds 2,048, and another resets the oldest that hasn't signed in, which may be
+  the new one.
+- A quiet client stays connected. One that reads none of its waiting output for 60 s is reset. One
+  that's far behind may not get a `BYE`.
+- If the log can't be written, as on a full disk, changes get `ERR not_saved` and reading goes on.
+  If it can't be synced, every client gets `BYE storage` until it can. All clients wait for a slow disk.
+- All history is held in memory, and members have no quotas. At 70% of the memory limit
+  (`STET_MEMORY`), posts and edits get `ERR full`, but deletions still work.
+- Text that was edited away or deleted stays in the data folder until the log is next rewritten,
+  which is within about an hour, and at each start. Clients wait during part of a rewrite.
+- The exit code is 2 for a bad option or `TOKENS`, 3 if another server has the data open, 4 if the
+  data is damaged, and 1 for any other failure.
