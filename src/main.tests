@@ -272,6 +272,29 @@ test "history, authors and ids outlast a restart" {
   })
 }
 
+test "every room keeps its history and its own ids, through the log and then a checkpoint" {
+  how = each(Stop.all)
+  rooms: List<Text> = ["tea", "chess", "films"]
+  with_server(() => {
+    sign_in("ann")
+    for room in rooms { _ = send("ann", "JOIN {room}\nPOST {room} about {room}\n") }
+
+    _ = send("ann", "EDIT tea 1 green\nDELETE chess 1\nPOST tea black\n")
+
+    // The first start replays the changes and makes a checkpoint, and the second replays that.
+    restart(how)
+    restart(how)
+    sign_in("bob")
+    expect send("bob", "JOIN tea\n")
+      == "OK 3\nPOSTED tea 1 ann green\nEDITED tea 2 1 ann green\nPOSTED tea 3 ann black\n"
+    expect send("bob", "JOIN chess\n") == "OK 2\nDELETED chess 1 1\nDELETED chess 2 1\n"
+    expect send("bob", "JOIN films\n") == "OK 1\nPOSTED films 1 ann about films\n"
+    for (room, id) in [("tea", 4), ("chess", 3), ("films", 2)] {
+      expect send("bob", "POST {room} hi\n") == "OK {id}\nPOSTED {room} {id} bob hi\n"
+    }
+  })
+}
+
 test "a full disk refuses a change without using up an id, and reading goes on" {
   with_server(() => {
     enter("ann")
@@ -381,12 +404,14 @@ test "whatever fails during a checkpoint, the history stays the same" {
   set_time_limit(120s)
   with_server(() => {
     make_revised_history()
+    _ = send("ann", "JOIN chess\nPOST chess e4\n")
     wait(59m, jumps: 5)
     simulate(() => wait(2m))
 
     wait(10s)
     restart(:power_loss)
     expect read_history("bob") == revised_history
+    expect send("bob", "JOIN chess\n") == "OK 1\nPOSTED chess 1 ann e4\n"
   })
 }
 
@@ -440,8 +465,15 @@ test "a client that never reads is dropped, and can resume" {
 // ## A plain model
 
 type Member = ann | bob
+type Topic = tea | chess
 type Target = Int where 0 <= it <= 5
-type Step = post(Member) | rewrite(Member, Target) | delete(Member, Target) | restart(Stop)
+
+type Step =
+  | post(Topic, Member)
+  | rewrite(Topic, Member, Target)
+  | delete(Topic, Member, Target)
+  | restart(Stop)
+
 type Steps = List<Step> where it.size <= 12
 
 // The model keeps every change as it was asked for, and works out a message's text when it's read.
@@ -457,47 +489,58 @@ fn model_refusal(model: [ModelChange], change: ModelChange) -> Refusal? {
   if current.text is none { :deleted } else { none }
 }
 
-fn model_resume(model: [ModelChange], seen: Int) -> Text {
+fn model_resume(room: Str, model: [ModelChange], seen: Int) -> Text {
   var output = "OK {model.size}\n"
   for id in seen + 1..=model.size {
     ModelChange { message_id, author, .. } = model[id - 1]
     output.add(match latest(model, message_id)?.text {
-      none => "DELETED tea {id} {message_id}\n"
-      some(text) if id == message_id => "POSTED tea {id} {author.name} {text}\n"
-      some(text) => "EDITED tea {id} {message_id} {author.name} {text}\n"
+      none => "DELETED {room} {id} {message_id}\n"
+      some(text) if id == message_id => "POSTED {room} {id} {author.name} {text}\n"
+      some(text) => "EDITED {room} {id} {message_id} {author.name} {text}\n"
     })
   }
 
   output
 }
 
-// Sends a command to "tea" on a new connection, and returns its reply.
-fn ask_once(member: Member, command: Str) -> Text {
-  received = send("once", "HELLO {token(member.name)}\nJOIN tea\n{command}\nLEAVE tea\n")
+// Sends a command to a room on a new connection, and returns its reply.
+fn ask_once(member: Member, room: Str, command: Str) -> Text {
+  received = send("once", "HELLO {token(member.name)}\nJOIN {room}\n{command}\nLEAVE {room}\n")
   close("once")
   "{received.lines()[2]}\n"
 }
 
-test "replies, and resumes from every id, agree with a plain model" (steps: Steps) {
+// Each room starts with a message from each member, under ids that the other room gives the other.
+const first_steps: List<Step> = [
+  :post(:tea, :ann),
+  :post(:chess, :bob),
+  :post(:tea, :bob),
+  :post(:chess, :ann),
+]
+
+test "replies, and resumes from every id of each room, agree with a plain model" (steps: Steps) {
   with_server(() => {
-    var model = List<ModelChange>()
-    for index, step in [Step.post(:ann), :post(:bob)] + steps {
+    var models = Topic.all.map(_ => List<ModelChange>())
+    for index, step in first_steps + steps {
       text = "text {index}"
-      (command, change) = match step {
-        :post(author) =>
-          ("POST tea {text}", ModelChange { message_id: model.size + 1, author, text })
-        :rewrite(author, id) =>
-          ("EDIT tea {id} {text}", ModelChange { message_id: id, author, text })
-        :delete(author, id) =>
-          ("DELETE tea {id}", ModelChange { message_id: id, author, text: none })
+      (topic, command, change) = match step {
+        :post(room, author) => {
+          message_id = models[Int(room)].size + 1
+          (room, "POST {room.name} {text}", ModelChange { message_id, author, text })
+        }
+        :rewrite(room, author, id) =>
+          (room, "EDIT {room.name} {id} {text}", ModelChange { message_id: id, author, text })
+        :delete(room, author, id) =>
+          (room, "DELETE {room.name} {id}", ModelChange { message_id: id, author, text: none })
         :restart(how) => {
           restart(how)
           continue
         }
       }
 
-      reply = ask_once(change.author, command)
-      if step is not :post(_) and model_refusal(model, change) is some(reason) {
+      edit model = models[Int(topic)]
+      reply = ask_once(change.author, topic.name, command)
+      if step is not :post(_, _) and model_refusal(model, change) is some(reason) {
         expect reply == refused(reason)
       } else {
         model.push(change)
@@ -506,9 +549,12 @@ test "replies, and resumes from every id, agree with a plain model" (steps: Step
     }
 
     sign_in("cy")
-    for seen in 0..=model.size {
-      expect send("cy", "JOIN tea {seen}\n") == model_resume(model, seen)
-      expect send("cy", "LEAVE tea\n") == "OK\n"
+    for topic in Topic.all {
+      model = models[Int(topic)]
+      for seen in 0..=model.size {
+        expect send("cy", "JOIN {topic.name} {seen}\n") == model_resume(topic.name, model, seen)
+        expect send("cy", "LEAVE {topic.name}\n") == "OK\n"
+      }
     }
   })
 }
