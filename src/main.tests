@@ -1,9 +1,10 @@
 // These tests run the real main on a simulated network, disk and clock.
 import tasks
 import server/scenarios {
-  checkpoint, close, count_files_containing, kill, power_loss, send_sigterm, set_disk_fault, start,
-  wait, write_bytes, write_bytes_until,
+  checkpoint, close, count_files_containing, kill, power_loss, read_file_bytes, send_sigterm,
+  set_disk_fault, start, wait, write_bytes, write_bytes_until, write_file,
 }
+import server/wal
 import ./refusal { Refusal }
 
 with scenarios
@@ -412,6 +413,69 @@ test "whatever fails during a checkpoint, the history stays the same" {
     restart(:power_loss)
     expect read_history("bob") == revised_history
     expect send("bob", "JOIN chess\n") == "OK 1\nPOSTED chess 1 ann e4\n"
+  })
+}
+
+// ## Damaged data
+
+// Stops the server, and writes a well-formed log in "picked" from some of the records that it made.
+fn stop_and_pick_records(indexes: [Int]) {
+  send_sigterm()
+  scenarios.main_host().run_function(() => {
+    var records = List<List<u8>>()
+    wal.read("data", "history", record => {
+      records.push(copy record)
+      true
+    })
+
+    var log = wal.open_blocking("picked", "history", _ => false)
+    for index in indexes { log.append(records[index]) }
+
+    wal.ended(log)
+  })
+}
+
+fn start_on(folder: Str) { start(["--listen", "127.0.0.1:8090", "--data", folder]) }
+
+test "the server starts on a copy of its log's records" {
+  with_server(() => {
+    make_revised_history()
+    stop_and_pick_records([0, 1, 2, 3])
+    start_on("picked")
+    expect read_history("bob") == revised_history
+  })
+}
+
+test "the server won't start on a log that skips, repeats or swaps a change" {
+  indexes: List<Int> = each([1], [0, 2], [0, 1, 1], [1, 0], [0, 1, 3, 2], [0, 1, 2, 3, 3], [3])
+  with_server(() => {
+    make_revised_history()
+    stop_and_pick_records(indexes)
+    since = checkpoint()
+    start_on("picked")
+    expect since.exit_codes() == [4]
+  })
+}
+
+test "the server won't start on a log whose bytes have changed, and leaves it to be repaired" {
+  with_server(() => {
+    make_revised_history()
+    send_sigterm()
+    files: List<Text> = ["data/history.0", "data/history.1"]
+    path = files.first_where(file => (read_file_bytes(file) else []).contains("draft"))
+      else panic("the post isn't in the log")
+    intact = read_file_bytes(path) else panic("it was just read")
+    damaged = intact.replace("draft", "graft")
+    write_file(path, damaged)
+
+    since = checkpoint()
+    start([])
+    expect since.exit_codes() == [4]
+    expect read_file_bytes(path) == damaged
+
+    write_file(path, intact)
+    start([])
+    expect read_history("bob") == revised_history
   })
 }
 

@@ -1,0 +1,58 @@
+import ./room { Message }
+
+fn message(author: Str, text: Text?) -> Entry { :message(Message { author, text }) }
+
+// A checkpoint in which ann has one message and bob has deleted his, and then a post in another
+// room.
+fn good_log() -> List<Record> {
+  [
+    :entry("tea", 1, message("ann", "hi")),
+    :entry("tea", 2, message("bob", none)),
+    :entry("tea", 3, :revision(2)),
+    :change("chess", 1, "bob", :post("e4")),
+  ]
+}
+
+fn replayed(log: [Record]) -> Rooms {
+  var rooms = Rooms.new()
+  for record in log { expect rooms.replay(bytes.encode(record)) }
+
+  rooms
+}
+
+test "a replay puts each record in its own room" {
+  rooms = replayed(good_log() + [:change("tea", 4, "ann", :rewrite(1, "hello"))])
+  expect rooms.room("tea").entries
+    == [message("ann", "hello"), message("bob", none), :revision(2), :revision(1)]
+  expect rooms.room("chess").entries == [message("bob", "e4")]
+}
+
+test "a record is refused unless it has its room's next id" {
+  (name, id) = each(("tea", 0), ("tea", 2), ("tea", 3), ("tea", 5), ("chess", 4), ("films", 2))
+  record: Record =
+    each(Record.entry(name, id, message("ann", "hi")), Record.change(name, id, "ann", :post("hi")))
+  var rooms = replayed(good_log())
+  expect not rooms.replay(bytes.encode(record))
+}
+
+test "a record is refused if its room wouldn't have allowed it" {
+  record: Record = each(
+    Record.change("tea", 4, "bob", :rewrite(1, "not his")),
+    Record.change("tea", 4, "bob", :delete(1)),
+    Record.change("tea", 4, "bob", :rewrite(2, "back again")),
+    Record.change("tea", 4, "bob", :delete(3)),
+    Record.change("films", 1, "ann", :delete(1)),
+    Record.entry("tea", 4, :revision(3)),
+    Record.entry("tea", 4, :revision(4)),
+  )
+  var rooms = replayed(good_log())
+  expect not rooms.replay(bytes.encode(record))
+}
+
+test "bytes that aren't one whole record are refused" {
+  whole = bytes.encode(Record.change("tea", 1, "ann", :post("hi")))
+  var rooms = Rooms.new()
+  expect not rooms.replay(whole[..each(0..whole.size)])
+  expect not rooms.replay(whole + [0])
+  expect rooms.replay(whole)
+}
