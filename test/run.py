@@ -1,5 +1,5 @@
 #!/usr/bin/env python3
-"""Checks the built server for what a simulation can't show: real sockets, signals and sizes.
+"""Checks the built server for what a simulation can't show: real sockets, signals, sizes and memory.
 
 The test runner starts this in an empty folder, and sets PROGRAM and PORT.
 """
@@ -19,19 +19,19 @@ def token(member):
     return f"{member}-0123456789abcdef"
 
 
-def launch(port):
+def launch(port, data="data", **settings):
     tokens = ",".join(f"{member}:{token(member)}" for member in MEMBERS)
     with open("server.log", "a") as log:
         return subprocess.Popen(
-            [os.environ["PROGRAM"], "--listen", f"127.0.0.1:{port}"],
-            env={**os.environ, "TOKENS": tokens},
+            [os.environ["PROGRAM"], "--listen", f"127.0.0.1:{port}", "--data", data],
+            env={**os.environ, "TOKENS": tokens, **settings},
             stdout=subprocess.PIPE,
             stderr=log,
         )
 
 
-def start():
-    server = launch(PORT)
+def start(**options):
+    server = launch(PORT, **options)
     assert server.stdout.readline().startswith(b"listening on "), open("server.log").read()
     return server
 
@@ -114,9 +114,55 @@ def check_crowds():
     return crowd
 
 
+def fill_memory(text, limit):
+    """Posts until the server is full, and returns how many posts it took."""
+    ann = Client("ann")
+    assert ann.ask("JOIN attic") == "OK 0"
+    posts = 0
+    while not (reply := ann.ask(f"POST attic {text}")).startswith("ERR full "):
+        posts += 1
+        assert reply == f"OK {posts}" and ann.line() == f"POSTED attic {posts} ann {text}"
+        assert posts * len(text) < 0.7 * limit, "nothing was refused at 70% of the limit"
+    assert posts * len(text) > 0.5 * limit, f"it was full after only {posts} posts"
+    return posts
+
+
+def check_full_server(text, posts):
+    ann = Client("ann")
+    assert ann.ask("JOIN attic") == f"OK {posts}"
+    for id in range(1, posts + 1):
+        assert ann.line() == f"POSTED attic {id} ann {text}"
+    assert ann.ask("POST attic refused").startswith("ERR full ")
+    assert ann.ask("EDIT attic 1 refused").startswith("ERR full ")
+
+    # The refusals used up no ids, and deleting makes room again.
+    deletions = posts // 2
+    for id in range(1, deletions + 1):
+        assert ann.ask(f"DELETE attic {id}") == f"OK {posts + id}"
+        assert ann.line() == f"DELETED attic {posts + id} {id}"
+    assert ann.ask("POST attic room again") == f"OK {posts + deletions + 1}"
+
+
+def check_memory_limit():
+    text = "x" * 4000
+    server = start(data="small", STET_MEMORY="32M")
+    try:
+        posts = fill_memory(text, 32 << 20)
+        server.kill()
+        server.wait()
+
+        # With a lower limit it's well past full, so no buffer that's freed can let a post in.
+        server = start(data="small", STET_MEMORY="28M")
+        check_full_server(text, posts)
+    finally:
+        server.kill()
+        server.wait()
+
+
 def main():
     _, max_files = resource.getrlimit(resource.RLIMIT_NOFILE)
     resource.setrlimit(resource.RLIMIT_NOFILE, (min(max_files, 8192), max_files))
+    check_memory_limit()
     server = start()
     try:
         assert launch(PORT + 1).wait(timeout=60) == 3, "a second server opened the same data"
