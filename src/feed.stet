@@ -6,8 +6,15 @@ import ./room { Message, Room }
 // A change as a client sees it, with its message as that is now.
 pub data Change { id: Int, message_id: Int, message: Message }
 
+// Whether it's about the right message, and shows what the room holds for that message now.
+pub spec fn Change.is_in(self, room: Room) -> Bool {
+  1 <= @message_id <= @id <= room.entries.size
+    and room.entries[@message_id - 1] == :message(@message)
+    and (@message_id == @id or room.entries[@id - 1] == :revision(@message_id))
+}
+
 pub type Feed {
-  seen: Size,
+  pub readonly seen: Size,
   resumed_from: ProofOnly<Size>,
   given: ProofOnly<List<Int>> = proof_only([]),  // The id of each change that `next` has returned.
 }
@@ -30,13 +37,7 @@ pub fn Feed.next(edit self, room: Room) -> Change? {
   claim @resumed_from == old @resumed_from
   claim (result is none) == (old @seen >= room.entries.size)
   claim @given == if result is some(change) { old @given + [change.id] } else { old @given }
-
-  // It's about the right message, and shows what the room holds for that message now.
-  claim if result is some(change) {
-    room.entries[change.message_id - 1] == :message(change.message)
-      and (change.message_id == change.id
-        or room.entries[change.id - 1] == :revision(change.message_id))
-  }
+  claim if result is some(change) { change.is_in(room) }
 
   // A client never hears of an edit or a deletion before the post.
   claim if result is some(change) { change.message_id <= change.id }

@@ -22,17 +22,52 @@ type Record =
 Record is Bytes
 
 pub type Rooms { by_name: Map<Text, Room> = Map() }
+  // Nothing makes a room forget an id, which would then be used again.
+  claim every method {
+    every kept: Text {
+      @room(kept).entries.size >= (old self).room(kept).entries.size
+    }
+  }
 
 pub fn Rooms.new() -> Rooms { Rooms {} }
 
-fn Rooms.room(self, name: Str) -> read Room { @by_name.get(name) else empty_room }
+fn Rooms.room(self, name: Str) -> read Room {
+  claim if @by_name.get(name) is some(found) { result == found } else { result.entries.size == 0 }
+
+  @by_name.get(name) else empty_room
+}
 
 // Takes a member's action, and returns the id of the change. A crash can still undo it, so nobody
 // may hear of it until `wait_until_saved` has returned true.
 pub fn Rooms.commit(edit self, name: Str, member: Str, action: Action) -> Int fails Refusal {
-  // A change is made only once the log has taken it.
-  claim before Room.apply(_, _, _) { wal.write returned _ }
+  // The action is taken in the room named, as the member named, and no other room changes.
+  spec before = (old self).room(name)
+  claim if succeeds {
+    before.allows(member, action) and result == before.entries.size + 1
+  }
+
+  claim if succeeds { @room(name).entries == before.entries_after(member, action) }
+  claim every other: Text { other == name or @room(other) == (old self).room(other) }
   claim if fails { identical(self, old self) }
+
+  // What the room allows is only refused for want of disk or memory, and a deletion needs no
+  // memory.
+  claim if fails and before.allows(member, action) {
+    if fails Refusal.full {
+      action is not :delete(_) and config.has_memory_for_growth returned false
+    } else {
+      fails Refusal.not_saved and wal.write failed _
+    }
+  }
+
+  // A change is made only once the log has taken it, and the log takes nothing else.
+  claim before Room.apply(_, _, _) { wal.write returned _ }
+  claim before wal.write(record) {
+    bytes.spells(record, Record.change(name, before.entries.size + 1, member, action))
+  }
+
+  claim wal.write.calls.size <= 1
+  claim succeeds == (wal.write returned _)
 
   @room(name).check(member, action)
   if action is not :delete(_) and not config.has_memory_for_growth() { fail Refusal.full }
@@ -50,13 +85,29 @@ fn Rooms.apply(edit self, name: Str, member: Str, action: Action) -> Int fails R
   @by_name.get_or_insert(name, Room.new()).apply(member, action)
 }
 
-pub fn Rooms.last_id(self, name: Str) -> Size { @room(name).last_id() }
+pub fn Rooms.last_id(self, name: Str) -> Size {
+  claim result == @room(name).entries.size
+
+  @room(name).last_id()
+}
 
 pub fn Rooms.resume(self, name: Str, seen: Size) -> Feed fails Refusal {
+  claim succeeds == (seen <= @room(name).entries.size)
+  claim if succeeds { result.seen == seen }
+
   feed.resume(@room(name), seen)
 }
 
-pub fn Rooms.next_change(self, name: Str, edit place: Feed) -> Change? { place.next(@room(name)) }
+pub fn Rooms.next_change(self, name: Str, edit place: Feed) -> Change? {
+  claim (result is none) == (old place.seen >= @room(name).entries.size)
+  claim if result is some(change) {
+    place.seen == old place.seen + 1 and change.id == place.seen and change.is_in(@room(name))
+  } else {
+    place.seen == old place.seen
+  }
+
+  place.next(@room(name))
+}
 
 // ## The log
 

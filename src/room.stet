@@ -44,16 +44,8 @@ pub fn Room.check(self, member: Str, action: Action) fails Refusal {
 
 // Takes the action, and returns the id of the change.
 pub fn Room.apply(edit self, member: Str, action: Action) -> Int fails Refusal {
-  // Anyone may post, and a message's author may edit or delete it until it's deleted.
-  claim succeeds == match action {
-    :post(_) => true
-    :rewrite(id, _) | :delete(id) => {
-      (old self).message(id) is some(message)
-        and message.author == member
-        and message.text is not none
-    }
-  }
-
+  claim succeeds == (old self).allows(member, action)
+  claim if succeeds { @entries == (old self).entries_after(member, action) }
   claim if fails { identical(self, old self) }
 
   // A change takes the next id, and does just what was asked.
@@ -110,4 +102,27 @@ spec fn Room.holds(self, id: Int, author: Str, text: Text?) -> Bool {
     and @entries[id - 1] is :message(message)
     and message.author == author
     and message.text == text
+}
+
+// Anyone may post, and a message's author may edit or delete it until it's deleted.
+pub spec fn Room.allows(self, member: Str, action: Action) -> Bool {
+  match action {
+    :post(_) => true
+    :rewrite(id, _) | :delete(id) => {
+      @message(id) is some(message) and message.author == member and message.text is not none
+    }
+  }
+}
+
+// The room's entries once the action has been taken.
+pub spec fn Room.entries_after(self, member: Str, action: Action) -> [Entry] {
+  require @allows(member, action)
+
+  match action {
+    :post(text) => @entries + [:message(Message { author: member, text })]
+    :rewrite(id, text) =>
+      @entries.with_item_at(id - 1, :message(Message { author: member, text })) + [:revision(id)]
+    :delete(id) => @entries.with_item_at(id - 1, :message(Message { author: member, text: none }))
+      + [:revision(id)]
+  }
 }
