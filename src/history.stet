@@ -9,6 +9,8 @@ import ./feed { Change, Feed }
 import ./refusal { Refusal }
 import ./room { Action, Entry, Room }
 
+part history_proofs
+
 const empty_room = Room.new()
 
 pub shared port History = Rooms { commit, last_id, resume, next_change, dump }
@@ -47,7 +49,7 @@ pub fn Rooms.commit(edit self, name: Str, member: Str, action: Action) -> Int fa
   }
 
   claim if succeeds { @room(name).entries == before.entries_after(member, action) }
-  claim every other: Text { other == name or @room(other) == (old self).room(other) }
+  claim @differs_only_in(old self, name)
   claim if fails { identical(self, old self) }
 
   // What the room allows is only refused for want of disk or memory, and a deletion needs no
@@ -116,9 +118,15 @@ pub fn open_log(folder: Path, edit rooms: Rooms) -> wal.Writer {
   wal.open(folder, "history", record => rooms.replay(record))
 }
 
-// Returns false if the record doesn't follow from the ones before it.
-fn Rooms.replay(edit self, record: [u8]) -> Bool {
-  match bytes.try_decode<Record>(record) else return false {
+// Returns false if the bytes aren't a record that follows from the ones before it.
+fn Rooms.replay(edit self, saved: [u8]) -> Bool {
+  claim if bytes.try_decode<Record>(saved) is some(record) {
+    result == (old self).is_followed_by(record) and (not result or @is_after(old self, record))
+  } else {
+    not result
+  }
+
+  match bytes.try_decode<Record>(saved) else return false {
     :entry(name, id, entry) => {
       edit restored = @by_name.get_or_insert(name, Room.new())
       restored.restore(entry) and restored.last_id() == id
@@ -127,6 +135,30 @@ fn Rooms.replay(edit self, record: [u8]) -> Bool {
       (@apply(name, member, action) catch _ { return false }) == id
     }
   }
+}
+
+// A record has to have its room's next id, and be something that the room allows.
+spec fn Rooms.is_followed_by(self, record: Record) -> Bool {
+  match record {
+    :entry(name, id, entry) => id == @room(name).entries.size + 1 and @room(name).can_hold(entry)
+    :change(name, id, member, action) =>
+      id == @room(name).entries.size + 1 and @room(name).allows(member, action)
+  }
+}
+
+// Whether these rooms are `before` with the record added to its room, and no other difference.
+spec fn Rooms.is_after(self, before: Rooms, record: Record) -> Bool {
+  match record {
+    :entry(name, _, entry) =>
+      @room(name).entries == before.room(name).entries + [entry] and @differs_only_in(before, name)
+    :change(name, _, member, action) => before.room(name).allows(member, action)
+      and @room(name).entries == before.room(name).entries_after(member, action)
+      and @differs_only_in(before, name)
+  }
+}
+
+spec fn Rooms.differs_only_in(self, before: Rooms, name: Str) -> Bool {
+  every other: Text { other == name or @room(other) == before.room(other) }
 }
 
 // Gives `checkpoint` the records that rebuild every room.

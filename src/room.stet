@@ -90,11 +90,17 @@ pub fn Room.apply(edit self, member: Str, action: Action) -> Int fails Refusal {
 
 // Adds an entry from a saved copy of a room. Returns false if it can't come next.
 pub fn Room.restore(edit self, take entry: Entry) -> Bool {
+  claim result == (old self).can_hold(entry)
   claim @entries == if result { old @entries + [entry] } else { old @entries }
 
   if entry is :revision(id) and @message(id) is none { return false }
   @entries.push(entry)
   true
+}
+
+// A revision has to be of a message that the room has.
+pub spec fn Room.can_hold(self, entry: Entry) -> Bool {
+  if entry is :revision(id) { @message(id) is not none } else { true }
 }
 
 spec fn Room.holds(self, id: Int, author: Str, text: Text?) -> Bool {
