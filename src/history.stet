@@ -163,11 +163,39 @@ spec fn Rooms.differs_only_in(self, before: Rooms, name: Str) -> Bool {
 
 // Gives `checkpoint` the records that rebuild every room.
 pub fn Rooms.dump(self, checkpoint: wal.Checkpoint) {
-  for name, saved in @by_name {
-    for index, entry in saved.entries {
+  spec records = @checkpoint_records(@by_name.size)
+  claim if succeeds { wal.Checkpoint.put.calls.size == records.size }
+  claim before wal.Checkpoint.put(_, saved) {
+    records.get(wal.Checkpoint.put.calls.size) is some(record) and bytes.spells(saved, record)
+  }
+
+  for position in 0..@by_name.size {
+    invariant wal.Checkpoint.put.calls.size == @checkpoint_records(position).size
+
+    name = @by_name.key_at(position)
+    spec start = @checkpoint_records(position).size
+    proof later_rooms_come_after(self, position + 1, @by_name.size)
+    for index, entry in @by_name.value_at(position).entries {
+      invariant wal.Checkpoint.put.calls.size == start + index
+
+      prove records[start + index] == Record.entry(name, index + 1, entry)
       checkpoint.put(bytes.encode(Record.entry(name, index + 1, entry)))
     }
   }
+}
+
+// Each entry of the first `count` rooms, in order.
+spec fn Rooms.checkpoint_records(self, count: Int) -> [Record] {
+  require 0 <= count <= @by_name.size
+
+  if count == 0 { return [] }
+  last_room = @by_name.entry_list()[count - 1]
+  @checkpoint_records(count - 1) + room_records(last_room.key, last_room.value)
+}
+
+spec fn room_records(name: Text, saved: Room) -> [Record] {
+  range_list(0, saved.entries.size)
+    .map(index => Record.entry(name, index + 1, saved.entries[index]))
 }
 
 // Syncs the log and makes its checkpoints until it's canceled, and then closes it.

@@ -24,3 +24,44 @@ pub fn replay_repeats_commit(
   is_accepted = rebuilt.replay(bytes.encode(Record.change(name, id, member, action)))
   proof_only(is_accepted and rebuilt.has_same_history(live))
 }
+
+proof fn later_rooms_come_after(rooms: Rooms, some_rooms: Int, more_rooms: Int) {
+  require 0 <= some_rooms <= more_rooms <= rooms.by_name.size
+  claim rooms.checkpoint_records(some_rooms).is_prefix_of(rooms.checkpoint_records(more_rooms))
+}
+
+// Replaying the records that `dump` puts, in order, accepts them all and rebuilds every room.
+pub fn replay_restores_checkpoint(live: Rooms, log: [List<u8>]) -> ProofOnly<Bool> {
+  spec records = live.checkpoint_records(live.by_name.size)
+  proved require log.size == records.size
+  proved require every at in 0..log.size { bytes.spells(log[at], records[at]) }
+  claim result
+
+  var rebuilt = Rooms.new(), at = 0
+  for position in 0..live.by_name.size {
+    invariant at == live.checkpoint_records(position).size
+    invariant every name: Text {
+      if live.by_name.position(name) is some(found) and found < position {
+        rebuilt.room(name) == live.room(name)
+      } else {
+        rebuilt.room(name).entries.size == 0
+      }
+    }
+
+    spec name = live.by_name.key_at(position)
+    spec before = rebuilt
+    entries = live.by_name.value_at(position).entries
+    proof later_rooms_come_after(live, position + 1, live.by_name.size)
+    for index in 0..entries.size {
+      invariant at == live.checkpoint_records(position).size + index
+      invariant rebuilt.room(name).entries == entries[..index]
+      invariant rebuilt.differs_only_in(before, name)
+
+      prove records[at] == Record.entry(name, index + 1, entries[index])
+      if not rebuilt.replay(log[at]) { return proof_only(false) }
+      at += 1
+    }
+  }
+
+  proof_only(at == log.size and rebuilt.has_same_history(live))
+}
