@@ -4,6 +4,8 @@ import ./lines { Line }
 import ./refusal { Refusal }
 import ./room { Action }
 
+part grammar
+
 pub const max_room_name_size = 64
 
 pub type Command =
@@ -20,12 +22,24 @@ fn is_control(char: Char) -> Bool {
   Int(char) is 0..=8 | 0x0a..=0x1f | 0x7f..=0x9f | 0x2028 | 0x2029
 }
 
+fn has_control(text: Str) -> Bool {
+  claim result == not is_printable(text)
+
+  for char in text.chars {
+    if is_control(char) { return true }
+  }
+
+  false
+}
+
 // A name is one field of the lines that other members get.
 pub fn is_member_name(name: Str) -> Bool {
   not name.is_empty() and not name.chars.any(char => char.is_space() or is_control(char))
 }
 
 fn is_room_name(name: Str) -> Bool {
+  claim result == is_room(name)
+
   1 <= name.size <= max_room_name_size
     and name.bytes.all(byte => byte is 'a'..='z' | '0'..='9' | '-' | '_')
 }
@@ -46,10 +60,25 @@ pub fn parse(line: Line) -> Command fails Refusal {
     }
   }
 
+  // It's accepted if, and only if, it spells a command, and then that's the only one that it
+  // spells.
+  claim if succeeds {
+    line is :whole(sent) and is_printable(sent) and spells(sent, result)
+  }
+
+  claim if line is :whole(sent) and is_printable(sent) {
+    every meant: Command {
+      if spells(sent, meant) { succeeds and result == meant }
+    }
+  }
+
+  // An error names something that's really wrong with the line.
+  claim if line is :whole(sent) and fails problem { has_problem(sent, problem) }
+
   :whole(bytes) = line else fail Refusal.too_long
   text = bytes.utf8() else fail Refusal.not_utf8
   if text.is_empty() { fail Refusal.empty_line }
-  if text.chars.any(is_control) { fail Refusal.control_char }
+  if has_control(text) { fail Refusal.control_char }
 
   (verb, rest) = text.cut(' ')
   var arguments = Arguments { rest }

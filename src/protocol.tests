@@ -31,6 +31,12 @@ test "JOIN takes a room, and may take an id" {
   expect parse_text("JOIN tea 1 2") fails :extra_argument
 }
 
+test "an id may have leading zeros, and is refused if it's over 2^56" {
+  expect parse_text("DELETE tea 007") == :act("tea", :delete(7))
+  expect parse_text("JOIN tea {1 << 56}") == :join("tea", 1 << 56)
+  expect parse_text("JOIN tea {(1 << 56) + 1}") fails :bad_id
+}
+
 test "a room's name has one spelling, and at most 64 bytes" {
   expect parse_text("LEAVE {"a".repeat(64)}") == :leave("a".repeat(64))
   expect parse_text("LEAVE {each("a".repeat(65), "Tea", "thé", "#tea")}") fails :bad_room

@@ -1,0 +1,89 @@
+// The protocol as README.md gives it, for claims. It shares no code or constant with the parser, so
+// that a slip in either one fails a proof.
+part of protocol
+
+// UTF-8, with no control character other than tab, and no line or paragraph separator.
+spec fn is_printable(sent: [u8]) -> Bool {
+  is_utf8(sent) and every code in utf8_chars(sent) {
+    code == '\t' or 0x20 <= code < 0x7f or (code >= 0xa0 and code != 0x2028 and code != 0x2029)
+  }
+}
+
+spec fn is_room(word: [u8]) -> Bool {
+  1 <= word.size <= 64 and every byte in word {
+    'a' <= byte <= 'z' or '0' <= byte <= '9' or byte == '-' or byte == '_'
+  }
+}
+
+// An id is in decimal digits, and is at most 2^56.
+spec fn id_in(word: [u8]) -> Int? {
+  if word.parse_digits(10) is some(id) and id <= 1 << 56 { id } else { none }
+}
+
+// What follows the first space, if there is one.
+spec fn after_space(part: [u8]?) -> [u8]? {
+  if part is some(bytes) { bytes.cut(' ').1 } else { none }
+}
+
+// What comes before the first space.
+spec fn first_word(part: [u8]?) -> [u8] {
+  if part is some(bytes) { bytes.cut(' ').0 } else { [] }
+}
+
+// Whether `sent` is a way to write the command.
+spec fn spells(sent: [u8], command: Command) -> Bool {
+  verb = first_word(sent)
+  first = after_space(sent)
+  second = after_space(first)
+  third = after_space(second)
+  match command {
+    :hello(token) =>
+      verb == "HELLO" and first_word(first) == token and token.size > 0 and second is none
+    :ping => verb == "PING" and first is none
+    :join(room, seen) => verb == "JOIN"
+      and first_word(first) == room
+      and is_room(room)
+      and if second is none {
+        seen == 0
+      } else {
+        id_in(first_word(second)) == some(seen) and third is none
+      }
+    :leave(room) =>
+      verb == "LEAVE" and first_word(first) == room and is_room(room) and second is none
+    :act(room, action) => first_word(first) == room and is_room(room) and match action {
+      :post(text) => verb == "POST" and second == some(text.bytes) and text.size > 0
+      :rewrite(id, text) => verb == "EDIT"
+        and id_in(first_word(second)) == some(id)
+        and third == some(text.bytes)
+        and text.size > 0
+      :delete(id) => verb == "DELETE" and id_in(first_word(second)) == some(id) and third is none
+    }
+  }
+}
+
+// Whether `problem` is true of a line that isn't too long.
+spec fn has_problem(sent: [u8], problem: Refusal) -> Bool {
+  verb = first_word(sent)
+  first = after_space(sent)
+  second = after_space(first)
+  third = after_space(second)
+  takes_id = verb == "EDIT" or verb == "DELETE" or (verb == "JOIN" and second is not none)
+  takes_room = takes_id or verb == "JOIN" or verb == "LEAVE" or verb == "POST"
+  match problem {
+    :not_utf8 => not is_utf8(sent)
+    :control_char => is_utf8(sent) and not is_printable(sent)
+    :empty_line => sent.size == 0
+    :unknown_command => sent.size > 0 and not (takes_room or verb == "HELLO" or verb == "PING")
+    :missing_token => verb == "HELLO" and first_word(first).size == 0
+    :missing_room => takes_room and first_word(first).size == 0
+    :bad_room => takes_room and first_word(first).size > 0 and not is_room(first_word(first))
+    :missing_id => takes_id and first_word(second).size == 0
+    :bad_id => takes_id and first_word(second).size > 0 and id_in(first_word(second)) is none
+    :missing_text => (verb == "POST" and (second else []).size == 0)
+      or (verb == "EDIT" and (third else []).size == 0)
+    :extra_argument => (verb == "PING" and first is not none)
+      or ((verb == "HELLO" or verb == "LEAVE") and second is not none)
+      or ((verb == "JOIN" or verb == "DELETE") and third is not none)
+    else => false
+  }
+}
