@@ -4,11 +4,18 @@ import ./refusal { Refusal }
 import ./room { Message, Room }
 
 // A change as a client sees it, with its message as that is now.
-pub data Change { id: Int, message_id: Int, message: Message }
+pub type Change {
+  pub readonly id: Int,
+  pub readonly message_id: Int,
+  pub readonly message: Message,
+}
+  // A client never hears of an edit or a deletion before the post.
+  claim 1 <= @message_id <= @id
+  claim @message.is_sendable()
 
 // Whether it's about the right message, and shows what the room holds for that message now.
 pub spec fn Change.is_in(self, room: Room) -> Bool {
-  1 <= @message_id <= @id <= room.entries.size
+  @id <= room.entries.size
     and room.entries[@message_id - 1] == :message(@message)
     and (@message_id == @id or room.entries[@id - 1] == :revision(@message_id))
 }
@@ -38,9 +45,6 @@ pub fn Feed.next(edit self, room: Room) -> Change? {
   claim (result is none) == (old @seen >= room.entries.size)
   claim @given == if result is some(change) { old @given + [change.id] } else { old @given }
   claim if result is some(change) { change.is_in(room) }
-
-  // A client never hears of an edit or a deletion before the post.
-  claim if result is some(change) { change.message_id <= change.id }
 
   if @seen >= room.last_id() { return none }
   id = @seen + 1

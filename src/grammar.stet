@@ -87,3 +87,61 @@ spec fn has_problem(sent: [u8], problem: Refusal) -> Bool {
     else => false
   }
 }
+
+proof fn printable_has_no_line_feed(text: Str) {
+  claim not (is_printable(text) and text.has('\n'))
+
+  if text.find('\n') is some(at) { utf8_chars_cut(text, at) }
+}
+
+// ## The server's lines
+
+pub spec fn is_one_line(output: [u8]) -> Bool {
+  output.size > 0 and output[output.size - 1] == '\n' and not output[..output.size - 1].has('\n')
+}
+
+// Whether a client that splits the line at its spaces finds this change, and nothing else.
+pub spec fn shows(line: [u8], room: Str, change: Change) -> Bool {
+  verb = first_word(line)
+  first = after_space(line)
+  second = after_space(first)
+  third = after_space(second)
+  Change { id, message_id, message } = change
+  first_word(first) == room and first_word(second) == decimal(id) and match message.text {
+    none => verb == "DELETED" and third == some(decimal(message_id))
+    some(text) if id == message_id => verb == "POSTED" and is_signed(third, message.author, text)
+    some(text) => verb == "EDITED"
+      and first_word(third) == decimal(message_id)
+      and is_signed(after_space(third), message.author, text)
+  }
+}
+
+spec fn is_signed(part: [u8]?, author: Str, text: Str) -> Bool {
+  first_word(part) == author and after_space(part) == some(text.bytes)
+}
+
+// The bytes that a client is sent for a change.
+pub spec fn line_for(room: Str, change: Change) -> [u8] {
+  place = room.bytes + " ".bytes + decimal(change.id) + " ".bytes
+  target = decimal(change.message_id)
+  text = change.message.text else return "DELETED ".bytes + place + target + "\n".bytes
+  signed = change.message.author.bytes + " ".bytes + text.bytes + "\n".bytes
+  if change.id == change.message_id {
+    "POSTED ".bytes + place + signed
+  } else {
+    "EDITED ".bytes + place + target + " ".bytes + signed
+  }
+}
+
+// No name or text can add a line, or pass for an id or an author, and a tombstone ends with its
+// ids.
+pub proof fn each_change_is_one_line(room: Str, change: Change) {
+  require is_field(room)
+
+  spec line = line_for(room, change)
+  claim is_one_line(line)
+  claim shows(line[..line.size - 1], room, change)
+
+  number_reads_back(change.id, 0)
+  number_reads_back(change.message_id, 0)
+}

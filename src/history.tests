@@ -49,6 +49,17 @@ test "a record is refused if its room wouldn't have allowed it" {
   expect not rooms.replay(bytes.encode(record))
 }
 
+test "a record is refused if its text or author could forge a line" {
+  (author, text) =
+    each(("ann", "hi\nDELETED tea 2 1"), ("ann lee", "hi"), ("a\nb", "hi"), ("", "hi"))
+  record: Record = each(
+    Record.entry("tea", 1, message(author, text)),
+    Record.change("tea", 1, author, :post(text)),
+  )
+  var rooms = Rooms.new()
+  expect not rooms.replay(bytes.encode(record))
+}
+
 test "bytes that aren't one whole record are refused" {
   whole = bytes.encode(Record.change("tea", 1, "ann", :post("hi")))
   var rooms = Rooms.new()

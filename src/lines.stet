@@ -5,6 +5,11 @@ pub const max_line_size = 4_096
 
 const max_kept = max_line_size + 1  // The last byte may be the CR of a CR LF.
 
+// Whether this can be one field of a line, without passing for two or ending the line.
+pub fn is_field(word: Str) -> Bool {
+  not word.is_empty() and not word.has(' ') and not word.has('\n')
+}
+
 pub type Line = whole(List<u8>) | too_long
 
 pub type Splitter {

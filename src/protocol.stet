@@ -1,6 +1,6 @@
 // The lines that clients send, and those that they get back. README.md describes them.
 import ./feed { Change }
-import ./lines { Line }
+import ./lines { Line, is_field }
 import ./refusal { Refusal }
 import ./room { Action }
 
@@ -24,6 +24,7 @@ fn is_control(char: Char) -> Bool {
 
 fn has_control(text: Str) -> Bool {
   claim result == not is_printable(text)
+  claim result or not text.has('\n') by { printable_has_no_line_feed(text) }
 
   for char in text.chars {
     if is_control(char) { return true }
@@ -34,7 +35,7 @@ fn has_control(text: Str) -> Bool {
 
 // A name is one field of the lines that other members get.
 pub fn is_member_name(name: Str) -> Bool {
-  not name.is_empty() and not name.chars.any(char => char.is_space() or is_control(char))
+  is_field(name) and not name.chars.any(char => char.is_space() or is_control(char))
 }
 
 fn is_room_name(name: Str) -> Bool {
@@ -71,6 +72,10 @@ pub fn parse(line: Line) -> Command fails Refusal {
       if spells(sent, meant) { succeeds and result == meant }
     }
   }
+
+  // A room's name and a text can be put in the lines that clients are sent.
+  claim if succeeds and result is :join(room, _) { is_field(room) }
+  claim if succeeds and result is :act(_, :post(said) | :rewrite(_, said)) { not said.has('\n') }
 
   // An error names something that's really wrong with the line.
   claim if line is :whole(sent) and fails problem { has_problem(sent, problem) }
@@ -128,6 +133,9 @@ fn Arguments.text(edit self) -> Text {
 // ## Writing
 
 pub fn change_line(room_name: Str, change: Change) -> Text {
+  proved require is_field(room_name)
+  claim result == line_for(room_name, change)
+
   Change { id, message_id, message } = change
   text = message.text else return "DELETED {room_name} {id} {message_id}\n"
   if id == message_id {
@@ -137,4 +145,8 @@ pub fn change_line(room_name: Str, change: Change) -> Text {
   }
 }
 
-pub fn refusal_line(reason: Refusal) -> Text { "ERR {reason.name} {reason.explanation}\n" }
+pub fn refusal_line(reason: Refusal) -> Text {
+  claim is_one_line(result) and result.starts_with("ERR ".bytes + reason.name.bytes + " ".bytes)
+
+  "ERR {reason.name} {reason.explanation}\n"
+}

@@ -1,11 +1,19 @@
 // One room's history. Every post, edit and deletion is a change, and takes the next id, from 1 up.
 // A message's id is that of its post. Only a message's latest text is kept.
+import ./lines { is_field }
 import ./refusal { Refusal }
 
 pub type Action = post(text: Text) | rewrite(message_id: Int, text: Text) | delete(message_id: Int)
 
 // A deleted message has no text.
 pub data Message { author: Text, text: Text? }
+
+// Whether a message can be sent without breaking its line, and so forging another.
+pub fn fits_one_line(author: Str, text: Str) -> Bool { is_field(author) and not text.has('\n') }
+
+pub fn Message.is_sendable(self) -> Bool {
+  if @text is some(text) { fits_one_line(@author, text) } else { true }
+}
 
 // What's kept of a change. A revision is an edit or a deletion.
 pub type Entry = message(Message) | revision(message_id: Int)
@@ -15,6 +23,10 @@ pub type Room { pub readonly entries: List<Entry> = [] }
   // A revision is always of an earlier message.
   claim every index, entry in @entries {
     if entry is :revision(id) { 1 <= id <= index and @entries[id - 1] is :message(_) }
+  }
+
+  claim every entry in @entries {
+    if entry is :message(message) { message.is_sendable() }
   }
 
 pub fn Room.new() -> Room { Room {} }
@@ -39,6 +51,11 @@ pub fn Room.check(self, member: Str, action: Action) fails Refusal {
       if message.author != member { fail Refusal.not_author }
       if message.text is none { fail Refusal.deleted }
     }
+  }
+
+  // No client can get this far with such a text or name, but a damaged log could.
+  if action is :post(text) | :rewrite(_, text) and not fits_one_line(member, text) {
+    fail Refusal.control_char
   }
 }
 
@@ -93,14 +110,17 @@ pub fn Room.restore(edit self, take entry: Entry) -> Bool {
   claim result == (old self).can_hold(entry)
   claim @entries == if result { old @entries + [entry] } else { old @entries }
 
+  if entry is :message(message) and not message.is_sendable() { return false }
   if entry is :revision(id) and @message(id) is none { return false }
   @entries.push(entry)
   true
 }
 
-// A revision has to be of a message that the room has.
 pub spec fn Room.can_hold(self, entry: Entry) -> Bool {
-  if entry is :revision(id) { @message(id) is not none } else { true }
+  match entry {
+    :message(message) => message.is_sendable()
+    :revision(id) => @message(id) is not none
+  }
 }
 
 spec fn Room.holds(self, id: Int, author: Str, text: Text?) -> Bool {
@@ -113,11 +133,14 @@ spec fn Room.holds(self, id: Int, author: Str, text: Text?) -> Bool {
 // Anyone may post, and a message's author may edit or delete it until it's deleted.
 pub spec fn Room.allows(self, member: Str, action: Action) -> Bool {
   match action {
-    :post(_) => true
-    :rewrite(id, _) | :delete(id) => {
-      @message(id) is some(message) and message.author == member and message.text is not none
-    }
+    :post(text) => fits_one_line(member, text)
+    :rewrite(id, text) => @has_live_message(id, member) and fits_one_line(member, text)
+    :delete(id) => @has_live_message(id, member)
   }
+}
+
+spec fn Room.has_live_message(self, id: Int, author: Str) -> Bool {
+  @message(id) is some(message) and message.author == author and message.text is not none
 }
 
 // The room's entries once the action has been taken.

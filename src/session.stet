@@ -5,7 +5,7 @@ import server/auth_throttle
 import server/config { Tokens }
 import ./feed { Feed }
 import ./history { History }
-import ./lines { Line, Splitter }
+import ./lines { Line, Splitter, is_field }
 import ./protocol { Command }
 import ./refusal { Refusal }
 
@@ -14,6 +14,7 @@ pub const max_rooms = 256
 const batch_size = 16 << 10  // About how many bytes of changes are taken at a time.
 
 type Subscription { room: Text, feed: Feed }
+  claim is_field(@room)
 
 pub type Session {
   number: Int,         // Tells connections apart in the log.
@@ -72,6 +73,8 @@ fn Session.answer(edit self, line: Line, tokens: Tokens) {
 }
 
 fn Session.run(edit self, command: Command, tokens: Tokens) -> Text fails Refusal {
+  proved require if command is :join(room, _) { is_field(room) }
+
   member = @member else {
     :hello(token) = command else fail Refusal.not_signed_in
     return "OK {@sign_in(token, tokens)}"
@@ -101,6 +104,8 @@ fn Session.find_room(self, room: Str) -> Size? {
 }
 
 fn Session.join(edit self, room: Str, seen: Size) {
+  proved require is_field(room)
+
   // A second feed would repeat the room's changes.
   if @find_room(room) is not none { fail Refusal.already_joined }
   if @subscriptions.size >= max_rooms { fail Refusal.too_many_rooms }
