@@ -25,11 +25,29 @@ pub type Session {
   replies: Text = "",
   pub readonly is_ending: Bool = false,  // No more commands are taken.
 }
+  // A connection has one feed for a room, since a second would repeat its changes.
+  claim every index, subscription in @subscriptions {
+    every earlier in @subscriptions[..index] { earlier.room != subscription.room }
+  }
+
+  // It only becomes a member by that member's token, and is then that member for good.
+  claim every method {
+    @member == old @member
+      or (old @member is none
+        and any auth_throttle.verify_token_text returned :valid(owner) { @member == owner })
+  }
 
 pub fn Session.new(number: Int, socket: net.ConnId) -> Session { Session { number, socket } }
 
 // Runs each line that these bytes complete.
 pub fn Session.receive(edit self, bytes: [u8], tokens: Tokens) {
+  // Only whole lines are run, and each of them once.
+  claim before Session.answer(_, line, _) {
+    last Splitter.push returned some(ended) and ended == line
+  }
+
+  claim if succeeds and not @is_ending { Session.answer.calls.size == bytes.count_of('\n') }
+
   for byte in bytes {
     if @is_ending { return }
     if @splitter.push(byte) is some(line) { @answer(line, tokens) }
@@ -47,6 +65,20 @@ pub fn Session.has_many_replies(self) -> Bool { @replies.size >= batch_size }
 
 // Returns the next lines to send, or "" if there are none for now.
 pub fn Session.take_output(edit self) -> Text {
+  // Every reply, and every change that's taken from a feed, is in the output once and in order.
+  claim if succeeds {
+    result == old @replies + lines_for(History.next_change.calls)
+  }
+
+  claim @replies == ""
+
+  // It's only empty once each of the client's rooms has run dry.
+  claim if succeeds and result == "" {
+    every subscription in old @subscriptions {
+      History.next_change(subscription.room) returned none
+    }
+  }
+
   var output = replace(edit @replies, "")
   for index in 0..@subscriptions.size {
     @subscriptions[index].add_changes(edit output)
@@ -61,19 +93,60 @@ pub fn Session.take_output(edit self) -> Text {
 }
 
 fn Subscription.add_changes(edit self, edit output: Text) {
+  claim if succeeds { output == old output + lines_for(History.next_change.calls) }
+  claim before History.next_change(room, _) { room == old @room }
+  claim @room == old @room
+  claim if succeeds {
+    output.size >= batch_size or History.next_change(@room) returned none
+  }
+
   while output.size < batch_size {
     change = History.next_change(@room, edit @feed) else return
     output.add(protocol.change_line(@room, change))
   }
 }
 
+spec fn lines_for(calls: [CallOf<History.next_change>]) -> [u8] {
+  calls.flat_map(call => if call.result is some(some(change)) {
+    protocol.line_for(call.args.name, change)
+  } else {
+    []
+  })
+}
+
 fn Session.answer(edit self, line: Line, tokens: Tokens) {
+  claim before Session.run(_, command, _) {
+    any protocol.parse(read_line) returned parsed { read_line == line and parsed == command }
+  }
+
+  // A line gets one reply, after those before it.
+  claim @replies.starts_with(old @replies)
+    and protocol.is_one_line(@replies.bytes[old @replies.size..])
+
   reply = @run(protocol.parse(line), tokens) catch reason { return @refuse(reason) }
   @replies.add("{reply}\n")
 }
 
 fn Session.run(edit self, command: Command, tokens: Tokens) -> Text fails Refusal {
   proved require if command is :join(room, _) { is_field(room) }
+
+  // The only change that's made is the one asked for, once, as the member who signed in.
+  claim before History.commit(room, author, action) {
+    command == :act(room, action)
+      and old @member == author
+      and (old self).find_room(room) is not none
+  }
+
+  claim History.commit.calls.size <= 1
+  claim before History.resume(room, seen) { command == :join(room, seen) }
+
+  // In a room that the member has joined, it's always tried, and the reply has its id.
+  claim if old @member is not none
+      and command is :act(room, _)
+      and (old self).find_room(room) is not none {
+    History.commit called
+      and (fails or any History.commit returned id { result == "OK ".bytes + signed_decimal(id) })
+  }
 
   member = @member else {
     :hello(token) = command else fail Refusal.not_signed_in
@@ -106,7 +179,15 @@ fn Session.find_room(self, room: Str) -> Size? {
 fn Session.join(edit self, room: Str, seen: Size) {
   proved require is_field(room)
 
-  // A second feed would repeat the room's changes.
+  // The feed is this room's, and starts at the id that the client named.
+  claim if succeeds {
+    any History.resume(name, after) returned feed {
+      name == room
+        and after == seen
+        and @subscriptions == old @subscriptions + [Subscription { room, feed }]
+    }
+  }
+
   if @find_room(room) is not none { fail Refusal.already_joined }
   if @subscriptions.size >= max_rooms { fail Refusal.too_many_rooms }
 
@@ -119,6 +200,9 @@ fn Session.join(edit self, room: Str, seen: Size) {
 }
 
 fn Session.sign_in(edit self, token: Str, tokens: Tokens) -> Text {
+  proved require @member is none
+  claim before auth_throttle.verify_token_text(_, sent, _) { sent == token }
+
   name = match auth_throttle.verify_token_text(@socket, token, tokens) {
     :valid(owner) => owner
     :invalid => fail Refusal.bad_token
