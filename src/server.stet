@@ -34,6 +34,10 @@ pub fn run(listener: net.ConnId, tokens: Tokens, max_clients: u16 = 2_048) {
     after History.commit(_, _, _) returned _ { wal.wait_synced returned true }
   }
 
+  // There's no way round that wait, or round the claims on a session's commands.
+  claim never uses Conns.send except [Client.send_output, Server.dismiss]
+  claim never uses History.commit except [Session.run]
+
   limits = conns.Limits {
     max_unsent_bytes: 32 << 10,
     max_connections: Int(max_clients) + 64,  // A newcomer is accepted before room is made for it.
@@ -122,6 +126,30 @@ fn Server.send_output(edit self) {
 
 // Fills the socket's buffer, and closes a finished session once it's owed nothing more.
 fn Client.send_output(edit self, edit sockets: Conns<Int>, number: Int) {
+  // A batch goes whole to this client's socket, and the next isn't taken until it's been queued.
+  claim before Conns<Int>.send(_, key, bytes) {
+    key == number
+      and if Session.take_output called {
+        last Session.take_output returned batch and bytes == batch
+      } else {
+        bytes == old @held
+      }
+  }
+
+  claim before Session.take_output(_) {
+    (old @held == "" or Conns<Int>.send returned :queued)
+      and after Session.take_output(_) returned _ { Conns<Int>.send returned :queued }
+  }
+
+  // One that doesn't fit is kept for later, and one that was queued isn't sent again.
+  claim if succeeds and last Conns<Int>.send returned :full {
+    any Conns<Int>.send(_, _, bytes) returned :full { bytes == @held }
+  }
+
+  claim before Conns<Int>.send(_, _, _) {
+    after Conns<Int>.send(_, _, _) returned _ { Session.take_output called }
+  }
+
   while not @is_blocked {
     if @held.is_empty() { @held = @session.take_output() }
     if @held.is_empty() {
