@@ -93,6 +93,39 @@ test "a connection can't change its member, and tokens aren't logged" {
   })
 }
 
+test "a token that's nearly right gets the same refusal as any other" {
+  right = token("ann")
+  wrong: Text =
+    each("{right}0", "{right.first_bytes(right.size - 1)}", right.upper_ascii(), "z".repeat(20))
+  with_server(() => {
+    expect send("stranger", "HELLO {wrong}\n") == refused(:bad_token)
+  })
+}
+
+test "no token is logged, saved or sent back, and no message is logged, even from a refused line" {
+  with_server(() => {
+    since = checkpoint()
+    secret = token("ann")
+    for index, line in ["HELLO ann {secret}", "HELLO {secret}0", "hello {secret}", secret] {
+      reply = send("stranger {index}", "{line}\n")
+      expect reply.starts_with("ERR ") and not reply.contains(secret)
+    }
+
+    enter("ann")
+    expect not send("ann", "HELLO {secret}\n").contains(secret)
+    _ = send(
+      "ann",
+      "POST tea gossip\nEDIT tea 1 more gossip\nEDIT tea 9 gossip\nPOST chess gossip\n",
+    )
+    set_disk_fault(:full)
+    expect send("ann", "POST tea gossip\n") == refused(:not_saved)
+
+    expect since.was_logged("refused a line")
+    expect not since.was_logged(secret) and not since.was_logged("gossip")
+    expect count_files_containing(secret) == 0
+  })
+}
+
 test "the server won't start with a name that could pass for two fields" {
   with_server(() => {
     send_sigterm()

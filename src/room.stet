@@ -130,6 +130,38 @@ spec fn Room.holds(self, id: Int, author: Str, text: Text?) -> Bool {
     and message.text == text
 }
 
+// Take two rooms that differ only in one message's text. An edit or a deletion of that message has
+// the same outcome in both, and leaves them the same, so no later reply can depend on the old text.
+// Nothing calls this function.
+pub fn old_text_leaves_no_trace(
+  edit one: Room,
+  edit other: Room,
+  member: Str,
+  id: Int,
+  action: Action,
+) -> ProofOnly<Bool> {
+  proved require action is :rewrite(target, _) | :delete(target) and target == id
+  proved require one.differs_only_in_text(other, id)
+  claim result
+
+  outcome = one.outcome_of(member, action)
+  other_outcome = other.outcome_of(member, action)
+  proof_only(outcome == other_outcome and (outcome is :refused(_) or identical(one, other)))
+}
+
+type Outcome = done(id: Int) | refused(Refusal)
+
+fn Room.outcome_of(edit self, member: Str, action: Action) -> Outcome {
+  :done(@apply(member, action) catch reason { return :refused(reason) })
+}
+
+spec fn Room.differs_only_in_text(self, other: Room, id: Int) -> Bool {
+  @message(id) is some(message)
+    and @has_live_message(id, message.author)
+    and other.has_live_message(id, message.author)
+    and other.entries == @entries.with_item_at(id - 1, other.entries[id - 1])
+}
+
 // Anyone may post, and a message's author may edit or delete it until it's deleted.
 pub spec fn Room.allows(self, member: Str, action: Action) -> Bool {
   match action {
