@@ -329,6 +329,21 @@ test "every room keeps its history and its own ids, through the log and then a c
   })
 }
 
+test "a message stays with its author's name when the tokens change" {
+  with_server(() => {
+    enter("ann")
+    _ = send("ann", "POST tea mine\n")
+
+    // Ann gets a new token, her old one goes to a new member, and bob is no longer one.
+    start(["TOKENS=ann:{token("new")},dee:{token("ann")}"])
+    expect send("bob", "HELLO {token("bob")}\n") == refused(:bad_token)
+    expect send("dee", "HELLO {token("ann")}\nJOIN tea 1\nDELETE tea 1\n")
+      == "OK dee\nOK 1\n{refused(:not_author)}"
+    expect send("ann again", "HELLO {token("new")}\nJOIN tea 1\nDELETE tea 1\n")
+      == "OK ann\nOK 1\nOK 2\nDELETED tea 2 1\n"
+  })
+}
+
 test "a full disk refuses a change without using up an id, and reading goes on" {
   with_server(() => {
     enter("ann")

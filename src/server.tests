@@ -126,6 +126,31 @@ test "a crowd of strangers can't keep a member out, or push one out" {
   })
 }
 
+test "a server that's full of members turns the newcomer away" {
+  with_server(() => {
+    var members = List<Peer>()
+    for index in 0..40 { members.push(sign_in(["ann", "bob"][index % 2])) }
+
+    var newcomer = connect()
+    expect newcomer.next_line() fails _
+    for edit member in members { expect member.is_connected() }
+  })
+}
+
+test "a public address that guesses is cut off, which doesn't lock a member out" {
+  with_server(() => {
+    fake_net.at(fake_net.nth_address(1))
+    for guess in 1..=31 {
+      var stranger = connect()
+      stranger.socket.add("HELLO guess-{guess}\n")
+      code = if guess <= 30 { "bad_token" } else { "too_many_tries" }
+      expect stranger.next_line() is some(reply) and reply.starts_with("ERR {code} ")
+    }
+
+    _ = sign_in("ann")
+  })
+}
+
 // ## Resuming on a flaky network
 
 // What a client has made of the lines that it got. Each text is a number that rises with time.
