@@ -148,6 +148,18 @@ fn Session.run(edit self, command: Command, tokens: Tokens) -> Text fails Refusa
       and (fails or any History.commit returned id { result == "OK ".bytes + signed_decimal(id) })
   }
 
+  // Only a JOIN or a LEAVE changes the feeds, and only its own room's. A refusal changes nothing.
+  claim match command {
+    :join(_, _) if succeeds => (old @subscriptions).is_prefix_of(@subscriptions)
+    :leave(room) if succeeds =>
+      @subscriptions == (old @subscriptions).filter(kept => kept.room != room)
+    else => @subscriptions == old @subscriptions
+  }
+
+  claim if fails { @member == old @member and History.commit never returned _ }
+  claim @replies == old @replies
+  claim if succeeds { result.starts_with("OK") and not result.has('\n') }
+
   member = @member else {
     :hello(token) = command else fail Refusal.not_signed_in
     return "OK {@sign_in(token, tokens)}"
