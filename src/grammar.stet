@@ -88,12 +88,6 @@ spec fn has_problem(sent: [u8], problem: Refusal) -> Bool {
   }
 }
 
-proof fn printable_has_no_line_feed(text: Str) {
-  claim not (is_printable(text) and text.has('\n'))
-
-  if text.find('\n') is some(at) { utf8_chars_cut(text, at) }
-}
-
 // ## The server's lines
 
 pub spec fn is_one_line(output: [u8]) -> Bool {

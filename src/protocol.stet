@@ -24,7 +24,7 @@ fn is_control(char: Char) -> Bool {
 
 fn has_control(text: Str) -> Bool {
   claim result == not is_printable(text)
-  claim result or not text.has('\n') by { printable_has_no_line_feed(text) }
+  claim result or not text.has('\n')
 
   for char in text.chars {
     if is_control(char) { return true }
