@@ -52,8 +52,8 @@ pub fn Rooms.commit(edit self, name: Str, member: Str, action: Action) -> Int fa
   claim @differs_only_in(old self, name)
   claim if fails { identical(self, old self) }
 
-  // What the room allows is only refused for want of disk or memory, and a deletion needs no
-  // memory.
+  // What the room allows is only refused for want of disk or memory, and a deletion only for want
+  // of disk.
   claim if fails and before.allows(member, action) {
     if fails Refusal.full {
       action is not :delete(_) and config.has_memory_for_growth returned false

@@ -9,7 +9,15 @@ pub type Action = post(text: Text) | rewrite(message_id: Int, text: Text) | dele
 pub data Message { author: Text, text: Text? }
 
 // Whether a message can be sent without breaking its line, and so forging another.
-pub fn fits_one_line(author: Str, text: Str) -> Bool { is_field(author) and not text.has('\n') }
+pub fn fits_one_line(author: Str, text: Str) -> Bool {
+  // Other claims rely on this test, so it mustn't come to refuse anything more.
+  claim result
+    == (author.size > 0
+      and (every byte in author.bytes { byte != ' ' and byte != '\n' })
+      and every byte in text.bytes { byte != '\n' })
+
+  is_field(author) and not text.has('\n')
+}
 
 pub fn Message.is_sendable(self) -> Bool {
   if @text is some(text) { fits_one_line(@author, text) } else { true }

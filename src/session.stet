@@ -41,7 +41,8 @@ pub fn Session.new(number: Int, socket: net.ConnId) -> Session { Session { numbe
 
 // Runs each line that these bytes complete.
 pub fn Session.receive(edit self, bytes: [u8], tokens: Tokens) {
-  // Only whole lines are run, and each of them once.
+  // No byte is skipped, only whole lines are run, and each of them once.
+  claim before Splitter.push(_, byte) { bytes.get(Splitter.push.calls.size) == byte }
   claim before Session.answer(_, line, _) {
     last Splitter.push returned some(ended) and ended == line
   }
@@ -185,6 +186,8 @@ fn Session.run(edit self, command: Command, tokens: Tokens) -> Text fails Refusa
 }
 
 fn Session.find_room(self, room: Str) -> Size? {
+  claim (result is none) == every subscription in @subscriptions { subscription.room != room }
+
   @subscriptions.find_where(subscription => subscription.room == room)
 }
 
