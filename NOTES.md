@@ -25,6 +25,9 @@
 - A message belongs to a name, so it stays its author's when their token changes, and passes to
   whoever is given that name next.
 - A text can't be empty, or have a control character other than tab, or U+2028 or U+2029.
+- An id may have leading zeros. One over 2^56 gets `ERR bad_id`.
+- A public address that has sent 30 wrong tokens of under 16 bytes gets `ERR too_many_tries`, with one
+  more try every 2 s. Longer tokens are always checked, and local or private addresses aren't limited.
 - A last line with no LF may have been cut, so it's refused. A client that has finished sending
   still gets all that it's owed before the connection closes.
 - A refused line closes the connection only if it hasn't signed in.
@@ -37,7 +40,8 @@
 - If the log can't be written, as on a full disk, changes get `ERR not_saved` and reading goes on.
   If it can't be synced, every client gets `BYE storage` until it can. All clients wait for a slow disk.
 - All history is held in memory, and members have no quotas. At 70% of the memory limit
-  (`STET_MEMORY`), posts and edits get `ERR full`, but deletions still work.
+  (`STET_MEMORY`), posts and edits get `ERR full`, but deletions still work. Each takes an id and so a
+  little memory, and deleting very many short messages can take the server past its limit.
 - Text that was edited away or deleted stays in the data folder until the log is next rewritten,
   which is within about an hour, and at each start. Clients wait during part of a rewrite.
 - The exit code is 2 for a bad option or `TOKENS`, 3 if another server has the data open, 4 if the

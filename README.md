@@ -69,9 +69,9 @@ src/refusal.stet lists the codes. These lines can come between replies:
 | `BYE shutdown`, `BYE storage` | The server is stopping, or its disk is failing. Reconnect later |
 
 Every post, edit and deletion takes its room's next id, so a client sees 1, 2, 3 and so on with no
-gaps, its own changes included. A line shows its message as it is when the line is sent. So a post
-that has since been edited comes with its latest text, and any change to a message that has since
-been deleted comes as a tombstone.
+gaps, its own changes included. A line shows its message as it is when the line is queued for
+sending. So a post that has since been edited comes with its latest text, and any change to a message
+that has since been deleted comes as a tombstone.
 
 **To resume,** keep the `id` of the last whole `POSTED`, `EDITED` or `DELETED` line from each room, and
 pass it to `JOIN`. Don't use the id in an `OK`, which can be ahead of those lines. If a connection
@@ -80,31 +80,69 @@ before you send it again.
 
 ## What's proved
 
-- A room gives each change the next id. A refused action leaves the room as it was.
-- A room lets only the author edit or delete a message, and always lets them until it's deleted. No
-  action loses a message, changes its author or brings a deleted one back.
+**Rooms**
+- A change is made in the room named, as the member named, and takes that room's next id. No other
+  room changes, and a refused change leaves them all as they were.
+- Only the author can edit or delete a message. No action loses a message, changes its author or
+  brings a deleted one back.
+- A post, or an author's edit or deletion of a message that isn't deleted, is only refused if the log
+  can't be written or memory is full. A deletion is never refused for memory.
+- Once a message is edited or deleted, the room is the same whatever its old text was.
+
+**Saving**
+- A change is made only after the log has taken a record of exactly that change, and no output is
+  taken for sending until the log has been synced since.
+- A checkpoint is given every entry of every room. Replaying those records rebuilds the same rooms,
+  and so does replaying each later change's.
+- A replay takes a record only if it has its room's next id and the room allows it.
+
+**Reading lines**
+- A line is passed on whole, or is refused for being over 4,096 bytes, however its bytes arrive.
+- A line is accepted if, and only if, it's a command as src/grammar.stet defines them, and it's read
+  as that command, with its own room, id and whole text. Otherwise the error names something that's
+  wrong with it.
+- Until a connection is ending, each line is run once and gets one line in reply.
+- A connection only becomes a member when the token check names that member, and then stays so. The
+  only changes that it makes are those that its lines ask for, as that member, in rooms it has joined.
+
+**Sending lines**
 - A feed that resumes from id k gives k + 1, k + 2 and so on, once each, and only runs dry at the
   room's last id. Each change shows what the room then holds for its message.
-- A member's change is made only after a write to the log has succeeded, and no output is taken for
-  sending until the log has been synced since.
-- A line is passed on whole, or is refused for being over 4,096 bytes, however its bytes arrive.
-- A line is only taken for the command and room that it names, and a post's text is all the rest of it.
-- No index or conversion in the program's own code can fail.
+- A connection has one feed for each room that it has joined, which starts at the id that it named.
+- Each change that a feed gives is exactly one line of the connection's output, with its own room and
+  id. A tombstone has no text, and no text or name can add a line or pass for another field.
+- A batch of output is queued whole, and the next isn't taken until it has been.
+
+No index or conversion in the program's own code can fail.
+
+The proofs stop at Stet's libraries, which keep the log's files, check tokens and move bytes. They
+also stop at the `History` port: what a session asks of the rooms is proved, and so is what the rooms
+do when asked, but only tests run the two together.
+
+## What's checked as it runs
+
+At startup, each record's id and each change's author are checked as the log is replayed, and the
+server won't start on a log that breaks the rules. A checkpoint's authors and texts are taken as
+given, if they fit a line. Members' names are checked at startup too. A room checks that each new text
+and its author's name fit one line, though it's proved that the parser gives it no other text.
 
 ## What's only tested
 
-The tests cover how those parts are joined: that a session acts as the member who signed in, and
-that each change is written correctly to the log and to the socket. They also cover which lines are
-accepted, how ids and an edit's text are read, which error a bad line gets, the limits on
-connections, and that history and ids are intact after a restart, a crash, a power failure or a
-failing disk. One simulation checks resuming clients' views against the room at every step, on a
-flaky network. test/run.py runs the built server with 100,000 messages and 2,048 clients.
-
-At startup, the log's ids and authors are checked as it's replayed, and the server won't start on a
-log that breaks the rules.
+- That the log's records reach the replay in order, and that a refused record or a damaged file stops
+  the server with exit code 4.
+- That several rooms' history and ids are intact after a restart, a crash, a power failure or a
+  failing disk, and that old text is erased from the disk.
+- That the event loop gives each connection its own bytes, and goes on sending until it's owed
+  nothing. One simulation checks resuming clients' views against the room at every step, on a flaky
+  network, and a plain model checks replies and resumes in two rooms.
+- The id that `JOIN` replies with, and which error a well-formed command gets when it's refused.
+- Which tokens sign in, and that no token or message is logged.
+- The limits on connections, rooms, slow readers and wrong tokens.
+- When memory counts as full. test/run.py fills the built server's, and also runs it with 100,000
+  messages and 2,048 clients.
 
 ## The code
 
 In src/, `lines` and `protocol` turn bytes into commands, `room` and `feed` have the rules, and
 `history` keeps the rooms and their log. `session` is one client's conversation, and `server` is the
-event loop that holds them all.
+event loop that holds them all. `grammar` and `history_proofs` are only for the prover.
