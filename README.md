@@ -85,8 +85,9 @@ before you send it again.
   room changes, and a refused change leaves them all as they were.
 - Only the author can edit or delete a message. No action loses a message, changes its author or
   brings a deleted one back.
-- A post, or an author's edit or deletion of a message that isn't deleted, is only refused if the log
-  can't be written or memory is full. A deletion is never refused for memory.
+- A room takes any post, and an author's edit or deletion of a message that isn't deleted, unless the
+  text or name wouldn't fit one line, the log can't be written or memory is full. A deletion is never
+  refused for memory.
 - Once a message is edited or deleted, the room is the same whatever its old text was.
 
 **Saving**
@@ -108,7 +109,8 @@ before you send it again.
 **Sending lines**
 - A feed that resumes from id k gives k + 1, k + 2 and so on, once each, and only runs dry at the
   room's last id. Each change shows what the room then holds for its message.
-- A connection has one feed for each room that it has joined, which starts at the id that it named.
+- `JOIN` starts a feed at the id that it names, and a connection never has two for one room. No
+  command but that room's `LEAVE` ends it.
 - Each change that a feed gives is exactly one line of the connection's output, with its own room and
   id. A tombstone has no text, and no text or name can add a line or pass for another field.
 - A batch of output is queued whole, and the next isn't taken until it has been.

@@ -47,6 +47,7 @@ pub fn Session.receive(edit self, bytes: [u8], tokens: Tokens) {
     last Splitter.push returned some(ended) and ended == line
   }
 
+  claim @replies.starts_with(old @replies)
   claim if succeeds and not @is_ending { Session.answer.calls.size == bytes.count_of('\n') }
 
   for byte in bytes {
@@ -72,6 +73,10 @@ pub fn Session.take_output(edit self) -> Text {
   }
 
   claim @replies == ""
+
+  claim every joined in old @subscriptions {
+    any kept in @subscriptions { kept.room == joined.room }
+  }
 
   // It's only empty once each of the client's rooms has run dry.
   claim if succeeds and result == "" {
@@ -119,6 +124,9 @@ fn Session.answer(edit self, line: Line, tokens: Tokens) {
   claim before Session.run(_, command, _) {
     any protocol.parse(read_line) returned parsed { read_line == line and parsed == command }
   }
+
+  claim Session.run.calls.size <= 1
+  claim protocol.parse failed _ or Session.run called
 
   // A line gets one reply, after those before it.
   claim @replies.starts_with(old @replies)
