@@ -3,6 +3,7 @@
 
 The test runner starts this in an empty folder, and sets PROGRAM and PORT.
 """
+import contextlib
 import os
 import resource
 import socket
@@ -19,7 +20,10 @@ def token(member):
     return f"{member}-0123456789abcdef"
 
 
-def launch(port, data="data", **settings):
+def launch(port, data="data", max_files=None, **settings):
+    def limit_files():
+        resource.setrlimit(resource.RLIMIT_NOFILE, (max_files, max_files))
+
     tokens = ",".join(f"{member}:{token(member)}" for member in MEMBERS)
     with open("server.log", "a") as log:
         return subprocess.Popen(
@@ -27,6 +31,7 @@ def launch(port, data="data", **settings):
             env={**os.environ, "TOKENS": tokens, **settings},
             stdout=subprocess.PIPE,
             stderr=log,
+            preexec_fn=limit_files if max_files else None,
         )
 
 
@@ -34,6 +39,16 @@ def start(**options):
     server = launch(PORT, **options)
     assert server.stdout.readline().startswith(b"listening on "), open("server.log").read()
     return server
+
+
+@contextlib.contextmanager
+def running(**options):
+    server = start(**options)
+    try:
+        yield server
+    finally:
+        server.kill()
+        server.wait()
 
 
 def connect():
@@ -114,6 +129,18 @@ def check_crowds():
     return crowd
 
 
+def check_file_limit(max_files):
+    """Silent strangers can't use up the descriptors that members need."""
+    with running(data="few-files", max_files=max_files):
+        ann = Client("ann")
+        strangers = [connect() for _ in range(max_files + 100)]
+        crowd = [Client(MEMBERS[2 + n % 70]) for n in range(max_files // 2)]
+        for client in [ann] + crowd:
+            assert client.ask("PING") == "OK"
+        for stranger in strangers:
+            stranger.close()
+
+
 def fill_memory(text, limit):
     """Posts until the server is full, and returns how many posts it took."""
     ann = Client("ann")
@@ -163,6 +190,8 @@ def main():
     _, max_files = resource.getrlimit(resource.RLIMIT_NOFILE)
     resource.setrlimit(resource.RLIMIT_NOFILE, (min(max_files, 8192), max_files))
     check_memory_limit()
+    for limit in [128, 256, 1024, MAX_CLIENTS]:
+        check_file_limit(limit)
     server = start()
     try:
         assert launch(PORT + 1).wait(timeout=60) == 3, "a second server opened the same data"
