@@ -46,9 +46,13 @@ fn read_tokens() -> Tokens {
 // Serves until SIGTERM or SIGINT.
 fn serve(address: net.Address, tokens: Tokens) {
   history.compact()
+  max_clients = server.clients_that_fit()
   _serving = serving.begin()
   listener = net.listen(address.host, address.port)
   port = LocalPort.of_conn(listener) else address.port.number()
   Console.line("listening on {address.line_with_port(port)}")
-  tasks.cancel_when(() => server.run(listener.id(), tokens), () => _ = Signal.wait_for_term())
+  tasks.cancel_when(
+    () => server.run(listener.id(), tokens, max_clients),
+    () => _ = Signal.wait_for_term(),
+  )
 }

@@ -6,10 +6,12 @@ import logging
 import net
 import tasks
 import server/config { Tokens }
+import server/listener { Options }
 import server/wal
 import ./history { History }
 import ./session { Session }
 
+const wanted_clients = 2_048
 const max_clients_per_member = 32
 const goodbye_timeout = 2s
 
@@ -27,8 +29,20 @@ type Server {
   last_number: Int = 0,
 }
 
+// How many connections the process's limits have room for. Strangers are only dropped once the
+// server is full, so it has to be full before it runs out of anything.
+pub fn clients_that_fit() -> u16 {
+  options = Options { max_connections: wanted_clients, files_per_connection: 0 }
+  count = options.effective_max_connections()
+  if count < wanted_clients {
+    logging.log(:warn, "the process's limits allow fewer connections", [], [("max", count)])
+  }
+
+  u16.of(count) else panic("no more fit than were asked for")
+}
+
 // Serves the clients of `listener` until the task is canceled.
-pub fn run(listener: net.ConnId, tokens: Tokens, max_clients: u16 = 2_048) {
+pub fn run(listener: net.ConnId, tokens: Tokens, max_clients: u16) {
   // Nothing is taken for sending until every change before it is on disk.
   claim before Session.take_output(_) {
     after History.commit(_, _, _) returned _ { wal.wait_synced returned true }
