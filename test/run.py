@@ -141,6 +141,29 @@ def check_file_limit(max_files):
             stranger.close()
 
 
+def connect_slowly():
+    """On loopback, the kernel would otherwise hold megabytes of what the server sends."""
+    link = socket.socket()
+    link.setsockopt(socket.SOL_SOCKET, socket.SO_RCVBUF, 4096)
+    link.setsockopt(socket.IPPROTO_TCP, socket.TCP_MAXSEG, 1200)
+    link.settimeout(60)
+    link.connect(("127.0.0.1", PORT))
+    return link
+
+
+def check_unread_replies():
+    """A member who never reads their errors can't use up the memory that others' posts need."""
+    with running(data="unread", STET_MEMORY="32M"):
+        links = [connect_slowly() for _ in range(32)]
+        for link in links:
+            link.sendall(f"HELLO {token('bob')}".encode() + b"\n" * 60_000)
+        for link in links:
+            assert link.recv(1) == b"O"
+        ann = Client("ann")
+        assert ann.ask("JOIN tea") == "OK 0"
+        assert (reply := ann.ask("POST tea hello")) == "OK 1", reply
+
+
 def fill_memory(text, limit):
     """Posts until the server is full, and returns how many posts it took."""
     ann = Client("ann")
@@ -192,6 +215,7 @@ def main():
     check_memory_limit()
     for limit in [128, 256, 1024, MAX_CLIENTS]:
         check_file_limit(limit)
+    check_unread_replies()
     server = start()
     try:
         assert launch(PORT + 1).wait(timeout=60) == 3, "a second server opened the same data"
