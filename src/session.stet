@@ -121,6 +121,9 @@ spec fn lines_for(calls: [CallOf<History.next_change>]) -> [u8] {
 }
 
 fn Session.answer(edit self, line: Line, tokens: Tokens) {
+  // A reply can be far longer than its line, so replies mustn't pile up for a client to read later.
+  proved require not @has_many_replies()
+
   claim before Session.run(_, command, _) {
     any protocol.parse(read_line) returned parsed { read_line == line and parsed == command }
   }
