@@ -1,5 +1,5 @@
-// The event loop that holds every connection. Each round waits for input, runs all of it, waits for
-// the disk, and only then queues what each client is owed. So a round's changes share one sync, and
+// The event loop that holds every connection. Each round waits for input, runs it, waits for the
+// disk, and only then queues what each client is owed. So a round's changes share one sync, and
 // nobody sees an id that a crash could take back.
 import conns { Conns }
 import logging
@@ -17,6 +17,8 @@ const goodbye_timeout = 2s
 
 type Client {
   session: Session,
+  unread: List<u8> = [],  // Input that the session hasn't taken, since many replies were waiting.
+  has_sent_all: Bool = false,
   held: Text = "",  // Output that didn't fit in the socket's buffer. It waits for :writable.
   is_blocked: Bool = false,
 }
@@ -61,7 +63,12 @@ pub fn run(listener: net.ConnId, tokens: Tokens, max_clients: u16) {
 
   var server = Server { tokens, max_clients, sockets: Conns.new(limits) }
   while tasks.yield_now() {
-    server.sockets.wait_and_accept([listener])
+    // No event comes for input that has already been read, so that can't wait for one.
+    ready = server.ready_clients()
+    patience = if ready.is_empty() { forever } else { 1ms }
+    tasks.limit_waits(patience, () => server.sockets.wait_and_accept([listener]))
+    for number in ready { server.run_input(number) }
+
     while server.sockets.next() is some(event) { server.handle(event) }
     if history.wait_until_saved() {
       server.send_output()
@@ -79,9 +86,13 @@ pub fn run(listener: net.ConnId, tokens: Tokens, max_clients: u16) {
 fn Server.handle(edit self, take event: conns.Event<Int>) {
   match take event {
     :accepted(socket, _) => @admit(socket)
-    :data(number, bytes) => @receive(number, bytes)
+    :data(number, bytes) => if edit @clients.get(number) is some(client) {
+      client.unread.append(bytes)
+      @run_input(number)
+    }
     :read_closed(number) => if edit @clients.get(number) is some(client) {
-      client.session.end_input()
+      client.has_sent_all = true
+      @run_input(number)
     }
     :writable(number) => if edit @clients.get(number) is some(client) { client.is_blocked = false }
     :closed(number, _) => _ = @clients.swap_remove(number)
@@ -97,10 +108,17 @@ fn Server.admit(edit self, take socket: net.Conn) {
   if @clients.size > @max_clients { @drop_oldest(@connections_of(none), "server_full") }
 }
 
-fn Server.receive(edit self, number: Int, bytes: [u8]) {
+// Returns the connections whose unread input can be run now.
+fn Server.ready_clients(self) -> List<Int> {
+  @clients.filter_map((number, client) => {
+    if client.unread.is_empty() or client.session.has_many_replies() { none } else { number }
+  })
+}
+
+fn Server.run_input(edit self, number: Int) {
   edit client = @clients.get(number) else return
   was_stranger = client.session.member is none
-  client.session.receive(bytes, @tokens)
+  client.run_input(@tokens)
   if not was_stranger { return }
 
   // A flaky link leaves dead connections behind, so it's the oldest that goes.
@@ -109,6 +127,22 @@ fn Server.receive(edit self, number: Int, bytes: [u8]) {
   if connections.size > max_clients_per_member {
     @drop_oldest(connections.filter(other => other != number), "member_limit")
   }
+}
+
+fn Client.run_input(edit self, tokens: Tokens) {
+  // What the session doesn't take is kept for it, and its input only ends after the last byte.
+  claim if succeeds {
+    any Session.receive(_, bytes, _) returned taken {
+      bytes == old @unread and @unread == bytes[taken..]
+    }
+  }
+
+  claim Session.receive.calls.size <= 1
+  claim Session.end_input never called or (@has_sent_all and @unread.is_empty())
+
+  taken = @session.receive(@unread, tokens)
+  @unread = copy @unread[taken..]
+  if @has_sent_all and @unread.is_empty() { @session.end_input() }
 }
 
 // With none, returns the connections that haven't signed in.
@@ -133,8 +167,8 @@ fn Server.send_output(edit self) {
   for number, edit client in @clients {
     client.send_output(edit @sockets, number)
 
-    // Waiting changes cost nothing, since they stay in their rooms, but replies would pile up.
-    @sockets.pause(number, client.session.has_many_replies())
+    // Waiting changes cost nothing, since they stay in their rooms, but input would pile up.
+    @sockets.pause(number, not client.unread.is_empty())
   }
 }
 

@@ -8,6 +8,7 @@ import server/config
 import server/wal
 import ./feed { Change }
 import ./history { History, Rooms }
+import ./protocol { refusal_line }
 
 const port: net.Port = 7000
 
@@ -96,6 +97,25 @@ test "a client that doesn't read its replies isn't read from" {
     flood = "SHOUT\n".repeat(100_000)
     expect tasks.limit_waits(10s, () => Net.write(ann.socket, flood)) is :timed_out
     _ = sign_in("bob")
+  })
+}
+
+test "a flood of lines is answered in order and in full, however late the client reads" {
+  pause = each(0s, 10s)
+  refusals = each(370, 1_200, 5_000)
+  is_cut = each(false, true)
+  with_server(() => {
+    var ann = sign_in("ann")
+    blanks = "\n".repeat(refusals)
+    ann.socket.add("JOIN tea\n{blanks}POST tea one\n{blanks}POST tea two\n")
+    if is_cut { ann.socket.add("POST tea thr") }
+    Net.shutdown(ann.socket)
+    _ = tasks.sleep(pause)
+
+    replies = ann.remaining_lines().filter(line => not line.starts_with("POSTED "))
+    errors = refusal_line(:empty_line).repeat(refusals)
+    ending: Text = if is_cut { refusal_line(:unfinished_line) } else { "" }
+    expect replies.join("\n") + "\n" == "OK 0\n{errors}OK 1\n{errors}OK 2\n{ending}"
   })
 }
 

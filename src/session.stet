@@ -39,8 +39,11 @@ pub type Session {
 
 pub fn Session.new(number: Int, socket: net.ConnId) -> Session { Session { number, socket } }
 
-// Runs each line that these bytes complete.
-pub fn Session.receive(edit self, bytes: [u8], tokens: Tokens) {
+// Runs each line that these bytes complete, until many replies are waiting. Returns how many bytes
+// it's done with. Pass the rest again once the output has been taken.
+pub fn Session.receive(edit self, bytes: [u8], tokens: Tokens) -> Size {
+  claim result == bytes.size or (result < bytes.size and @has_many_replies())
+
   // No byte is skipped, only whole lines are run, and each of them once.
   claim before Splitter.push(_, byte) { bytes.get(Splitter.push.calls.size) == byte }
   claim before Session.answer(_, line, _) {
@@ -48,12 +51,18 @@ pub fn Session.receive(edit self, bytes: [u8], tokens: Tokens) {
   }
 
   claim @replies.starts_with(old @replies)
-  claim if succeeds and not @is_ending { Session.answer.calls.size == bytes.count_of('\n') }
+  claim if succeeds and not @is_ending {
+    Splitter.push.calls.size == result
+      and Session.answer.calls.size == bytes[..result].count_of('\n')
+  }
 
-  for byte in bytes {
-    if @is_ending { return }
+  for index, byte in bytes {
+    if @is_ending { break }
+    if @has_many_replies() { return index }
     if @splitter.push(byte) is some(line) { @answer(line, tokens) }
   }
+
+  bytes.size
 }
 
 // The client will send nothing more. A line without its LF may have been cut, so it isn't run.
@@ -62,7 +71,7 @@ pub fn Session.end_input(edit self) {
   @is_ending = true
 }
 
-// Whether the client should read some replies before it sends more.
+// Whether the client has to read some replies before more of its lines are run.
 pub fn Session.has_many_replies(self) -> Bool { @replies.size >= batch_size }
 
 // Returns the next lines to send, or "" if there are none for now.
