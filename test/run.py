@@ -6,6 +6,7 @@ The test runner starts this in an empty folder, and sets PROGRAM and PORT.
 import contextlib
 import os
 import resource
+import signal
 import socket
 import subprocess
 import threading
@@ -164,6 +165,44 @@ def check_unread_replies():
         assert (reply := ann.ask("POST tea hello")) == "OK 1", reply
 
 
+def peak_memory(server):
+    with open(f"/proc/{server.pid}/status") as status:
+        return next(int(line.split()[1]) << 10 for line in status if line.startswith("VmHWM:"))
+
+
+def check_crowd_memory(kind, connector, opening):
+    """Whatever a crowd does with its connections, there's memory left for a member's post."""
+    with running(data=f"crowd-{kind}", STET_MEMORY="32M") as server:
+        ann = Client("ann")
+        assert ann.ask("JOIN attic") == "OK 0"
+        for id in range(1, 101):
+            assert ann.ask(f"POST attic {'x' * 4000}") == f"OK {id}" and ann.line()
+        links = [connector() for _ in range(MAX_CLIENTS - 1)]
+        assert ann.ask("PING") == "OK"
+
+        # The server is held up, as by a slow disk, and then finds that all of them have sent at once.
+        server.send_signal(signal.SIGSTOP)
+        for n, link in enumerate(links):
+            link.setblocking(False)
+            with contextlib.suppress(ConnectionError):  # The server had no room for this one.
+                link.send(opening(MEMBERS[2 + n % 70]).encode())
+        server.send_signal(signal.SIGCONT)
+
+        for id in range(101, 121):
+            assert (reply := ann.ask("POST attic hello")) == f"OK {id}", f"{kind}: {reply}"
+            assert ann.line() == f"POSTED attic {id} ann hello"
+        assert peak_memory(server) < 32 << 20, f"{kind}: {peak_memory(server)} bytes"
+        for link in links:
+            link.close()
+
+
+CROWDS = [
+    ("strangers", connect, lambda _: "x" * 150_000),
+    ("resumes", connect_slowly, lambda member: f"HELLO {token(member)}\nJOIN attic\n"),
+    ("errors", connect_slowly, lambda member: f"HELLO {token(member)}" + "\n" * 70_000),
+]
+
+
 def fill_memory(text, limit):
     """Posts until the server is full, and returns how many posts it took."""
     ann = Client("ann")
@@ -216,6 +255,8 @@ def main():
     for limit in [128, 256, 1024, MAX_CLIENTS]:
         check_file_limit(limit)
     check_unread_replies()
+    for crowd in CROWDS:
+        check_crowd_memory(*crowd)
     server = start()
     try:
         assert launch(PORT + 1).wait(timeout=60) == 3, "a second server opened the same data"
