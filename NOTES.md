@@ -35,8 +35,8 @@
 - A connection may be in 256 rooms. A member may have 32 connections, and another resets their
   oldest. The server holds 2,048, and another resets the oldest that hasn't signed in, which may be
   the new one.
-- The server holds fewer connections, and logs how many, if 2,048 would take more than three quarters
-  of `ulimit -n`, or if its memory limit is very small.
+- The server holds fewer connections, and logs how many, if its limits are low: at most three quarters
+  of `ulimit -n`, and one for each 512 KB of its memory limit. So 2,048 need 1 GB.
 - A quiet client stays connected. One that reads none of its waiting output for 60 s is reset. One
   that's far behind may not get a `BYE`.
 - If the log can't be written, as on a full disk, changes get `ERR not_saved` and reading goes on.

@@ -15,6 +15,9 @@ const wanted_clients = 2_048
 const max_clients_per_member = 32
 const goodbye_timeout = 2s
 
+// The most that a connection holds is a 64 KB read and several batches of output.
+const memory_per_client = 256 << 10
+
 type Client {
   session: Session,
   unread: List<u8> = [],  // Input that the session hasn't taken, since many replies were waiting.
@@ -34,7 +37,12 @@ type Server {
 // How many connections the process's limits have room for. Strangers are only dropped once the
 // server is full, so it has to be full before it runs out of anything.
 pub fn clients_that_fit() -> u16 {
-  options = Options { max_connections: wanted_clients, files_per_connection: 0 }
+  options = Options {
+    max_connections: wanted_clients,
+    files_per_connection: 0,
+    memory_per_connection: memory_per_client,
+  }
+
   count = options.effective_max_connections()
   if count < wanted_clients {
     logging.log(:warn, "the process's limits allow fewer connections", [], [("max", count)])
