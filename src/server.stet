@@ -60,7 +60,10 @@ pub fn run(listener: net.ConnId, tokens: Tokens, max_clients: u16) {
 
   // There's no way round that wait, or round the claims on a session's commands.
   claim never uses Conns.send except [Client.send_output, Server.dismiss]
+  claim never uses wal.wait_synced except [history.wait_until_saved]
   claim never uses History.commit except [Session.run]
+  claim never uses Session.run except [Session.answer]
+  claim never uses Session.answer except [Session.receive]
 
   limits = conns.Limits {
     max_unsent_bytes: 32 << 10,
