@@ -161,6 +161,11 @@ fn Session.run(edit self, command: Command, tokens: Tokens) -> Text fails Refusa
   claim History.commit.calls.size <= 1
   claim before History.resume(room, seen) { command == :join(room, seen) }
 
+  // A member's JOIN is always tried, and is only refused if that fails.
+  claim if old @member is not none and command is :join(_, _) {
+    Session.join called and succeeds == (Session.join returned _)
+  }
+
   // In a room that the member has joined, it's always tried, and the reply has its id.
   claim if old @member is not none
       and command is :act(room, _)
@@ -221,6 +226,12 @@ fn Session.join(edit self, room: Str, seen: Size) {
         and after == seen
         and @subscriptions == old @subscriptions + [Subscription { room, feed }]
     }
+  }
+
+  claim if fails {
+    (old self).find_room(room) is not none
+      or old @subscriptions.size >= 256
+      or History.resume failed _
   }
 
   if @find_room(room) is not none { fail Refusal.already_joined }
