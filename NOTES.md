@@ -10,6 +10,22 @@
 - **Who is an author?** The spec has no sign-in, but its rule about authors needs one. Whoever runs
   the server gives each member a name and a token. Every member may join every room.
 - **What is the length limit?** The spec gives no number. It's 4,096 bytes.
+- **Should clients be told when history has gone back?** If an older backup is restored, or the log's
+  end is found cut or damaged after a crash, the lost ids are used again. A client that had seen them
+  gets `ERR unknown_id` until the room catches up, and after that misses changes with no warning.
+  Telling it would need `JOIN` to name a version of the history.
+- **Should a repeated command be noticed?** One that's held up on a dead connection can arrive after
+  the client has reconnected, and post twice or undo a newer edit. Stopping that would need a key on
+  each command.
+- **May a slow reader get text that has since been replaced?** It does if the line was already queued,
+  and the edit or tombstone follows. Stopping that would mean resetting its connection.
+- **Should members have quotas, or history expire?** Neither does. One member can fill the memory or
+  the disk for everyone, and deleting short messages frees no memory, so only a higher limit helps.
+- **Should guesses be limited behind a proxy?** They aren't, since every client then has one address,
+  and a short token is only warned of. The server could refuse to start with one.
+- **Should reading go on after a crash on a full disk?** Until there's room for a copy of the log,
+  everyone gets `BYE storage`, since a change that was shown could still be lost. A restart after a
+  write has failed does the same.
 
 ## What must always hold
 1. An id in a room means one thing forever. Ids only go up, even after a restart.
@@ -37,8 +53,10 @@
   the new one.
 - The server holds fewer connections, and logs how many, if its limits are low: at most three quarters
   of `ulimit -n`, and one for each 512 KB of its memory limit. So 2,048 need 1 GB.
-- A quiet client stays connected. One that reads none of its waiting output for 60 s is reset. One
-  that's far behind may not get a `BYE`.
+- A quiet client stays connected. One that reads none of its waiting output for 60 s is reset, and
+  one that reads only a KB or two a second may be. One that's far behind may not get a `BYE`.
+- While 16 KB of a client's replies are waiting, its next lines wait too. They're dropped if the
+  connection is lost meanwhile.
 - If the log can't be written, as on a full disk, changes get `ERR not_saved` and reading goes on.
   If it can't be synced, every client gets `BYE storage` until it can. All clients wait for a slow disk.
 - All history is held in memory, and members have no quotas. At 70% of the memory limit

@@ -9,10 +9,11 @@ gets exactly what it missed.
     stet build
     TOKENS=ann:ann-0123456789abcdef,bob:bob-0123456789abcdef tmp/main --listen 127.0.0.1:7000 --data data
 
-`TOKENS` lists the members, as `name:token`. Make real tokens at random, as with
-`openssl rand -hex 16`. To change the list, restart the server, which SIGTERM stops cleanly. There's
-no TLS, so put it behind a tunnel or a TLS proxy on a network that you don't trust. The log goes to
-standard error, and records sign-ins, joins, resumes and refused lines, but no token or message.
+`TOKENS` lists the members, as `name:token` with commas between. A token with a space can't sign in.
+Make real tokens at random, as with `openssl rand -hex 16`. To change the list, restart the server,
+which SIGTERM stops cleanly. There's no TLS, so put it behind a tunnel or a TLS proxy on a network
+that you don't trust. The log goes to standard error, and records sign-ins, joins, resumes and
+refused lines, but no token or message.
 
 Connect with `nc 127.0.0.1 7000`. The lines that you type are marked with `>` here:
 
@@ -45,8 +46,9 @@ If Bob lost his connection after id 1, he resumes like this:
 
 ## The protocol
 
-A line is UTF-8, has at most 4,096 bytes, and ends with LF or CR LF. One space comes before each
-argument, and a text is the rest of the line. A room's name is 1 to 64 of `a-z`, `0-9`, `-` and `_`.
+A client's line is UTF-8, has at most 4,096 bytes, and ends with LF or CR LF. One space comes before
+each argument, and a text is the rest of the line. A room's name is 1 to 64 of `a-z`, `0-9`, `-` and
+`_`. The server's lines end with LF. They add ids and an author to a text, so allow 4,400 bytes.
 
 | Command | Reply | What it does |
 |-|-|-|
@@ -76,7 +78,7 @@ that has since been deleted comes as a tombstone.
 **To resume,** keep the `id` of the last whole `POSTED`, `EDITED` or `DELETED` line from each room, and
 pass it to `JOIN`. Don't use the id in an `OK`, which can be ahead of those lines. If a connection
 ends before a command's reply, the command may or may not have been carried out, so resume and look
-before you send it again.
+before you send it again. Even then, a command that was held up on the old connection can arrive late.
 
 ## What's proved
 
@@ -102,15 +104,17 @@ before you send it again.
 - A line is accepted if, and only if, it's a command as src/grammar.stet defines them, and it's read
   as that command, with its own room, id and whole text. Otherwise the error names something that's
   wrong with it.
-- Until a connection is ending, each line is run once and gets one line in reply.
+- Until a connection is ending, each line that's taken is run once and gets one line in reply. Lines
+  are only left for later while 16 KB of the client's replies are waiting, and none is run then.
 - A connection only becomes a member when the token check names that member, and then stays so. The
   only changes that it makes are those that its lines ask for, as that member, in rooms it has joined.
 
 **Sending lines**
 - A feed that resumes from id k gives k + 1, k + 2 and so on, once each, and only runs dry at the
   room's last id. Each change shows what the room then holds for its message.
-- `JOIN` starts a feed at the id that it names, and a connection never has two for one room. No
-  command but that room's `LEAVE` ends it.
+- A member's `JOIN` starts a feed at the id that it names, unless the connection is already in that
+  room or in 256 others, or the room hasn't reached that id. No command but that room's `LEAVE` ends
+  the feed.
 - Each change that a feed gives is exactly one line of the connection's output, with its own room and
   id. A tombstone has no text, and no text or name can add a line or pass for another field.
 - A batch of output is queued whole, and the next isn't taken until it has been.
@@ -131,15 +135,18 @@ and its author's name fit one line, though it's proved that the parser gives it 
 ## What's only tested
 
 - That the log's records reach the replay in order, and that a refused record or a damaged file stops
-  the server with exit code 4.
+  the server with exit code 4. After a crash, damage at the log's end isn't refused (see NOTES.md).
 - That several rooms' history and ids are intact after a restart, a crash, a power failure or a
   failing disk, and that old text is erased from the disk.
-- That the event loop gives each connection its own bytes, and goes on sending until it's owed
-  nothing. One simulation checks resuming clients' views against the room at every step, on a flaky
-  network, and a plain model checks replies and resumes in two rooms.
+- That the event loop gives each connection its own bytes, comes back to lines that were left for
+  later, and goes on sending until it's owed nothing.
+- That a connection keeps its place in each feed from one change to the next. One simulation checks
+  resuming clients' views against the room at every step, on a flaky network, and a plain model
+  checks replies and resumes in two rooms.
 - The id that `JOIN` replies with, and which error a well-formed command gets when it's refused.
 - Which tokens sign in, and that no token or message is logged.
-- The limits on connections, rooms, slow readers and wrong tokens.
+- The limits on connections, rooms, slow readers and wrong tokens, and that a crowd of connections
+  can't use up the server's descriptors or memory.
 - When memory counts as full. test/run.py fills the built server's, and also runs it with 100,000
   messages and 2,048 clients.
 
