@@ -135,6 +135,51 @@ test "the server won't start with a name that could pass for two fields" {
   })
 }
 
+// ## Tokens that are guessable or useless
+
+// Starts the server again with this TOKENS, expects it to refuse, and returns what it logged.
+fn refusal_to_start(setting: Str) -> Text {
+  send_sigterm()
+  since = checkpoint()
+  start(["TOKENS={setting}"])
+  expect since.exit_codes() == [2] and since.output() == ""
+  since.log_lines().join("\n")
+}
+
+const too_short = "error: TOKENS: has a token under 16 bytes"
+const too_long = "error: TOKENS: has a token over 4090 bytes"
+const unsendable = "error: TOKENS: has a token with a space or a control character"
+
+test "the server won't start with a bad token, and says why without showing it or a name" {
+  (setting, message): (Text, Str) = each(
+    ("ann:tea", too_short),
+    ("bob:{token("bob")},ann:{"x".repeat(15)}", too_short),
+    ("{token("ann")}:ann", too_short),
+    ("ann:", too_short),
+    (`{"tea":"ann"}`, too_short),
+    (` {"\u0074\u0065\u0061":"ann"} `, too_short),
+    ("ann:two words and more than sixteen", unsendable),
+    ("ann:{token("ann")}\n", unsendable),
+    (`{"xxxxxxxxxxxxxxxx\u2028":"ann"}`, unsendable),
+    ("ann:{"x".repeat(4_091)}", too_long),
+    ("ann:{"x".repeat(20_000)}", too_long),
+  )
+  with_server(() => {
+    log = refusal_to_start(setting)
+    expect log.starts_with(message)
+    for secret in ["ann", "bob", "tea", "words", "xxx", "0123"] { expect not log.contains(secret) }
+  })
+}
+
+test "tokens of 16 and 4,090 bytes sign in" {
+  (shortest, longest) = ("x".repeat(16), "x".repeat(4_090))
+  with_server(() => {
+    start(["TOKENS=ann:{shortest},bob:{longest}"])
+    expect send("ann", "HELLO {shortest}\n") == "OK ann\n"
+    expect send("bob", "HELLO {longest}\r\n") == "OK bob\n"
+  })
+}
+
 // ## Rooms
 
 test "a post reaches everyone in its room until they leave, and nobody else" {
