@@ -1,4 +1,5 @@
 // These tests run the real main on a simulated network, disk and clock.
+import json
 import tasks
 import server/scenarios {
   checkpoint, close, count_files_containing, kill, power_loss, read_file_bytes, send_sigterm,
@@ -177,6 +178,63 @@ test "tokens of 16 and 4,090 bytes sign in" {
     start(["TOKENS=ann:{shortest},bob:{longest}"])
     expect send("ann", "HELLO {shortest}\n") == "OK ann\n"
     expect send("bob", "HELLO {longest}\r\n") == "OK bob\n"
+  })
+}
+
+table Piece | text: Str  | can_be_sent: Bool {
+  letter    | "x"        | true
+  colon     | ":"        | true
+  brace     | "\{"       | true
+  escape    | `\u0041`   | true
+  accent    | "é"        | true
+  emoji     | "🍵"       | true
+  space     | " "        | false
+  enter     | "\r"       | false
+  next_line | "\u{85}"   | false
+  separator | "\u{2028}" | false
+}
+
+type Pieces = List<Piece> where it.size <= 2
+type Slack = Int where -1 <= it <= 2
+type Form = pairs | json | escaped_json
+
+// A token of these pieces and then padding, whose size is near the lower or the upper limit.
+data DrawnToken { pieces: Pieces, is_long: Bool, slack: Slack }
+type DrawnTokens = List<DrawnToken> where 1 <= it.size <= 3
+
+fn DrawnToken.text(self, number: Int) -> Text {
+  size = if @is_long { 4_090 - @slack } else { 16 + @slack }
+  start = "{number}{@pieces.map(piece => piece.text).join("")}"
+  start + "q".repeat(size - start.size)
+}
+
+fn tokens_setting(form: Form, tokens: [Text]) -> Text {
+  entries = List.filled_by(tokens.size, index => match form {
+    :pairs => "member{index}:{tokens[index]}"
+    :json => "{json.quote(tokens[index])}:\"member{index}\""
+    :escaped_json => "{json.quote(tokens[index]).replace("q", `\u0071`)} : \"member{index}\""
+  })
+
+  if form is :pairs { entries.join(",") } else { "\{{entries.join(", ")}}" }
+}
+
+test "in any form of TOKENS, either each token is long and signs in, or the server won't start" (
+  form: Form,
+  drawn: DrawnTokens,
+) {
+  tokens = List.filled_by(drawn.size, index => drawn[index].text(index))
+  setting = tokens_setting(form, tokens)
+  with_server(() => {
+    if drawn.all(one => one.slack >= 0 and one.pieces.all(piece => piece.can_be_sent)) {
+      start(["TOKENS={setting}"])
+      for index, secret in tokens {
+        expect send("member{index}", "HELLO {secret}\n") == "OK member{index}\n"
+      }
+    } else {
+      log = refusal_to_start(setting)
+      expect log.starts_with("error: TOKENS: has a token ")
+      expect not log.contains("member") and not log.contains("qq")
+    }
   })
 }
 

@@ -182,6 +182,9 @@ fn Session.run(edit self, command: Command, tokens: Tokens) -> Text fails Refusa
     else => @subscriptions == old @subscriptions
   }
 
+  // No token under 16 bytes signs anyone in.
+  claim @member == old @member or (command is :hello(token) and token.size >= 16)
+
   claim if fails { @member == old @member and History.commit never returned _ }
   claim @replies == old @replies
   claim if succeeds { result.starts_with("OK") and not result.has('\n') }
