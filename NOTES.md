@@ -21,8 +21,6 @@
   and the edit or tombstone follows. Stopping that would mean resetting its connection.
 - **Should members have quotas, or history expire?** Neither does. One member can fill the memory or
   the disk for everyone, and deleting short messages frees no memory, so only a higher limit helps.
-- **Should guesses be limited behind a proxy?** They aren't, since every client then has one address,
-  and a short token is only warned of. The server could refuse to start with one.
 - **Should reading go on after a crash on a full disk?** Until there's room for a copy of the log,
   everyone gets `BYE storage`, since a change that was shown could still be lost. A restart after a
   write has failed does the same.
@@ -35,6 +33,7 @@
 5. Whatever the server has confirmed or shown to anyone is still there after a restart or a crash.
 6. Each line that I send is one command, or gets an error that names the problem.
 7. A line that's too long is refused whole. No part of a line is ever run as a command.
+8. No token under 16 bytes signs anyone in.
 
 ## Other rules
 - A room comes into being with its first post. A member who joins later can read all of its history.
@@ -42,6 +41,8 @@
   whoever is given that name next.
 - A text can't be empty, or have a control character other than tab, or U+2028 or U+2029.
 - An id may have leading zeros. One over 2^56 gets `ERR bad_id`.
+- The message for a bad `TOKENS` names the rule that was broken, and shows no token or name. A tab in
+  a token is refused too, with the general message on the setting's form.
 - A public address that has sent 30 wrong tokens of under 16 bytes gets `ERR too_many_tries`, with one
   more try every 2 s. Longer tokens are always checked, and local or private addresses aren't limited.
 - A last line with no LF may have been cut, so it's refused. A client that has finished sending

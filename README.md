@@ -9,11 +9,12 @@ gets exactly what it missed.
     stet build
     TOKENS=ann:ann-0123456789abcdef,bob:bob-0123456789abcdef tmp/main --listen 127.0.0.1:7000 --data data
 
-`TOKENS` lists the members, as `name:token` with commas between. A token with a space can't sign in.
-Make real tokens at random, as with `openssl rand -hex 16`. To change the list, restart the server,
-which SIGTERM stops cleanly. There's no TLS, so put it behind a tunnel or a TLS proxy on a network
-that you don't trust. The log goes to standard error, and records sign-ins, joins, resumes and
-refused lines, but no token or message.
+`TOKENS` lists the members, as `name:token` with commas between, or as JSON like `{"token":"name"}`.
+The server won't start unless each token has 16 to 4,090 bytes, and no space or control character.
+Length alone doesn't stop a guess, so make real tokens at random, as with `openssl rand -hex 16`. To
+change the list, restart the server, which SIGTERM stops cleanly. There's no TLS, so put it behind a
+tunnel or a TLS proxy on a network that you don't trust. The log goes to standard error, and records
+sign-ins, joins, resumes and refused lines, but no token or message.
 
 Connect with `nc 127.0.0.1 7000`. The lines that you type are marked with `>` here:
 
@@ -132,6 +133,8 @@ server won't start on a log that breaks the rules. A checkpoint's authors and te
 given, if they fit a line. Members' names are checked at startup too. A room checks that each new text
 and its author's name fit one line, though it's proved that the parser gives it no other text.
 
+Each `HELLO` checks its token's length, and it's proved that no token under 16 bytes gets past that.
+
 ## What's only tested
 
 - That the log's records reach the replay in order, and that a refused record or a damaged file stops
@@ -144,7 +147,8 @@ and its author's name fit one line, though it's proved that the parser gives it 
   resuming clients' views against the room at every step, on a flaky network, and a plain model
   checks replies and resumes in two rooms.
 - The id that `JOIN` replies with, and which error a well-formed command gets when it's refused.
-- Which tokens sign in, and that no token or message is logged.
+- Which tokens sign in, that a bad one stops the server from starting, and that no token or message
+  is logged.
 - The limits on connections, rooms, slow readers and wrong tokens, and that a crowd of connections
   can't use up the server's descriptors or memory.
 - When memory counts as full. test/run.py fills the built server's, and also runs it with 100,000
@@ -154,4 +158,5 @@ and its author's name fit one line, though it's proved that the parser gives it 
 
 In src/, `lines` and `protocol` turn bytes into commands, `room` and `feed` have the rules, and
 `history` keeps the rooms and their log. `session` is one client's conversation, and `server` is the
-event loop that holds them all. `grammar` and `history_proofs` are only for the prover.
+event loop that holds them all. `members` reads `TOKENS`. `grammar` and `history_proofs` are only for
+the prover.

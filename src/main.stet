@@ -11,7 +11,7 @@ import tasks
 import server/config { Tokens }
 import server/wal
 import ./history { History, Rooms }
-import ./protocol
+import ./members
 import ./server
 
 data Options is cli.Cli {
@@ -24,7 +24,7 @@ data Options is cli.Cli {
 fn main() {
   system.private_file_modes()
   options = cli.read<Options>("chat")
-  tokens = read_tokens()
+  tokens = members.read_tokens()
   var rooms = Rooms.new()
   var log = history.open_log(options.data?.path() else "data", edit rooms)
   with wal.Wal = edit log {
@@ -32,15 +32,6 @@ fn main() {
       tasks.cancel_when(() => serve(options.listen, tokens), history.run_log_writer)
     }
   }
-}
-
-fn read_tokens() -> Tokens {
-  tokens = config.tokens_from_env("TOKENS")
-  if not tokens.names().all(name => protocol.is_member_name(name)) {
-    fail config.invalid("TOKENS", "has a name that's empty, or has a space or a control character")
-  }
-
-  tokens
 }
 
 // Serves until SIGTERM or SIGINT.

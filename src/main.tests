@@ -162,6 +162,7 @@ test "the server won't start with a bad token, and says why without showing it o
     ("ann:two words and more than sixteen", unsendable),
     ("ann:{token("ann")}\n", unsendable),
     (`{"xxxxxxxxxxxxxxxx\u2028":"ann"}`, unsendable),
+    (`{"tea":"ann",}`, "error: TOKENS: isn't valid JSON"),
     ("ann:{"x".repeat(4_091)}", too_long),
     ("ann:{"x".repeat(20_000)}", too_long),
   )

@@ -7,6 +7,8 @@ import ./room { Action }
 part grammar
 
 pub const max_room_name_size = 64
+pub const min_token_size = 16  // A shorter one could be guessed.
+pub const max_token_size = lines.max_line_size - "HELLO ".size
 
 pub type Command =
   | hello(token: Text)
@@ -32,6 +34,9 @@ fn has_control(text: Str) -> Bool {
 
   false
 }
+
+// Whether a client can send this as one argument, if its line has room.
+pub fn is_word(text: Str) -> Bool { is_field(text) and not has_control(text) }
 
 // A name is one field of the lines that other members get.
 pub fn is_member_name(name: Str) -> Bool {

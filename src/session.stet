@@ -253,8 +253,8 @@ fn Session.sign_in(edit self, token: Str, tokens: Tokens) -> Text {
   claim before auth_throttle.verify_token_text(_, sent, _) { sent == token }
 
   name = match auth_throttle.verify_token_text(@socket, token, tokens) {
-    :valid(owner) => owner
-    :invalid => fail Refusal.bad_token
+    :valid(owner) if token.size >= protocol.min_token_size => owner
+    :valid(_) | :invalid => fail Refusal.bad_token
     :try_later => fail Refusal.too_many_tries
   }
 
