@@ -2,8 +2,8 @@
 import json
 import tasks
 import server/scenarios {
-  checkpoint, close, count_files_containing, kill, power_loss, read_file_bytes, send_sigterm,
-  set_disk_fault, start, wait, write_bytes, write_bytes_until, write_file,
+  checkpoint, close, count_files_containing, kill, power_loss, read_file_bytes, remove_file,
+  send_sigterm, set_disk_fault, start, wait, write_bytes, write_bytes_until, write_file,
 }
 import server/wal
 import ./refusal { Refusal }
@@ -628,6 +628,118 @@ test "the server won't start on a log whose bytes have changed, and leaves it to
     write_file(path, intact)
     start([])
     expect read_history("bob") == revised_history
+  })
+}
+
+// ## History that has gone back
+
+const log_files: List<Text> = ["data/history.0", "data/history.1", "data/history.end"]
+
+data Backup { files: List<List<u8>?> }
+
+fn back_up() -> Backup {
+  Backup { files: log_files.map(path => read_file_bytes(path)) }
+}
+
+// The server has to be stopped.
+fn put_back(backup: Backup) {
+  for index, path in log_files {
+    if backup.files[index] is some(contents) {
+      write_file(path, contents)
+    } else if read_file_bytes(path) is not none {
+      remove_file(path)
+    }
+  }
+}
+
+// Sends a member's lines on a new connection, and returns what follows the reply to HELLO.
+fn visit(member: Str, lines: Str) -> Text {
+  sign_in(member)
+  received = send(member, lines)
+  close(member)
+  received
+}
+
+fn ask_mark() -> Text {
+  reply = visit("bob", "MARK\n")
+  expect reply.starts_with("OK ")
+  mark = reply.trim_prefix("OK ").trim_suffix("\n")
+  expect mark.size == 16 and mark.bytes.all(byte => "0123456789abcdef".has(byte))
+  mark
+}
+
+fn join(arguments: Str) -> Text { visit("bob", "JOIN {arguments}\n") }
+
+fn is_told_to_start_over(arguments: Str) -> Bool {
+  reply = join(arguments)
+  reply.starts_with("ERR history_changed ") and reply.lines().size == 1
+}
+
+test "after a restore, a client that saw lost changes is told to start over, and no other is" {
+  with_server(() => {
+    _ = visit("ann", "JOIN tea\nPOST tea one\nPOST tea two\n")
+    a = ask_mark()
+    send_sigterm()
+    backup = back_up()
+
+    start([])
+    _ = visit("ann", "JOIN tea\nPOST tea three\nPOST tea four\n")
+    b = ask_mark()
+    send_sigterm()
+    put_back(backup)
+
+    start([])
+    c = ask_mark()
+    expect a != b and b != c and c != a
+    expect is_told_to_start_over("tea 4 {b}")
+    _ = visit("ann", "JOIN tea\nPOST tea meeting moved\nDELETE tea 1\nPOST tea bye\n")
+    expect visit("bob", "JOIN tea 4 {b}\nPOST tea hi\n") == join("tea 4 {b}") + refused(:not_joined)
+
+    older = "DELETED tea 1 1\nPOSTED tea 2 ann two\n"
+    newer = "POSTED tea 3 ann meeting moved\nDELETED tea 4 1\nPOSTED tea 5 ann bye\n"
+    expect join("tea") == "OK 5\n{older}{newer}"
+    expect join("tea 2 {a}") == "OK 5\n{newer}"
+    expect join("tea 0 {b}") == "OK 5\n{older}{newer}"
+    expect join("tea 5 {c}") == "OK 5\n"
+    for place in ["tea 4 {b}", "tea 3 {a}", "tea 2 {b}", "tea 6 {c}", "cake 1 {a}"] {
+      expect is_told_to_start_over(place)
+    }
+
+    expect join("tea 4") == "OK 5\nPOSTED tea 5 ann bye\n"
+    expect join("tea 6") == refused(:unknown_id)
+  })
+}
+
+// The lines for Ann's posts in "tea" with these ids, each of which has its id for a text.
+fn posted_lines(first: Int, last: Int) -> Text {
+  var lines = ""
+  for id in first..=last { lines.add("POSTED tea {id} ann number {id}\n") }
+
+  lines
+}
+
+fn post_numbers(first: Int, last: Int) {
+  var lines = "JOIN tea\n"
+  for id in first..=last { lines.add("POST tea number {id}\n") }
+
+  expect visit("ann", lines).contains("OK {last}\n")
+}
+
+test "after a crash that lost the log's end, a client that saw the end is told to start over" {
+  with_server(() => {
+    d = ask_mark()
+    post_numbers(1, 20)
+    kill()
+    for path in log_files {
+      if read_file_bytes(path) is some(log) and log.find_bytes("number 11") is some(end) {
+        write_file(path, log[..end])
+      }
+    }
+
+    start([])
+    post_numbers(11, 25)
+    expect join("tea 10 {d}") == "OK 25\n{posted_lines(11, 25)}"
+    expect is_told_to_start_over("tea 11 {d}") and is_told_to_start_over("tea 20 {d}")
   })
 }
 
