@@ -381,13 +381,16 @@ test "an edit that races a deletion never brings the message back" {
 
 type Stop = sigterm | kill | power_loss
 
-fn restart(how: Stop) {
+fn stop(how: Stop) {
   match how {
     :sigterm => send_sigterm()
     :kill => kill()
     :power_loss => power_loss()
   }
+}
 
+fn restart(how: Stop) {
+  stop(how)
   start([])
 }
 
@@ -885,4 +888,95 @@ test "replies, and resumes from every id of each room, agree with a plain model"
       }
     }
   })
+}
+
+// ## A plain model of restores
+
+// The text of each room's posts, now and as each earlier start left them. Starts are counted from
+// 0, and `start` is the last one that ran on this data.
+data ModelData {
+  start: Int = 0,
+  rooms: List<List<Text>> = [[], []],
+  left_by: Map<Int, List<List<Text>>> = Map(),
+}
+
+// What a client holds that read everything until a start ended.
+data Witness { mark: Text, rooms: List<List<Text>> }
+
+type Turn =
+  | post(Topic)
+  | copy_while_running  // Restoring this is like losing the log's end.
+  | restart(Stop)
+  | restart_on_full_disk
+  | restore(Stop, age: Target)
+
+type Turns = List<Turn> where it.size <= 12
+
+test "whatever is restored, a mark lets in just the clients whose copy is still right" (
+  turns: Turns,
+) {
+  set_time_limit(120s)
+  with_server(() => {
+    var model = ModelData {}, witnesses = List<Witness>(), backups = List<(Backup, ModelData)>()
+    for index, turn in turns {
+      if turn is :post(topic) {
+        _ = ask_once(:ann, topic.name, "POST {topic.name} text {index}")
+        model.rooms[Int(topic)].push("text {index}")
+        continue
+      }
+
+      mark = ask_mark()
+      if turn is :restart(how) | :restore(how, _) { stop(how) }
+      if turn is :restart_on_full_disk { send_sigterm() }
+      backups.push((back_up(), model))
+      if turn is :copy_while_running { continue }
+
+      witnesses.push(Witness { mark, rooms: model.rooms })
+      if turn is :restore(_, age) {
+        (backup, restored) = backups[max(backups.size - 2 - age, 0)]
+        put_back(backup)
+        model = copy restored
+      }
+
+      model.left_by[model.start] = model.rooms
+      model.start = witnesses.size
+      if turn is :restart_on_full_disk { start_on_full_disk() } else { start([]) }
+    }
+
+    witnesses.push(Witness { mark: ask_mark(), rooms: model.rooms })
+    model.left_by[model.start] = model.rooms
+    expect Set.of(witnesses.map(witness => witness.mark)).size == witnesses.size
+    for number, witness in witnesses {
+      for topic in Topic.all {
+        check_resumes(topic, witness, model, model.left_by.get(number))
+      }
+    }
+  })
+}
+
+// The disk has room again by the time that this returns.
+fn start_on_full_disk() {
+  set_disk_fault(:full)
+  start([])
+  set_disk_fault(:ok)
+  wait(2s)
+}
+
+// Resumes from each id. `left` is what the witness's start left, if the data descends from it.
+fn check_resumes(topic: Topic, witness: Witness, model: ModelData, left: List<List<Text>>?) {
+  (held, posts) = (witness.rooms[Int(topic)], model.rooms[Int(topic)])
+  reached = left.map(rooms => rooms[Int(topic)].size) else 0
+  for seen in 0..=max(held.size, posts.size) + 1 {
+    reply = join("{topic.name} {seen} {witness.mark}")
+    if reply.starts_with("OK ") {
+      // Whatever the rule says, a client that's let in has missed nothing.
+      expect seen <= min(held.size, posts.size) and held[..seen] == posts[..seen]
+    }
+
+    if seen <= reached {
+      expect reply == join("{topic.name} {seen}") and reply.starts_with("OK {posts.size}\n")
+    } else {
+      expect reply.starts_with("ERR history_changed ")
+    }
+  }
 }
