@@ -40,6 +40,7 @@ spec fn spells(sent: [u8], command: Command) -> Bool {
     :hello(token) =>
       verb == "HELLO" and first_word(first) == token and token.size > 0 and second is none
     :ping => verb == "PING" and first is none
+    :mark => verb == "MARK" and first is none
     :join(room, seen) => verb == "JOIN"
       and first_word(first) == room
       and is_room(room)
@@ -69,11 +70,12 @@ spec fn has_problem(sent: [u8], problem: Refusal) -> Bool {
   third = after_space(second)
   takes_id = verb == "EDIT" or verb == "DELETE" or (verb == "JOIN" and second is not none)
   takes_room = takes_id or verb == "JOIN" or verb == "LEAVE" or verb == "POST"
+  takes_nothing = verb == "PING" or verb == "MARK"
   match problem {
     :not_utf8 => not is_utf8(sent)
     :control_char => is_utf8(sent) and not is_printable(sent)
     :empty_line => sent.size == 0
-    :unknown_command => sent.size > 0 and not (takes_room or verb == "HELLO" or verb == "PING")
+    :unknown_command => sent.size > 0 and not (takes_room or takes_nothing or verb == "HELLO")
     :missing_token => verb == "HELLO" and first_word(first).size == 0
     :missing_room => takes_room and first_word(first).size == 0
     :bad_room => takes_room and first_word(first).size > 0 and not is_room(first_word(first))
@@ -81,7 +83,7 @@ spec fn has_problem(sent: [u8], problem: Refusal) -> Bool {
     :bad_id => takes_id and first_word(second).size > 0 and id_in(first_word(second)) is none
     :missing_text => (verb == "POST" and (second else []).size == 0)
       or (verb == "EDIT" and (third else []).size == 0)
-    :extra_argument => (verb == "PING" and first is not none)
+    :extra_argument => (takes_nothing and first is not none)
       or ((verb == "HELLO" or verb == "LEAVE") and second is not none)
       or ((verb == "JOIN" or verb == "DELETE") and third is not none)
     else => false

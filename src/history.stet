@@ -6,6 +6,7 @@ import tasks
 import server/config
 import server/wal
 import ./feed { Change, Feed }
+import ./marks { Mark }
 import ./refusal { Refusal }
 import ./room { Action, Entry, Room }
 
@@ -13,17 +14,23 @@ part history_proofs
 
 const empty_room = Room.new()
 
-pub shared port History = Rooms { commit, last_id, resume, next_change, dump }
+pub shared port History = Rooms { save_mark, commit, last_id, resume, next_change, dump }
 
-// The log begins with a checkpoint, which has each room's entries as they then stood, and goes on
-// with the changes since. So a checkpoint erases the text that was edited away or deleted.
+// The log begins with a checkpoint, which has every start's mark and then each room's entries as
+// they stood. It goes on with the starts and changes since. So a checkpoint erases the text that
+// was edited away or deleted.
 type Record =
   | entry(room: Text, id: Int, entry: Entry)
   | change(room: Text, id: Int, member: Text, action: Action)
+  | start(mark: Mark)
 
 Record is Bytes
 
-pub type Rooms { by_name: Map<Text, Room> = Map() }
+pub type Rooms {
+  by_name: Map<Text, Room> = Map(),
+  marks: List<Mark> = [],  // The starts that the data descends from, oldest first.
+  own_mark: Mark,  // The running start's, which is the last of `marks` once the log has taken it.
+}
   // Nothing makes a room forget an id, which would then be used again.
   claim every method {
     every kept: Text {
@@ -31,12 +38,35 @@ pub type Rooms { by_name: Map<Text, Room> = Map() }
     }
   }
 
-pub fn Rooms.new() -> Rooms { Rooms {} }
+pub fn Rooms.new(take own_mark: Mark) -> Rooms { Rooms { own_mark } }
 
 fn Rooms.room(self, name: Str) -> read Room {
   claim if @by_name.get(name) is some(found) { result == found } else { result.entries.size == 0 }
 
   @by_name.get(name) else empty_room
+}
+
+fn Rooms.has_saved_mark(self) -> Bool { @marks.last() == @own_mark }
+
+// Returns the running start's mark, which it logs if it hasn't yet. As with a change, nobody may
+// hear of it until `wait_until_saved` has returned true.
+pub fn Rooms.save_mark(edit self) -> Mark fails Refusal {
+  // A mark is only given out once the log has taken it, and is only refused for want of disk.
+  claim if succeeds { result == @own_mark and @has_saved_mark() }
+  claim fails == (wal.write failed _)
+  claim before wal.write(record) { bytes.spells(record, Record.start(old @own_mark)) }
+  claim wal.write.calls.size == if (old self).has_saved_mark() { 0 } else { 1 }
+  claim @marks == if wal.write returned _ { old @marks + [@own_mark] } else { old @marks }
+  claim identical(@by_name, old @by_name) and @own_mark == old @own_mark
+
+  @log_start()
+  @own_mark
+}
+
+fn Rooms.log_start(edit self) fails Refusal {
+  if @has_saved_mark() { return }
+  write(:start(@own_mark))
+  @marks.push(@own_mark)
 }
 
 // Takes a member's action, and returns the id of the change. A crash can still undo it, so nobody
@@ -50,7 +80,7 @@ pub fn Rooms.commit(edit self, name: Str, member: Str, action: Action) -> Int fa
 
   claim if succeeds { @room(name).entries == before.entries_after(member, action) }
   claim @differs_only_in(old self, name)
-  claim if fails { identical(self, old self) }
+  claim if fails { identical(@by_name, old @by_name) }
 
   // What the room allows is only refused for want of disk or memory, and a deletion only for want
   // of disk.
@@ -62,24 +92,30 @@ pub fn Rooms.commit(edit self, name: Str, member: Str, action: Action) -> Int fa
     }
   }
 
-  // A change is made only once the log has taken it, and the log takes nothing else.
-  claim before Room.apply(_, _, _) { wal.write returned _ }
-  claim before wal.write(record) {
-    bytes.spells(record, Record.change(name, before.entries.size + 1, member, action))
+  // A change is made only once the log has taken it. The log takes nothing else, except that this
+  // start's mark goes first if it isn't there yet.
+  spec mark_writes = if (old self).has_saved_mark() { 0 } else { 1 }
+  claim before Room.apply(_, _, _) {
+    wal.write.calls.size == mark_writes + 1 and wal.write never failed _
   }
 
-  claim wal.write.calls.size <= 1
-  claim succeeds == (wal.write returned _)
+  claim before wal.write(record) {
+    if wal.write.calls.size < mark_writes {
+      bytes.spells(record, Record.start(old @own_mark))
+    } else {
+      bytes.spells(record, Record.change(name, before.entries.size + 1, member, action))
+    }
+  }
+
+  claim wal.write.calls.size <= mark_writes + 1
+  claim succeeds == (wal.write.calls.size == mark_writes + 1 and wal.write never failed _)
 
   @room(name).check(member, action)
   if action is not :delete(_) and not config.has_memory_for_growth() { fail Refusal.full }
 
-  id = @last_id(name) + 1
-  _ = wal.write(bytes.encode(Record.change(name, id, member, action))) catch e {
-    logging.error("can't log a change", [("cause", "{e}")])
-    fail Refusal.not_saved
-  }
-
+  // Without the mark before it, a replay would take the change for the last start's.
+  @log_start()
+  write(:change(name, @last_id(name) + 1, member, action))
   @apply(name, member, action) catch _ { panic("the action was checked above") }
 }
 
@@ -118,6 +154,13 @@ pub fn open_log(folder: Path, edit rooms: Rooms) -> wal.Writer {
   wal.open(folder, "history", record => rooms.replay(record))
 }
 
+fn write(record: Record) fails Refusal {
+  _ = wal.write(bytes.encode(record)) catch e {
+    logging.error("can't write to the log", [("cause", "{e}")])
+    fail Refusal.not_saved
+  }
+}
+
 // Returns false if the bytes aren't a record that follows from the ones before it.
 fn Rooms.replay(edit self, saved: [u8]) -> Bool {
   claim if bytes.try_decode<Record>(saved) is some(record) {
@@ -134,6 +177,10 @@ fn Rooms.replay(edit self, saved: [u8]) -> Bool {
     :change(name, id, member, action) => {
       (@apply(name, member, action) catch _ { return false }) == id
     }
+    :start(mark) => {
+      @marks.push(mark)
+      true
+    }
   }
 }
 
@@ -143,12 +190,15 @@ spec fn Rooms.is_followed_by(self, record: Record) -> Bool {
     :entry(name, id, entry) => id == @room(name).entries.size + 1 and @room(name).can_hold(entry)
     :change(name, id, member, action) =>
       id == @room(name).entries.size + 1 and @room(name).allows(member, action)
+    :start(_) => true
   }
 }
 
-// Whether these rooms are `before` with the record added to its room, and no other difference.
+// Whether these rooms are `before` with the record added, and no other difference.
 spec fn Rooms.is_after(self, before: Rooms, record: Record) -> Bool {
+  if record is not :start(_) and @marks != before.marks { return false }
   match record {
+    :start(mark) => @marks == before.marks + [mark] and identical(@by_name, before.by_name)
     :entry(name, _, entry) =>
       @room(name).entries == before.room(name).entries + [entry] and @differs_only_in(before, name)
     :change(name, _, member, action) => before.room(name).allows(member, action)
@@ -161,12 +211,20 @@ spec fn Rooms.differs_only_in(self, before: Rooms, name: Str) -> Bool {
   every other: Text { other == name or @room(other) == before.room(other) }
 }
 
-// Gives `checkpoint` the records that rebuild every room.
+// Gives `checkpoint` the records that rebuild every mark and room.
 pub fn Rooms.dump(self, checkpoint: wal.Checkpoint) {
   spec records = @checkpoint_records(@by_name.size)
   claim if succeeds { wal.Checkpoint.put.calls.size == records.size }
   claim before wal.Checkpoint.put(_, saved) {
     records.get(wal.Checkpoint.put.calls.size) is some(record) and bytes.spells(saved, record)
+  }
+
+  proof later_rooms_come_after(self, 0, @by_name.size)
+  for index, mark in @marks {
+    invariant wal.Checkpoint.put.calls.size == index
+
+    prove records[index] == Record.start(mark)
+    checkpoint.put(bytes.encode(Record.start(mark)))
   }
 
   for position in 0..@by_name.size {
@@ -184,11 +242,11 @@ pub fn Rooms.dump(self, checkpoint: wal.Checkpoint) {
   }
 }
 
-// Each entry of the first `count` rooms, in order.
+// Each mark, and then each entry of the first `count` rooms, in order.
 spec fn Rooms.checkpoint_records(self, count: Int) -> [Record] {
   require 0 <= count <= @by_name.size
 
-  if count == 0 { return [] }
+  if count == 0 { return @marks.map(mark => Record.start(mark)) }
   last_room = @by_name.entry_list()[count - 1]
   @checkpoint_records(count - 1) + room_records(last_room.key, last_room.value)
 }

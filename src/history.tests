@@ -1,5 +1,7 @@
 import ./room { Message }
 
+const own_mark: Mark = "0123456789abcdef"
+
 fn message(author: Str, text: Text?) -> Entry { :message(Message { author, text }) }
 
 // A checkpoint in which ann has one message and bob has deleted his, and then a post in another
@@ -14,7 +16,7 @@ fn good_log() -> List<Record> {
 }
 
 fn replayed(log: [Record]) -> Rooms {
-  var rooms = Rooms.new()
+  var rooms = Rooms.new(own_mark)
   for record in log { expect rooms.replay(bytes.encode(record)) }
 
   rooms
@@ -56,13 +58,13 @@ test "a record is refused if its text or author could forge a line" {
     Record.entry("tea", 1, message(author, text)),
     Record.change("tea", 1, author, :post(text)),
   )
-  var rooms = Rooms.new()
+  var rooms = Rooms.new(own_mark)
   expect not rooms.replay(bytes.encode(record))
 }
 
 test "bytes that aren't one whole record are refused" {
   whole = bytes.encode(Record.change("tea", 1, "ann", :post("hi")))
-  var rooms = Rooms.new()
+  var rooms = Rooms.new(own_mark)
   expect not rooms.replay(whole[..each(0..whole.size)])
   expect not rooms.replay(whole + [0])
   expect rooms.replay(whole)

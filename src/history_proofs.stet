@@ -2,11 +2,11 @@
 part of history
 
 spec fn Rooms.has_same_history(self, other: Rooms) -> Bool {
-  every name: Text { @room(name) == other.room(name) }
+  @marks == other.marks and every name: Text { @room(name) == other.room(name) }
 }
 
-// If a replay has rebuilt the rooms so far, it accepts the record that `commit` logs next, and then
-// has rebuilt them again.
+// If a replay has rebuilt the rooms so far, it accepts the records that `commit` logs next, and
+// then has rebuilt them again.
 pub fn replay_repeats_commit(
   edit live: Rooms,
   edit rebuilt: Rooms,
@@ -17,10 +17,13 @@ pub fn replay_repeats_commit(
   proved require rebuilt.has_same_history(live)
   claim result
 
-  id = live.commit(name, member, action) catch _ {
-    return proof_only(rebuilt.has_same_history(live))
+  had_saved_mark = live.has_saved_mark()
+  outcome: Int? = live.commit(name, member, action) catch _ { none }
+  if live.has_saved_mark() and not had_saved_mark {
+    if not rebuilt.replay(bytes.encode(Record.start(live.own_mark))) { return proof_only(false) }
   }
 
+  id = outcome else return proof_only(rebuilt.has_same_history(live))
   is_accepted = rebuilt.replay(bytes.encode(Record.change(name, id, member, action)))
   proof_only(is_accepted and rebuilt.has_same_history(live))
 }
@@ -30,15 +33,30 @@ proof fn later_rooms_come_after(rooms: Rooms, some_rooms: Int, more_rooms: Int) 
   claim rooms.checkpoint_records(some_rooms).is_prefix_of(rooms.checkpoint_records(more_rooms))
 }
 
-// Replaying the records that `dump` puts, in order, accepts them all and rebuilds every room.
-pub fn replay_restores_checkpoint(live: Rooms, log: [List<u8>]) -> ProofOnly<Bool> {
+// Replaying the records that `dump` puts, in order, accepts them all and rebuilds every mark and
+// room.
+pub fn replay_restores_checkpoint(
+  live: Rooms,
+  log: [List<u8>],
+  next_mark: Mark,
+) -> ProofOnly<Bool> {
   spec records = live.checkpoint_records(live.by_name.size)
   proved require log.size == records.size
   proved require every at in 0..log.size { bytes.spells(log[at], records[at]) }
   claim result
 
-  var rebuilt = Rooms.new(), at = 0
+  var rebuilt = Rooms.new(next_mark)
+  proof later_rooms_come_after(live, 0, live.by_name.size)
+  for index in 0..live.marks.size {
+    invariant rebuilt.marks == live.marks[..index] and rebuilt.by_name.is_empty()
+
+    prove records[index] == Record.start(live.marks[index])
+    if not rebuilt.replay(log[index]) { return proof_only(false) }
+  }
+
+  var at = live.marks.size
   for position in 0..live.by_name.size {
+    invariant rebuilt.marks == live.marks
     invariant at == live.checkpoint_records(position).size
     invariant every name: Text {
       if live.by_name.position(name) is some(found) and found < position {
@@ -55,7 +73,7 @@ pub fn replay_restores_checkpoint(live: Rooms, log: [List<u8>]) -> ProofOnly<Boo
     for index in 0..entries.size {
       invariant at == live.checkpoint_records(position).size + index
       invariant rebuilt.room(name).entries == entries[..index]
-      invariant rebuilt.differs_only_in(before, name)
+      invariant rebuilt.differs_only_in(before, name) and rebuilt.marks == live.marks
 
       prove records[at] == Record.entry(name, index + 1, entries[index])
       if not rebuilt.replay(log[at]) { return proof_only(false) }

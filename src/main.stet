@@ -11,6 +11,7 @@ import tasks
 import server/config { Tokens }
 import server/wal
 import ./history { History, Rooms }
+import ./marks
 import ./members
 import ./server
 
@@ -25,7 +26,7 @@ fn main() {
   system.private_file_modes()
   options = cli.read<Options>("chat")
   tokens = members.read_tokens()
-  var rooms = Rooms.new()
+  var rooms = Rooms.new(marks.draw())
   var log = history.open_log(options.data?.path() else "data", edit rooms)
   with wal.Wal = edit log {
     with History = take rooms {
@@ -36,6 +37,7 @@ fn main() {
 
 // Serves until SIGTERM or SIGINT.
 fn serve(address: net.Address, tokens: Tokens) {
+  _ = History.save_mark() catch _ {}  // It's tried again at each MARK and each change.
   history.compact()
   max_clients = server.clients_that_fit()
   _serving = serving.begin()

@@ -74,6 +74,7 @@ test "a stranger is disconnected at its first refused line" {
   (line, reason) = each(
     ("HELLO ann", Refusal.bad_token),
     ("PING", Refusal.not_signed_in),
+    ("MARK", Refusal.not_signed_in),
     ("GET / HTTP/1.1", Refusal.unknown_command),
     ("POST / HTTP/1.1", Refusal.bad_room),
   )
@@ -573,7 +574,8 @@ test "whatever fails during a checkpoint, the history stays the same" {
 
 // ## Damaged data
 
-// Stops the server, and writes a well-formed log in "picked" from some of the records that it made.
+// Stops the server, and writes a well-formed log in "picked" from the start's mark and some of the
+// changes that it made.
 fn stop_and_pick_records(indexes: [Int]) {
   send_sigterm()
   scenarios.main_host().run_function(() => {
@@ -584,7 +586,8 @@ fn stop_and_pick_records(indexes: [Int]) {
     })
 
     var log = wal.open_blocking("picked", "history", _ => false)
-    for index in indexes { log.append(records[index]) }
+    log.append(records[0])
+    for index in indexes { log.append(records[1 + index]) }
 
     wal.ended(log)
   })
@@ -669,6 +672,41 @@ fn ask_mark() -> Text {
   mark = reply.trim_prefix("OK ").trim_suffix("\n")
   expect mark.size == 16 and mark.bytes.all(byte => "0123456789abcdef".has(byte))
   mark
+}
+
+test "a start has one mark, on every connection, and the next start has another" {
+  how = each(Stop.all)
+  with_server(() => {
+    mark = ask_mark()
+    expect visit("ann", "MARK\nMARK\nMARK now\n")
+      == "OK {mark}\nOK {mark}\n{refused(:extra_argument)}"
+    restart(how)
+    expect ask_mark() != mark
+  })
+}
+
+test "a mark that's saved is still given when the disk fills" {
+  with_server(() => {
+    set_disk_fault(:full)
+    expect visit("ann", "JOIN tea\nPOST tea one\n") == "OK 0\n{refused(:not_saved)}"
+    _ = ask_mark()
+  })
+}
+
+test "a mark that can't be saved is refused until it can, and reading goes on" {
+  with_server(() => {
+    post_numbers(1, 2)
+    send_sigterm()
+    set_disk_fault(:full)
+    start([])
+    sign_in("cy")
+    expect send("cy", "MARK\nJOIN tea\n") == "{refused(:not_saved)}OK 2\n{posted_lines(1, 2)}"
+    expect send("cy", "POST tea lost\nMARK\n") == refused(:not_saved).repeat(2)
+
+    set_disk_fault(:ok)
+    wait(2s)
+    expect send("cy", "MARK\n") == "OK {ask_mark()}\n"
+  })
 }
 
 fn join(arguments: Str) -> Text { visit("bob", "JOIN {arguments}\n") }

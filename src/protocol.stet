@@ -13,6 +13,7 @@ pub const max_token_size = lines.max_line_size - "HELLO ".size
 pub type Command =
   | hello(token: Text)
   | ping
+  | mark
   | join(room: Text, seen: Size)
   | leave(room: Text)
   | act(room: Text, action: Action)
@@ -58,6 +59,7 @@ pub fn parse(line: Line) -> Command fails Refusal {
     match result {
       :hello(token) => sent == "HELLO ".bytes + token.bytes
       :ping => sent == "PING".bytes
+      :mark => sent == "MARK".bytes
       :join(room, _) => sent.starts_with("JOIN ".bytes + room.bytes)
       :leave(room) => sent == "LEAVE ".bytes + room.bytes
       :act(room, :post(posted)) => sent == "POST ".bytes + room.bytes + " ".bytes + posted.bytes
@@ -95,6 +97,7 @@ pub fn parse(line: Line) -> Command fails Refusal {
   command: Command = match verb {
     "HELLO" => :hello(arguments.word(:missing_token))
     "PING" => :ping
+    "MARK" => :mark
     "JOIN" => :join(arguments.room(), if arguments.rest is none { 0 } else { arguments.id() })
     "LEAVE" => :leave(arguments.room())
     "POST" => :act(arguments.room(), :post(arguments.text()))

@@ -12,6 +12,11 @@ test "PING takes no arguments" {
   expect parse_text(each("PING x", "PING ")) fails :extra_argument
 }
 
+test "MARK takes no arguments" {
+  expect parse_text("MARK") == :mark
+  expect parse_text(each("MARK now", "MARK ")) fails :extra_argument
+}
+
 test "a character that could break a line or drive a terminal is refused" {
   char = each("\r", "\u{0}", "\u{1b}", "\u{7f}", "\u{85}", "\u{2028}")
   expect parse_text("PING {char}") fails :control_char
@@ -61,6 +66,7 @@ fn spell(command: Command) -> Text {
   match command {
     :hello(token) => "HELLO {token}"
     :ping => "PING"
+    :mark => "MARK"
     :join(room, seen) => "JOIN {room} {seen}"
     :leave(room) => "LEAVE {room}"
     :act(room, :post(text)) => "POST {room} {text}"
@@ -74,7 +80,7 @@ type Words = List<Word> where it.size <= 3
 
 test "a command accounts for every byte of its line" (words: Words) {
   var line: Text =
-    each("HELLO", "PING", "JOIN tea", "LEAVE", "POST tea", "EDIT tea 1", "DELETE tea")
+    each("HELLO", "PING", "MARK", "JOIN tea", "LEAVE", "POST tea", "EDIT tea 1", "DELETE tea")
   for word in words {
     line.add(match word {
       :number => " 12"

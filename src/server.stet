@@ -53,9 +53,13 @@ pub fn clients_that_fit() -> u16 {
 
 // Serves the clients of `listener` until the task is canceled.
 pub fn run(listener: net.ConnId, tokens: Tokens, max_clients: u16) {
-  // Nothing is taken for sending until every change before it is on disk.
+  // Nothing is taken for sending until every change and mark before it is on disk.
   claim before Session.take_output(_) {
     after History.commit(_, _, _) returned _ { wal.wait_synced returned true }
+  }
+
+  claim before Session.take_output(_) {
+    after History.save_mark() returned _ { wal.wait_synced returned true }
   }
 
   // There's no way round that wait, or round the claims on a session's commands.

@@ -21,7 +21,7 @@ fn environment() -> FakeEnv {
 with fake_net, Env = environment(), Log = FakeLog.new()
 with Fs, Disk, FileInfo, FileControl = FakeDisk.new()
 with wal.Wal = wal.open("data", "history", _ => false)
-with History = Rooms.new()
+with History = Rooms.new("0123456789abcdef")
 
 fn with_server<E>(scene: fn() fails E) {
   listener = net.listen("127.0.0.1", port)

@@ -174,6 +174,12 @@ fn Session.run(edit self, command: Command, tokens: Tokens) -> Text fails Refusa
       and (fails or any History.commit returned id { result == "OK ".bytes + signed_decimal(id) })
   }
 
+  // A member's MARK gets the mark that was saved.
+  claim if old @member is not none and command is :mark {
+    History.save_mark failed _
+      or (succeeds and any History.save_mark returned mark { result == "OK ".bytes + mark.bytes })
+  }
+
   // Only a JOIN or a LEAVE changes the feeds, and only its own room's. A refusal changes nothing.
   claim match command {
     :join(_, _) if succeeds => (old @subscriptions).is_prefix_of(@subscriptions)
@@ -197,6 +203,7 @@ fn Session.run(edit self, command: Command, tokens: Tokens) -> Text fails Refusa
   match command {
     :hello(_) => fail Refusal.already_signed_in
     :ping => "OK"
+    :mark => "OK {History.save_mark()}"
     :join(room, seen) => {
       @join(room, seen)
       "OK {History.last_id(room)}"
