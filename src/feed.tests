@@ -10,11 +10,11 @@ fn Feed.drain(edit self, room: Room) -> List<(Int, Int, Text?)> {
 
 fn busy_room() -> Room {
   var room = Room.new()
-  _ = room.apply("ann", :post("tea at 3"))
-  _ = room.apply("bob", :post("oops"))
-  _ = room.apply("ann", :rewrite(1, "tea at 4"))
-  _ = room.apply("bob", :delete(2))
-  _ = room.apply("ann", :rewrite(1, "tea at 5"))
+  _ = room.apply("ann", :post("tea at 3"), start: 1)
+  _ = room.apply("bob", :post("oops"), start: 1)
+  _ = room.apply("ann", :rewrite(1, "tea at 4"), start: 1)
+  _ = room.apply("bob", :delete(2), start: 1)
+  _ = room.apply("ann", :rewrite(1, "tea at 5"), start: 1)
   room
 }
 
@@ -34,9 +34,9 @@ test "a resume from any id gives the changes after it, with latest texts and tom
 test "a feed that has caught up goes on with new changes" {
   var room = Room.new(), feed = resume(room, 0)
   expect feed.drain(room).is_empty()
-  _ = room.apply("ann", :post("hi"))
+  _ = room.apply("ann", :post("hi"), start: 1)
   expect feed.drain(room) == [(1, 1, "hi")]
-  _ = room.apply("ann", :delete(1))
+  _ = room.apply("ann", :delete(1), start: 1)
   expect feed.drain(room) == [(2, 1, none)]
 }
 

@@ -15,6 +15,10 @@ spec fn is_room(word: [u8]) -> Bool {
   }
 }
 
+spec fn is_mark(word: [u8]) -> Bool {
+  word.size == 16 and every byte in word { '0' <= byte <= '9' or 'a' <= byte <= 'f' }
+}
+
 // An id is in decimal digits, and is at most 2^56.
 spec fn id_in(word: [u8]) -> Int? {
   if word.parse_digits(10) is some(id) and id <= 1 << 56 { id } else { none }
@@ -41,13 +45,14 @@ spec fn spells(sent: [u8], command: Command) -> Bool {
       verb == "HELLO" and first_word(first) == token and token.size > 0 and second is none
     :ping => verb == "PING" and first is none
     :mark => verb == "MARK" and first is none
-    :join(room, seen) => verb == "JOIN"
+    :join(room, seen, mark) => verb == "JOIN"
       and first_word(first) == room
       and is_room(room)
-      and if second is none {
-        seen == 0
+      and (if second is none { seen == 0 } else { id_in(first_word(second)) == some(seen) })
+      and if mark is some(named) {
+        first_word(third) == named and is_mark(named) and after_space(third) is none
       } else {
-        id_in(first_word(second)) == some(seen) and third is none
+        third is none
       }
     :leave(room) =>
       verb == "LEAVE" and first_word(first) == room and is_room(room) and second is none
@@ -81,11 +86,13 @@ spec fn has_problem(sent: [u8], problem: Refusal) -> Bool {
     :bad_room => takes_room and first_word(first).size > 0 and not is_room(first_word(first))
     :missing_id => takes_id and first_word(second).size == 0
     :bad_id => takes_id and first_word(second).size > 0 and id_in(first_word(second)) is none
+    :bad_mark => verb == "JOIN" and third is not none and not is_mark(first_word(third))
     :missing_text => (verb == "POST" and (second else []).size == 0)
       or (verb == "EDIT" and (third else []).size == 0)
     :extra_argument => (takes_nothing and first is not none)
       or ((verb == "HELLO" or verb == "LEAVE") and second is not none)
-      or ((verb == "JOIN" or verb == "DELETE") and third is not none)
+      or (verb == "DELETE" and third is not none)
+      or (verb == "JOIN" and after_space(third) is not none)
     else => false
   }
 }

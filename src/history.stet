@@ -6,7 +6,7 @@ import tasks
 import server/config
 import server/wal
 import ./feed { Change, Feed }
-import ./marks { Mark }
+import ./marks { Mark, Start }
 import ./refusal { Refusal }
 import ./room { Action, Entry, Room }
 
@@ -20,9 +20,10 @@ pub shared port History = Rooms { save_mark, commit, last_id, resume, next_chang
 // they stood. It goes on with the starts and changes since. So a checkpoint erases the text that
 // was edited away or deleted.
 type Record =
-  | entry(room: Text, id: Int, entry: Entry)
+  | entry(room: Text, id: Int, entry: Entry)  // Only in checkpoints from before there were marks.
   | change(room: Text, id: Int, member: Text, action: Action)
   | start(mark: Mark)
+  | kept(room: Text, id: Int, entry: Entry, made_by: Start)
 
 Record is Bytes
 
@@ -31,6 +32,10 @@ pub type Rooms {
   marks: List<Mark> = [],  // The starts that the data descends from, oldest first.
   own_mark: Mark,  // The running start's, which is the last of `marks` once the log has taken it.
 }
+  claim every _, held in @by_name {
+    every start in held.made_by { start <= @marks.size }
+  }
+
   // Nothing makes a room forget an id, which would then be used again.
   claim every method {
     every kept: Text {
@@ -79,6 +84,10 @@ pub fn Rooms.commit(edit self, name: Str, member: Str, action: Action) -> Int fa
   }
 
   claim if succeeds { @room(name).entries == before.entries_after(member, action) }
+  claim if succeeds {
+    @has_saved_mark() and @room(name).gained(@marks.size, before)
+  }
+
   claim @differs_only_in(old self, name)
   claim if fails { identical(@by_name, old @by_name) }
 
@@ -120,7 +129,8 @@ pub fn Rooms.commit(edit self, name: Str, member: Str, action: Action) -> Int fa
 }
 
 fn Rooms.apply(edit self, name: Str, member: Str, action: Action) -> Int fails Refusal {
-  @by_name.get_or_insert(name, Room.new()).apply(member, action)
+  start = Start.of(@marks.size) else panic("no server is started 2^32 times")
+  @by_name.get_or_insert(name, Room.new()).apply(member, action, start)
 }
 
 pub fn Rooms.last_id(self, name: Str) -> Size {
@@ -129,10 +139,22 @@ pub fn Rooms.last_id(self, name: Str) -> Size {
   @room(name).last_id()
 }
 
-pub fn Rooms.resume(self, name: Str, seen: Size) -> Feed fails Refusal {
-  claim succeeds == (seen <= @room(name).entries.size)
-  claim if succeeds { result.seen == seen }
+// Whether the room's changes up to `seen` are the ones that the start with this mark showed.
+fn Rooms.is_unchanged(self, name: Str, seen: Size, mark: Mark) -> Bool {
+  index = @marks.find_last_where(saved => saved == mark) else return seen == 0
+  @room(name).had_reached(seen, start: index + 1)
+}
 
+pub fn Rooms.resume(self, name: Str, seen: Size, mark: Mark?) -> Feed fails Refusal {
+  claim if mark is some(named) {
+    if @is_unchanged(name, seen, named) { succeeds } else { fails Refusal.history_changed }
+  } else {
+    succeeds == (seen <= @room(name).entries.size)
+  }
+
+  claim if succeeds { result.seen == seen and seen <= @room(name).entries.size }
+
+  if mark is some(named) and not @is_unchanged(name, seen, named) { fail Refusal.history_changed }
   feed.resume(@room(name), seen)
 }
 
@@ -170,10 +192,8 @@ fn Rooms.replay(edit self, saved: [u8]) -> Bool {
   }
 
   match bytes.try_decode<Record>(saved) else return false {
-    :entry(name, id, entry) => {
-      edit restored = @by_name.get_or_insert(name, Room.new())
-      restored.restore(entry) and restored.last_id() == id
-    }
+    :entry(name, id, entry) => @restore(name, id, entry, made_by: 0)
+    :kept(name, id, entry, made_by) => @restore(name, id, entry, made_by)
     :change(name, id, member, action) => {
       (@apply(name, member, action) catch _ { return false }) == id
     }
@@ -184,10 +204,19 @@ fn Rooms.replay(edit self, saved: [u8]) -> Bool {
   }
 }
 
-// A record has to have its room's next id, and be something that the room allows.
+fn Rooms.restore(edit self, name: Str, id: Int, take entry: Entry, made_by: Start) -> Bool {
+  if made_by > @marks.size { return false }
+  edit restored = @by_name.get_or_insert(name, Room.new())
+  restored.restore(entry, made_by) and restored.last_id() == id
+}
+
+// A record has to have its room's next id, be something that the room allows, and not come from
+// a start that's yet to be logged.
 spec fn Rooms.is_followed_by(self, record: Record) -> Bool {
   match record {
     :entry(name, id, entry) => id == @room(name).entries.size + 1 and @room(name).can_hold(entry)
+    :kept(name, id, entry, made_by) =>
+      id == @room(name).entries.size + 1 and @room(name).can_hold(entry) and made_by <= @marks.size
     :change(name, id, member, action) =>
       id == @room(name).entries.size + 1 and @room(name).allows(member, action)
     :start(_) => true
@@ -199,12 +228,19 @@ spec fn Rooms.is_after(self, before: Rooms, record: Record) -> Bool {
   if record is not :start(_) and @marks != before.marks { return false }
   match record {
     :start(mark) => @marks == before.marks + [mark] and identical(@by_name, before.by_name)
-    :entry(name, _, entry) =>
-      @room(name).entries == before.room(name).entries + [entry] and @differs_only_in(before, name)
+    :entry(name, _, entry) => @has_restored(before, name, entry, made_by: 0)
+    :kept(name, _, entry, made_by) => @has_restored(before, name, entry, made_by)
     :change(name, _, member, action) => before.room(name).allows(member, action)
       and @room(name).entries == before.room(name).entries_after(member, action)
+      and @room(name).gained(@marks.size, before.room(name))
       and @differs_only_in(before, name)
   }
+}
+
+spec fn Rooms.has_restored(self, before: Rooms, name: Str, entry: Entry, made_by: Start) -> Bool {
+  @room(name).entries == before.room(name).entries + [entry]
+    and @room(name).gained(made_by, before.room(name))
+    and @differs_only_in(before, name)
 }
 
 spec fn Rooms.differs_only_in(self, before: Rooms, name: Str) -> Bool {
@@ -233,11 +269,13 @@ pub fn Rooms.dump(self, checkpoint: wal.Checkpoint) {
     name = @by_name.key_at(position)
     spec start = @checkpoint_records(position).size
     proof later_rooms_come_after(self, position + 1, @by_name.size)
-    for index, entry in @by_name.value_at(position).entries {
+    saved_room = @by_name.value_at(position)
+    for index, entry in saved_room.entries {
       invariant wal.Checkpoint.put.calls.size == start + index
 
-      prove records[start + index] == Record.entry(name, index + 1, entry)
-      checkpoint.put(bytes.encode(Record.entry(name, index + 1, entry)))
+      made_by = saved_room.made_by[index]
+      prove records[start + index] == Record.kept(name, index + 1, entry, made_by)
+      checkpoint.put(bytes.encode(Record.kept(name, index + 1, entry, made_by)))
     }
   }
 }
@@ -253,7 +291,7 @@ spec fn Rooms.checkpoint_records(self, count: Int) -> [Record] {
 
 spec fn room_records(name: Text, saved: Room) -> [Record] {
   range_list(0, saved.entries.size)
-    .map(index => Record.entry(name, index + 1, saved.entries[index]))
+    .map(index => Record.kept(name, index + 1, saved.entries[index], saved.made_by[index]))
 }
 
 // Syncs the log and makes its checkpoints until it's canceled, and then closes it.

@@ -31,8 +31,11 @@ test "a replay puts each record in its own room" {
 
 test "a record is refused unless it has its room's next id" {
   (name, id) = each(("tea", 0), ("tea", 2), ("tea", 3), ("tea", 5), ("chess", 4), ("films", 2))
-  record: Record =
-    each(Record.entry(name, id, message("ann", "hi")), Record.change(name, id, "ann", :post("hi")))
+  record: Record = each(
+    Record.entry(name, id, message("ann", "hi")),
+    Record.kept(name, id, message("ann", "hi"), 0),
+    Record.change(name, id, "ann", :post("hi")),
+  )
   var rooms = replayed(good_log())
   expect not rooms.replay(bytes.encode(record))
 }
@@ -56,10 +59,17 @@ test "a record is refused if its text or author could forge a line" {
     each(("ann", "hi\nDELETED tea 2 1"), ("ann lee", "hi"), ("a\nb", "hi"), ("", "hi"))
   record: Record = each(
     Record.entry("tea", 1, message(author, text)),
+    Record.kept("tea", 1, message(author, text), 0),
     Record.change("tea", 1, author, :post(text)),
   )
   var rooms = Rooms.new(own_mark)
   expect not rooms.replay(bytes.encode(record))
+}
+
+test "an entry is refused if its start hasn't been logged" {
+  var rooms = replayed([:start(own_mark)])
+  expect not rooms.replay(bytes.encode(Record.kept("tea", 1, message("ann", "hi"), 2)))
+  expect rooms.replay(bytes.encode(Record.kept("tea", 1, message("ann", "hi"), 1)))
 }
 
 test "bytes that aren't one whole record are refused" {

@@ -68,14 +68,15 @@ pub fn replay_restores_checkpoint(
 
     spec name = live.by_name.key_at(position)
     spec before = rebuilt
-    entries = live.by_name.value_at(position).entries
+    Room { entries, made_by } = live.by_name.value_at(position)
     proof later_rooms_come_after(live, position + 1, live.by_name.size)
     for index in 0..entries.size {
       invariant at == live.checkpoint_records(position).size + index
       invariant rebuilt.room(name).entries == entries[..index]
+      invariant rebuilt.room(name).made_by == made_by[..index]
       invariant rebuilt.differs_only_in(before, name) and rebuilt.marks == live.marks
 
-      prove records[at] == Record.entry(name, index + 1, entries[index])
+      prove records[at] == Record.kept(name, index + 1, entries[index], made_by[index])
       if not rebuilt.replay(log[at]) { return proof_only(false) }
       at += 1
     }

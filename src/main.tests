@@ -1,4 +1,5 @@
 // These tests run the real main on a simulated network, disk and clock.
+import codec
 import json
 import tasks
 import server/scenarios {
@@ -562,6 +563,7 @@ test "whatever fails during a checkpoint, the history stays the same" {
   with_server(() => {
     make_revised_history()
     _ = send("ann", "JOIN chess\nPOST chess e4\n")
+    mark = ask_mark()
     wait(59m, jumps: 5)
     simulate(() => wait(2m))
 
@@ -569,6 +571,7 @@ test "whatever fails during a checkpoint, the history stays the same" {
     restart(:power_loss)
     expect read_history("bob") == revised_history
     expect send("bob", "JOIN chess\n") == "OK 1\nPOSTED chess 1 ann e4\n"
+    expect visit("cy", "JOIN tea 4 {mark}\nJOIN chess 1 {mark}\n") == "OK 4\nOK 1\n"
   })
 }
 
@@ -781,6 +784,100 @@ test "after a crash that lost the log's end, a client that saw the end is told t
     post_numbers(11, 25)
     expect join("tea 10 {d}") == "OK 25\n{posted_lines(11, 25)}"
     expect is_told_to_start_over("tea 11 {d}") and is_told_to_start_over("tea 20 {d}")
+  })
+}
+
+test "a mark outlasts fifty starts, even if its own changed nothing and was killed" {
+  with_server(() => {
+    post_numbers(1, 2)
+    restart(:sigterm)
+    f = ask_mark()
+    kill()
+    for id in 3..=52 {
+      start([])
+      post_numbers(id, id)
+      stop(if id % 2 == 0 { :sigterm } else { :kill })
+    }
+
+    start([])
+    expect join("tea 2 {f}") == "OK 52\n{posted_lines(3, 52)}"
+    expect is_told_to_start_over("tea 3 {f}")
+  })
+}
+
+test "a mark that no start gave is refused, and the client is told what to do" {
+  with_server(() => {
+    post_numbers(1, 1)
+    expect join("tea 1 0123456789abcdef")
+      == "ERR history_changed the history has changed, so drop your copy of the room and join from 0\n"
+    expect join("tea 0 0123456789abcdef") == "OK 1\n{posted_lines(1, 1)}"
+    expect join("tea 1 abc") == refused(:bad_mark)
+    expect join("tea 1\nJOIN tea 1 0123456789abcdef") == "OK 1\n{refused(:already_joined)}"
+  })
+}
+
+test "a start that couldn't save its mark at first never passes for the one before it" {
+  with_server(() => {
+    post_numbers(1, 1)
+    (mark, backup) = (ask_mark(), back_up())
+    post_numbers(2, 2)
+    send_sigterm()
+    put_back(backup)
+
+    start_on_full_disk()
+    post_numbers(2, 2)
+    own = ask_mark()
+    restart(each(Stop.all))
+    expect is_told_to_start_over("tea 2 {mark}")
+    expect join("tea 2 {own}") == "OK 2\n"
+  })
+}
+
+test "whatever fails as the server starts, a mark that anyone heard of still works" {
+  set_time_limit(120s)
+  with_server(() => {
+    post_numbers(1, 1)
+    earlier = ask_mark()
+    send_sigterm()
+    heard = simulate(() => {
+      start([])
+      send("cy", "HELLO {token("cy")}\nMARK\n")
+    })
+
+    wait(10s)
+    restart(:power_loss)
+    expect join("tea 1 {earlier}") == "OK 1\n"
+    if heard.strip_prefix("OK cy\nOK ") is some(rest) and rest.cut('\n') is (mark, some(_)) {
+      expect join("tea 1 {mark}") == "OK 1\n"
+    }
+  })
+}
+
+// The records of `revised_history` as the server wrote them before there were marks, in hex: a
+// checkpoint of three entries, and then a change.
+const unmarked_records: List<Text> = [
+  "c3501d4374656101c1162c82d8f32cf54566696e616c43616e6e",
+  "c3501d4374656102c1162c82d8f32cf54673656372657443616e6e",
+  "c3501d4374656103c18eb901",
+  "c42073437465610443616e6ec1882302",
+]
+
+test "data from before there were marks opens, and a mark covers its ids" {
+  with_server(() => {
+    send_sigterm()
+    scenarios.main_host().run_function(() => {
+      var log = wal.open_blocking("unmarked", "history", _ => false)
+      for record in unmarked_records { log.append(codec.from_hex(record) else panic("it's hex")) }
+
+      wal.ended(log)
+    })
+
+    start_on("unmarked")
+    g = ask_mark()
+    expect join("tea 4 {g}") == "OK 4\n"
+    restart(each(Stop.all))
+    expect join("tea 4 {g}") == "OK 4\n"
+    expect join("tea") == revised_history
   })
 }
 
@@ -997,7 +1094,7 @@ fn start_on_full_disk() {
   set_disk_fault(:full)
   start([])
   set_disk_fault(:ok)
-  wait(2s)
+  wait(1m)
 }
 
 // Resumes from each id. `left` is what the witness's start left, if the data descends from it.

@@ -1,6 +1,7 @@
 // The lines that clients send, and those that they get back. README.md describes them.
 import ./feed { Change }
 import ./lines { Line, is_field }
+import ./marks { Mark }
 import ./refusal { Refusal }
 import ./room { Action }
 
@@ -14,7 +15,7 @@ pub type Command =
   | hello(token: Text)
   | ping
   | mark
-  | join(room: Text, seen: Size)
+  | join(room: Text, seen: Size, mark: Mark?)
   | leave(room: Text)
   | act(room: Text, action: Action)
 
@@ -60,7 +61,7 @@ pub fn parse(line: Line) -> Command fails Refusal {
       :hello(token) => sent == "HELLO ".bytes + token.bytes
       :ping => sent == "PING".bytes
       :mark => sent == "MARK".bytes
-      :join(room, _) => sent.starts_with("JOIN ".bytes + room.bytes)
+      :join(room, _, _) => sent.starts_with("JOIN ".bytes + room.bytes)
       :leave(room) => sent == "LEAVE ".bytes + room.bytes
       :act(room, :post(posted)) => sent == "POST ".bytes + room.bytes + " ".bytes + posted.bytes
       :act(room, :rewrite(_, _)) => sent.starts_with("EDIT ".bytes + room.bytes + " ".bytes)
@@ -81,7 +82,7 @@ pub fn parse(line: Line) -> Command fails Refusal {
   }
 
   // A room's name and a text can be put in the lines that clients are sent.
-  claim if succeeds and result is :join(room, _) { is_field(room) }
+  claim if succeeds and result is :join(room, _, _) { is_field(room) }
   claim if succeeds and result is :act(_, :post(said) | :rewrite(_, said)) { not said.has('\n') }
 
   // An error names something that's really wrong with the line.
@@ -98,7 +99,11 @@ pub fn parse(line: Line) -> Command fails Refusal {
     "HELLO" => :hello(arguments.word(:missing_token))
     "PING" => :ping
     "MARK" => :mark
-    "JOIN" => :join(arguments.room(), if arguments.rest is none { 0 } else { arguments.id() })
+    "JOIN" => :join(
+      arguments.room(),
+      if arguments.rest is none { 0 } else { arguments.id() },
+      if arguments.rest is none { none } else { arguments.mark() },
+    )
     "LEAVE" => :leave(arguments.room())
     "POST" => :act(arguments.room(), :post(arguments.text()))
     "EDIT" => :act(arguments.room(), :rewrite(arguments.id(), arguments.text()))
@@ -130,6 +135,8 @@ fn Arguments.id(edit self) -> Size {
   number = @word(:missing_id).parse_digits(10) else fail Refusal.bad_id
   Size.of(number) else fail Refusal.bad_id
 }
+
+fn Arguments.mark(edit self) -> Mark { Mark.of(@word(:bad_mark)) else fail Refusal.bad_mark }
 
 // The rest of the line, exactly as it was sent.
 fn Arguments.text(edit self) -> Text {

@@ -29,16 +29,27 @@ test "HELLO takes one token" {
 }
 
 test "JOIN takes a room, and may take an id" {
-  expect parse_text("JOIN tea-room_2") == :join("tea-room_2", 0)
-  expect parse_text("JOIN tea 17") == :join("tea", 17)
+  expect parse_text("JOIN tea-room_2") == :join("tea-room_2", 0, none)
+  expect parse_text("JOIN tea 17") == :join("tea", 17, none)
   expect parse_text("JOIN tea ") fails :missing_id
   expect parse_text("JOIN tea {each("-1", "+1", "1.5", "x", "9".repeat(30))}") fails :bad_id
-  expect parse_text("JOIN tea 1 2") fails :extra_argument
+}
+
+test "JOIN may take a mark after its id" {
+  mark = "0123456789abcdef"
+  expect parse_text("JOIN tea 1 {mark}") == :join("tea", 1, Mark.of(mark))
+  expect parse_text(each("JOIN tea 1 {mark} x", "JOIN tea 1 {mark} ")) fails :extra_argument
+  expect parse_text("JOIN tea {mark}") fails :bad_id
+}
+
+test "a mark is 16 of 0-9 and a-f, even with id 0" {
+  mark = each("", "2", "abc", "0123456789ABCDEF", "0123456789abcdeg", "0123456789abcdef0")
+  expect parse_text("JOIN tea {each(0, 1)} {mark}") fails :bad_mark
 }
 
 test "an id may have leading zeros, and is refused if it's over 2^56" {
   expect parse_text("DELETE tea 007") == :act("tea", :delete(7))
-  expect parse_text("JOIN tea {1 << 56}") == :join("tea", 1 << 56)
+  expect parse_text("JOIN tea {1 << 56}") == :join("tea", 1 << 56, none)
   expect parse_text("JOIN tea {(1 << 56) + 1}") fails :bad_id
 }
 
@@ -67,7 +78,8 @@ fn spell(command: Command) -> Text {
     :hello(token) => "HELLO {token}"
     :ping => "PING"
     :mark => "MARK"
-    :join(room, seen) => "JOIN {room} {seen}"
+    :join(room, seen, none) => "JOIN {room} {seen}"
+    :join(room, seen, some(mark)) => "JOIN {room} {seen} {mark}"
     :leave(room) => "LEAVE {room}"
     :act(room, :post(text)) => "POST {room} {text}"
     :act(room, :rewrite(id, text)) => "EDIT {room} {id} {text}"
@@ -75,7 +87,7 @@ fn spell(command: Command) -> Text {
   }
 }
 
-type Word = number | blank | other(Text)
+type Word = number | mark | blank | other(Text)
 type Words = List<Word> where it.size <= 3
 
 test "a command accounts for every byte of its line" (words: Words) {
@@ -84,6 +96,7 @@ test "a command accounts for every byte of its line" (words: Words) {
   for word in words {
     line.add(match word {
       :number => " 12"
+      :mark => " 0123456789abcdef"
       :blank => " "
       :other(text) => " x{text}"
     })

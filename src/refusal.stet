@@ -17,6 +17,7 @@ pub table Refusal   | explanation: Str {
   missing_text      | "the command needs a text"
   bad_room          | "a room's name is 1 to {protocol.max_room_name_size} of a-z, 0-9, - and _"
   bad_id            | "an id is a whole number in decimal digits"
+  bad_mark          | "a mark is 16 of 0-9 and a-f"
   bad_token         | "no member has that token"
   too_many_tries    | "too many wrong tokens came from this address, so try again later"
   not_signed_in     | "the first command has to be HELLO"
@@ -28,6 +29,7 @@ pub table Refusal   | explanation: Str {
   not_author        | "only its author can edit or delete a message"
   deleted           | "that message has been deleted"
   unknown_id        | "the room hasn't reached that id"
+  history_changed   | "the history has changed, so drop your copy of the room and join from 0"
   not_saved         | "the server can't save changes now, so nothing was done"
   full              | "the server has no memory for more history, so nothing was done"
 }

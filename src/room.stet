@@ -1,6 +1,7 @@
 // One room's history. Every post, edit and deletion is a change, and takes the next id, from 1 up.
 // A message's id is that of its post. Only a message's latest text is kept.
 import ./lines { is_field }
+import ./marks { Start }
 import ./refusal { Refusal }
 
 pub type Action = post(text: Text) | rewrite(message_id: Int, text: Text) | delete(message_id: Int)
@@ -27,7 +28,12 @@ pub fn Message.is_sendable(self) -> Bool {
 pub type Entry = message(Message) | revision(message_id: Int)
 
 // The change with id n is at index n - 1.
-pub type Room { pub readonly entries: List<Entry> = [] }
+pub type Room {
+  pub readonly entries: List<Entry> = [],
+  pub readonly made_by: List<Start> = [],  // The start of the server that made each change.
+}
+  claim @made_by.size == @entries.size
+
   // A revision is always of an earlier message.
   claim every index, entry in @entries {
     if entry is :revision(id) { 1 <= id <= index and @entries[id - 1] is :message(_) }
@@ -41,6 +47,11 @@ pub fn Room.new() -> Room { Room {} }
 
 // The id of the latest change, or 0 if there's none.
 pub fn Room.last_id(self) -> Size { @entries.size }
+
+// Whether the room had reached this id by the time that `start` ended.
+pub fn Room.had_reached(self, id: Size, start: Int) -> Bool {
+  id == 0 or (id <= @last_id() and @made_by[id - 1] <= start)
+}
 
 // Returns the message whose post has this id.
 pub fn Room.message(self, id: Int) -> read Message? {
@@ -68,9 +79,10 @@ pub fn Room.check(self, member: Str, action: Action) fails Refusal {
 }
 
 // Takes the action, and returns the id of the change.
-pub fn Room.apply(edit self, member: Str, action: Action) -> Int fails Refusal {
+pub fn Room.apply(edit self, member: Str, action: Action, start: Start) -> Int fails Refusal {
   claim succeeds == (old self).allows(member, action)
   claim if succeeds { @entries == (old self).entries_after(member, action) }
+  claim if succeeds { @made_by == old @made_by + [start] }
   claim if fails { identical(self, old self) }
 
   // A change takes the next id, and does just what was asked.
@@ -110,18 +122,28 @@ pub fn Room.apply(edit self, member: Str, action: Action) -> Int fails Refusal {
     }
   }
 
+  @made_by.push(start)
   @last_id()
 }
 
 // Adds an entry from a saved copy of a room. Returns false if it can't come next.
-pub fn Room.restore(edit self, take entry: Entry) -> Bool {
+pub fn Room.restore(edit self, take entry: Entry, start: Start) -> Bool {
   claim result == (old self).can_hold(entry)
   claim @entries == if result { old @entries + [entry] } else { old @entries }
+  claim @made_by == if result { old @made_by + [start] } else { old @made_by }
 
   if entry is :message(message) and not message.is_sendable() { return false }
   if entry is :revision(id) and @message(id) is none { return false }
   @entries.push(entry)
+  @made_by.push(start)
   true
+}
+
+// Whether this room has one more change than `before`, which `start` made.
+pub spec fn Room.gained(self, start: Int, before: Room) -> Bool {
+  @made_by.size == before.made_by.size + 1
+    and before.made_by.is_prefix_of(@made_by)
+    and @made_by[before.made_by.size] == start
 }
 
 pub spec fn Room.can_hold(self, entry: Entry) -> Bool {
@@ -147,20 +169,21 @@ pub fn old_text_leaves_no_trace(
   member: Str,
   id: Int,
   action: Action,
+  start: Start,
 ) -> ProofOnly<Bool> {
   proved require action is :rewrite(target, _) | :delete(target) and target == id
   proved require one.differs_only_in_text(other, id)
   claim result
 
-  outcome = one.outcome_of(member, action)
-  other_outcome = other.outcome_of(member, action)
+  outcome = one.outcome_of(member, action, start)
+  other_outcome = other.outcome_of(member, action, start)
   proof_only(outcome == other_outcome and (outcome is :refused(_) or identical(one, other)))
 }
 
 type Outcome = done(id: Int) | refused(Refusal)
 
-fn Room.outcome_of(edit self, member: Str, action: Action) -> Outcome {
-  :done(@apply(member, action) catch reason { return :refused(reason) })
+fn Room.outcome_of(edit self, member: Str, action: Action, start: Start) -> Outcome {
+  :done(@apply(member, action, start) catch reason { return :refused(reason) })
 }
 
 spec fn Room.differs_only_in_text(self, other: Room, id: Int) -> Bool {
@@ -168,6 +191,7 @@ spec fn Room.differs_only_in_text(self, other: Room, id: Int) -> Bool {
     and @has_live_message(id, message.author)
     and other.has_live_message(id, message.author)
     and other.entries == @entries.with_item_at(id - 1, other.entries[id - 1])
+    and other.made_by == @made_by
 }
 
 // Anyone may post, and a message's author may edit or delete it until it's deleted.

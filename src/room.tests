@@ -1,40 +1,44 @@
 fn room_with_greeting() -> Room {
   var room = Room.new()
-  expect room.apply("ann", :post("hi")) == 1
+  expect room.apply("ann", :post("hi"), start: 1) == 1
   room
 }
 
 test "posts, edits and deletions share one run of ids" {
   var room = room_with_greeting()
-  expect room.apply("ann", :rewrite(1, "hello")) == 2
-  expect room.apply("bob", :post("hey")) == 3
-  expect room.apply("bob", :delete(3)) == 4
-  expect room.apply("bob", :post("hey again")) == 5
+  expect room.apply("ann", :rewrite(1, "hello"), start: 1) == 2
+  expect room.apply("bob", :post("hey"), start: 1) == 3
+  expect room.apply("bob", :delete(3), start: 1) == 4
+  expect room.apply("bob", :post("hey again"), start: 1) == 5
   expect room.message(1) == Message { author: "ann", text: "hello" }
   expect room.message(3) == Message { author: "bob", text: none }
 }
 
 test "only the author can edit or delete a message" {
   var room = room_with_greeting()
-  expect room.apply(each("bob", "Ann", ""), each(:rewrite(1, "x"), :delete(1))) fails :not_author
+  expect room.apply(
+    each("bob", "Ann", ""),
+    each(:rewrite(1, "x"), :delete(1)),
+    start: 1,
+  ) fails :not_author
   expect room == room_with_greeting()
 }
 
 test "a deleted message can't be edited or deleted again" {
   var room = room_with_greeting()
-  _ = room.apply("ann", :delete(1))
-  expect room.apply("ann", each(:rewrite(1, "x"), :delete(1))) fails :deleted
+  _ = room.apply("ann", :delete(1), start: 1)
+  expect room.apply("ann", each(:rewrite(1, "x"), :delete(1)), start: 1) fails :deleted
 }
 
 test "only a post's id names a message" {
   var room = room_with_greeting()
-  edit_id = room.apply("ann", :rewrite(1, "hello"))
+  edit_id = room.apply("ann", :rewrite(1, "hello"), start: 1)
   id = each(Int.min_value(), 0, edit_id, 3, Int.max_value())
-  expect room.apply("ann", :delete(id)) fails :no_such_message
+  expect room.apply("ann", :delete(id), start: 1) fails :no_such_message
 }
 
 test "a saved revision has to be of an earlier message" {
   var room = room_with_greeting()
-  expect room.restore(:revision(1))
-  expect not room.restore(:revision(each(0, 2, 3)))
+  expect room.restore(:revision(1), start: 1)
+  expect not room.restore(:revision(each(0, 2, 3)), start: 1)
 }

@@ -194,7 +194,7 @@ fn number(word: Str) -> Int { word.to_int() else panic("{word} isn't a number") 
 fn text_of(change: Change) -> Int { change.message.text.map(text => number(text)) else tombstone }
 
 fn room_history() -> List<Change> {
-  var place = History.resume("tea", 0) catch _ { panic("0 is always known") }
+  var place = History.resume("tea", 0, none) catch _ { panic("0 is always known") }
   var changes = List<Change>()
   while History.next_change("tea", edit place) is some(change) { changes.push(change) }
 

@@ -6,6 +6,7 @@ import server/config { Tokens }
 import ./feed { Feed }
 import ./history { History }
 import ./lines { Line, Splitter, is_field }
+import ./marks { Mark }
 import ./protocol { Command }
 import ./refusal { Refusal }
 
@@ -149,7 +150,7 @@ fn Session.answer(edit self, line: Line, tokens: Tokens) {
 }
 
 fn Session.run(edit self, command: Command, tokens: Tokens) -> Text fails Refusal {
-  proved require if command is :join(room, _) { is_field(room) }
+  proved require if command is :join(room, _, _) { is_field(room) }
 
   // The only change that's made is the one asked for, once, as the member who signed in.
   claim before History.commit(room, author, action) {
@@ -159,10 +160,10 @@ fn Session.run(edit self, command: Command, tokens: Tokens) -> Text fails Refusa
   }
 
   claim History.commit.calls.size <= 1
-  claim before History.resume(room, seen) { command == :join(room, seen) }
+  claim before History.resume(room, seen, mark) { command == :join(room, seen, mark) }
 
   // A member's JOIN is always tried, and is only refused if that fails.
-  claim if old @member is not none and command is :join(_, _) {
+  claim if old @member is not none and command is :join(_, _, _) {
     Session.join called and succeeds == (Session.join returned _)
   }
 
@@ -182,7 +183,7 @@ fn Session.run(edit self, command: Command, tokens: Tokens) -> Text fails Refusa
 
   // Only a JOIN or a LEAVE changes the feeds, and only its own room's. A refusal changes nothing.
   claim match command {
-    :join(_, _) if succeeds => (old @subscriptions).is_prefix_of(@subscriptions)
+    :join(_, _, _) if succeeds => (old @subscriptions).is_prefix_of(@subscriptions)
     :leave(room) if succeeds =>
       @subscriptions == (old @subscriptions).filter(kept => kept.room != room)
     else => @subscriptions == old @subscriptions
@@ -204,8 +205,8 @@ fn Session.run(edit self, command: Command, tokens: Tokens) -> Text fails Refusa
     :hello(_) => fail Refusal.already_signed_in
     :ping => "OK"
     :mark => "OK {History.save_mark()}"
-    :join(room, seen) => {
-      @join(room, seen)
+    :join(room, seen, mark) => {
+      @join(room, seen, mark)
       "OK {History.last_id(room)}"
     }
     :leave(room) => {
@@ -226,14 +227,15 @@ fn Session.find_room(self, room: Str) -> Size? {
   @subscriptions.find_where(subscription => subscription.room == room)
 }
 
-fn Session.join(edit self, room: Str, seen: Size) {
+fn Session.join(edit self, room: Str, seen: Size, mark: Mark?) {
   proved require is_field(room)
 
   // The feed is this room's, and starts at the id that the client named.
   claim if succeeds {
-    any History.resume(name, after) returned feed {
+    any History.resume(name, after, named) returned feed {
       name == room
         and after == seen
+        and named == mark
         and @subscriptions == old @subscriptions + [Subscription { room, feed }]
     }
   }
@@ -247,7 +249,7 @@ fn Session.join(edit self, room: Str, seen: Size) {
   if @find_room(room) is not none { fail Refusal.already_joined }
   if @subscriptions.size >= max_rooms { fail Refusal.too_many_rooms }
 
-  @subscriptions.push(Subscription { room, feed: History.resume(room, seen) })
+  @subscriptions.push(Subscription { room, feed: History.resume(room, seen, mark) })
   if seen == 0 {
     @log("joined", [("room", "{room}")])
   } else {
