@@ -32,6 +32,7 @@ pub type Rooms {
   marks: List<Mark> = [],  // The starts that the data descends from, oldest first.
   own_mark: Mark,  // The running start's, which is the last of `marks` once the log has taken it.
 }
+  // No change is from a start whose mark is still to come.
   claim every _, held in @by_name {
     every start in held.made_by { start <= @marks.size }
   }
@@ -40,6 +41,18 @@ pub type Rooms {
   claim every method {
     every kept: Text {
       @room(kept).entries.size >= (old self).room(kept).entries.size
+    }
+  }
+
+  // While the server runs, nobody who could resume has to start over, and no new change passes for
+  // one that another start showed.
+  claim every method except [replay, restore, apply] {
+    every name: Text, seen: Size, mark: Mark {
+      if mark == @own_mark {
+        @is_unchanged(name, seen, mark) or not (old self).is_unchanged(name, seen, mark)
+      } else {
+        @is_unchanged(name, seen, mark) == (old self).is_unchanged(name, seen, mark)
+      }
     }
   }
 
@@ -141,6 +154,10 @@ pub fn Rooms.last_id(self, name: Str) -> Size {
 
 // Whether the room's changes up to `seen` are the ones that the start with this mark showed.
 fn Rooms.is_unchanged(self, name: Str, seen: Size, mark: Mark) -> Bool {
+  // Id 0 needs no history, an unknown mark covers nothing else, and the latest covers every id.
+  claim if not @marks.has(mark) or seen == 0 { result == (seen == 0) }
+  claim if @marks.last() == mark { result == (seen <= @room(name).entries.size) }
+
   index = @marks.find_last_where(saved => saved == mark) else return seen == 0
   @room(name).had_reached(seen, start: index + 1)
 }

@@ -84,3 +84,21 @@ pub fn replay_restores_checkpoint(
 
   proof_only(at == log.size and rebuilt.has_same_history(live))
 }
+
+// After a restart that loses nothing, and the new start's first change, an earlier start's mark
+// covers just the ids that it did.
+pub fn restart_keeps_resumes(
+  stopped: Rooms,
+  edit rebuilt: Rooms,
+  name: Str,
+  member: Str,
+  action: Action,
+  seen: Size,
+  mark: Mark,
+) -> ProofOnly<Bool> {
+  proved require rebuilt.has_same_history(stopped) and mark != rebuilt.own_mark
+  claim result
+
+  _ = rebuilt.commit(name, member, action) catch _ {}
+  proof_only(rebuilt.is_unchanged(name, seen, mark) == stopped.is_unchanged(name, seen, mark))
+}
