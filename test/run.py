@@ -5,7 +5,9 @@ The test runner starts this in an empty folder, and sets PROGRAM and PORT.
 """
 import contextlib
 import os
+import re
 import resource
+import shutil
 import signal
 import socket
 import subprocess
@@ -69,6 +71,11 @@ class Client:
         self.socket.sendall(f"{command}\n".encode())
         return self.line()
 
+    def mark(self):
+        reply = self.ask("MARK")
+        assert re.fullmatch("OK [0-9a-f]{16}", reply), reply
+        return reply.removeprefix("OK ")
+
     def send_in_background(self, commands):
         def send():
             try:
@@ -94,27 +101,67 @@ def flood_text(id):
 
 
 def kill_during_flood(server):
-    """Returns the last id that a client heard of."""
+    """Returns the last id that a client heard of, and its mark."""
     ann = Client("ann")
+    mark = ann.mark()
     assert ann.ask("JOIN flood") == "OK 0"
     ann.send_in_background(f"POST flood {flood_text(id)}" for id in range(1, 120_001))
     while ann.line() != "OK 100000":
         assert server.poll() is None
     server.kill()
     server.wait()
-    return 100_000
+    return 100_000, mark
 
 
-def check_resume(confirmed):
+def check_resume(confirmed, mark):
     """Reads the flood back over connections that each drop partway."""
     seen, last = 0, confirmed
     while seen < last:
         bob = Client("bob")
-        last = int(bob.ask(f"JOIN flood {seen}").removeprefix("OK "))
+        last = int(bob.ask(f"JOIN flood {seen} {mark}").removeprefix("OK "))
         assert last >= confirmed
         for seen in range(seen + 1, min(seen + 7001, last) + 1):
             assert bob.line() == f"POSTED flood {seen} ann {flood_text(seen)}"
     assert bob.ask("POST flood after") == f"OK {last + 1}"
+    assert Client("bob").ask(f"JOIN flood {last + 1} {mark}").startswith("ERR history_changed ")
+
+
+def post_and_stop(data, text):
+    """Starts the server, posts once, stops it cleanly, and returns its mark."""
+    with running(data=data) as server:
+        ann = Client("ann")
+        mark = ann.mark()
+        ann.socket.sendall(f"JOIN tea\nPOST tea {text}\n".encode())
+        ann.socket.shutdown(socket.SHUT_WR)
+        assert ann.reader.read().endswith(f" ann {text}\n".encode())
+        server.terminate()
+        assert server.wait(timeout=30) == 0
+    return mark
+
+
+def check_restore():
+    """Backs up and restores as README.md says to."""
+    first = post_and_stop("club", "kept")
+    shutil.copytree("club", "backup")
+    lost = post_and_stop("club", "lost")
+    shutil.rmtree("club")
+    shutil.copytree("backup", "club")
+    assert post_and_stop("club", "new") not in [first, lost]
+    with running(data="club"):
+        bob = Client("bob")
+        assert bob.ask(f"JOIN tea 2 {lost}").startswith("ERR history_changed ")
+        assert bob.ask(f"JOIN tea 1 {first}") == "OK 2"
+        assert bob.line() == "POSTED tea 2 ann new"
+
+
+def check_token_sizes():
+    for size in [15, MAX_LINE - 5]:
+        server = launch(PORT, data="tokens", TOKENS=f"ann:{'x' * size}")
+        assert server.stdout.readline() == b"" and server.wait(timeout=60) == 2
+    for size in [16, MAX_LINE - 6]:
+        with running(data="tokens", TOKENS=f"ann:{'x' * size}"), connect() as link:
+            link.sendall(f"HELLO {'x' * size}\n".encode())
+            assert link.makefile("rb").readline() == b"OK ann\n"
 
 
 def check_crowds():
@@ -251,6 +298,8 @@ def check_memory_limit():
 def main():
     _, max_files = resource.getrlimit(resource.RLIMIT_NOFILE)
     resource.setrlimit(resource.RLIMIT_NOFILE, (min(max_files, 8192), max_files))
+    check_token_sizes()
+    check_restore()
     check_memory_limit()
     for limit in [128, 256, 1024, MAX_CLIENTS]:
         check_file_limit(limit)
@@ -261,9 +310,9 @@ def main():
     try:
         assert launch(PORT + 1).wait(timeout=60) == 3, "a second server opened the same data"
         check_line_limit()
-        confirmed = kill_during_flood(server)
+        confirmed, mark = kill_during_flood(server)
         server = start()
-        check_resume(confirmed)
+        check_resume(confirmed, mark)
         crowd = check_crowds()
         server.terminate()
         for client in crowd:
