@@ -2,7 +2,7 @@
 
 A line-based TCP chat server for a club or a small company. Rooms keep their history, with edits and
 deletions, across restarts. A client that reconnects names the last id that it saw in each room, and
-gets exactly what it missed.
+gets exactly what it missed. If it names that id's mark too, it's told when the history has gone back.
 
 ## Running it
 
@@ -20,6 +20,8 @@ Connect with `nc 127.0.0.1 7000`. The lines that you type are marked with `>` he
 
     > HELLO ann-0123456789abcdef
     OK ann
+    > MARK
+    OK 5d1f0c9ab37e4862
     > JOIN tea
     OK 0
     > POST tea at three?
@@ -35,15 +37,35 @@ Connect with `nc 127.0.0.1 7000`. The lines that you type are marked with `>` he
     OK 4
     DELETED tea 4 2
 
-If Bob lost his connection after id 1, he resumes like this:
+If Bob lost his connection after id 1, and had been given that mark too, he resumes like this:
 
     > HELLO bob-0123456789abcdef
     OK bob
-    > JOIN tea 1
+    > MARK
+    OK 5d1f0c9ab37e4862
+    > JOIN tea 1 5d1f0c9ab37e4862
     OK 4
     DELETED tea 2 2
     EDITED tea 3 1 ann at four?
     DELETED tea 4 2
+
+## Backing up and restoring
+
+To back up, stop the server with SIGTERM, copy the whole data folder, and start it again:
+
+    cp -a data backup
+
+To restore, stop the server, put a copy of the backup in the folder's place, and start it again. Don't
+mix files from two folders, or copy any while the server is running.
+
+    mv data data.before-restore && cp -a backup data
+
+The marks are in the folder, so there's nothing else to do. Clients whose marks are from after the
+backup are told to start over. Messages that were deleted or edited since the backup come back as they
+were, and a backup can hold old text that the server has since erased.
+
+Back up before you upgrade from a release without `MARK`. Its data opens, but it can't read that
+folder afterwards, and exits with code 4.
 
 ## The protocol
 
@@ -54,7 +76,8 @@ each argument, and a text is the rest of the line. A room's name is 1 to 64 of `
 | Command | Reply | What it does |
 |-|-|-|
 | `HELLO token` | `OK name` | Signs in. It has to come first |
-| `JOIN room [id]` | `OK last-id` | Sends the changes after `id`, or all of them, and then each new one |
+| `MARK` | `OK mark` | Gives this start's mark, which is 16 of `0-9` and `a-f` |
+| `JOIN room [id [mark]]` | `OK last-id` | Sends the changes after `id`, or all of them, and then each new one |
 | `LEAVE room` | `OK` | Stops the room's changes |
 | `POST room text` | `OK id` | Posts to a room that you've joined |
 | `EDIT room message-id text` | `OK id` | Replaces the text of your message |
@@ -76,10 +99,41 @@ gaps, its own changes included. A line shows its message as it is when the line 
 sending. So a post that has since been edited comes with its latest text, and any change to a message
 that has since been deleted comes as a tombstone.
 
-**To resume,** keep the `id` of the last whole `POSTED`, `EDITED` or `DELETED` line from each room, and
-pass it to `JOIN`. Don't use the id in an `OK`, which can be ahead of those lines. If a connection
-ends before a command's reply, the command may or may not have been carried out, so resume and look
-before you send it again. Even then, a command that was held up on the old connection can arrive late.
+### Resuming
+
+Each start of the server has its own random mark, which is the same on all of its connections.
+
+1. Send `MARK` after `HELLO` on every connection, before any `JOIN`.
+2. With each whole `POSTED`, `EDITED` or `DELETED` line, keep its `id` and this connection's mark for
+   that room. Don't use the id in an `OK`, which can be ahead of those lines.
+3. To resume, send `JOIN room id mark` with the pair that you kept, and not with the new mark.
+4. If that gets `ERR history_changed`, you aren't in the room. Drop your copy of it, and join from 0.
+
+The `JOIN` is accepted if today's data descends from the start with that mark, and in that data the
+room had reached the id by the time that start ended, or by now if it's still running. Id 0 is
+accepted with any well-formed mark. Marks never expire.
+
+While the mark can't be saved, `MARK` gets `ERR not_saved`, and you can still read. Ask again later on
+the same connection. Until you have its mark, keep your last pair and the copy that goes with it, as
+an old mark doesn't cover newer ids.
+
+If a connection ends before a command's reply, the command may or may not have been carried out, so
+resume and look before you send it again. Even then, a command that was held up on the old connection
+can arrive late.
+
+### What a mark can't catch
+
+- A `JOIN` with no mark is taken on trust. After a restore it gets `ERR unknown_id` until the room
+  reaches its id, and then misses changes with no warning. A later mark doesn't mend that copy, and
+  nor is a client caught that pairs an id with another connection's mark.
+- A mark covers ids, and not the later edits and deletions that their lines already showed. If a
+  client drops while catching up, and such a change is then lost with the log's end, it can be let in
+  with a text or tombstone that the room no longer has. A backup that was copied from a running server
+  can do the same.
+- It doesn't say what was lost, or bring it back. A client whose ids all survived isn't told, even if
+  a later post of its own got `OK` and was lost.
+- A snapshot of a running machine keeps the server's mark, so restart the server before clients
+  reach one that's been restored. Nor does a mark show that the files were edited by hand.
 
 ## What's proved
 
@@ -96,9 +150,17 @@ before you send it again. Even then, a command that was held up on the old conne
 **Saving**
 - A change is made only after the log has taken a record of exactly that change, and no output is
   taken for sending until the log has been synced since.
-- A checkpoint is given every entry of every room. Replaying those records rebuilds the same rooms,
-  and so does replaying each later change's.
-- A replay takes a record only if it has its room's next id and the room allows it.
+- A checkpoint is given every mark, and every entry of every room. Replaying those records rebuilds
+  the same marks and rooms, and so does replaying each later change's.
+- A replay takes a room's record only if it has the room's next id and the room allows it.
+
+**Marks**
+- A mark is only given once the log has taken it, and isn't sent until the log has been synced since.
+  It's only refused if the log can't be written. No change is logged ahead of its start's mark.
+- A mark that isn't in the data covers only id 0. The running start's, once it's saved, covers every
+  id that the room has reached. A `JOIN` with an id that its mark doesn't cover is refused.
+- No new change, and no restart that rebuilds the same history, alters which ids an earlier start's
+  mark covers. That takes the new start's mark to be different, which is left to 64 random bits.
 
 **Reading lines**
 - A line is passed on whole, or is refused for being over 4,096 bytes, however its bytes arrive.
@@ -114,8 +176,8 @@ before you send it again. Even then, a command that was held up on the old conne
 - A feed that resumes from id k gives k + 1, k + 2 and so on, once each, and only runs dry at the
   room's last id. Each change shows what the room then holds for its message.
 - A member's `JOIN` starts a feed at the id that it names, unless the connection is already in that
-  room or in 256 others, or the room hasn't reached that id. No command but that room's `LEAVE` ends
-  the feed.
+  room or in 256 others, or the room hasn't reached that id, or its mark doesn't cover it. No command
+  but that room's `LEAVE` ends the feed.
 - Each change that a feed gives is exactly one line of the connection's output, with its own room and
   id. A tombstone has no text, and no text or name can add a line or pass for another field.
 - A batch of output is queued whole, and the next isn't taken until it has been.
@@ -130,8 +192,9 @@ do when asked, but only tests run the two together.
 
 At startup, each record's id and each change's author are checked as the log is replayed, and the
 server won't start on a log that breaks the rules. A checkpoint's authors and texts are taken as
-given, if they fit a line. Members' names are checked at startup too. A room checks that each new text
-and its author's name fit one line, though it's proved that the parser gives it no other text.
+given if they fit a line, and so is the start that made each change, if its mark is in the log.
+Members' names and tokens are checked at startup too. A room checks that each new text and its author's
+name fit one line, though it's proved that the parser gives it no other text.
 
 Each `HELLO` checks its token's length, and it's proved that no token under 16 bytes gets past that.
 
@@ -141,6 +204,9 @@ Each `HELLO` checks its token's length, and it's proved that no token under 16 b
   the server with exit code 4. After a crash, damage at the log's end isn't refused (see NOTES.md).
 - That several rooms' history and ids are intact after a restart, a crash, a power failure or a
   failing disk, and that old text is erased from the disk.
+- That a client who's let in with a mark has missed nothing, across restores and lost log ends. A plain
+  model checks every id with every mark after drawn runs of those. That starts get different marks,
+  and that data from before marks opens, is only tested too.
 - That the event loop gives each connection its own bytes, comes back to lines that were left for
   later, and goes on sending until it's owed nothing.
 - That a connection keeps its place in each feed from one change to the next. One simulation checks
@@ -158,5 +224,5 @@ Each `HELLO` checks its token's length, and it's proved that no token under 16 b
 
 In src/, `lines` and `protocol` turn bytes into commands, `room` and `feed` have the rules, and
 `history` keeps the rooms and their log. `session` is one client's conversation, and `server` is the
-event loop that holds them all. `members` reads `TOKENS`. `grammar` and `history_proofs` are only for
-the prover.
+event loop that holds them all. `members` reads `TOKENS`, and `marks` makes a start's mark. `grammar`
+and `history_proofs` are only for the prover.
