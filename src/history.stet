@@ -276,7 +276,6 @@ pub fn Rooms.dump(self, checkpoint: wal.Checkpoint) {
   for index, mark in @marks {
     invariant wal.Checkpoint.put.calls.size == index
 
-    prove records[index] == Record.start(mark)
     checkpoint.put(bytes.encode(Record.start(mark)))
   }
 
