@@ -833,6 +833,33 @@ test "a start that couldn't save its mark at first never passes for the one befo
   })
 }
 
+test "members who post and ask for an unsaved mark at once all get one that covers their posts" {
+  with_server(() => {
+    send_sigterm()
+    start_on_full_disk()
+    members: List<Text> = ["ann", "bob", "cy"]
+    for member in members { enter(member) }
+    replies = simulate(
+      only: [],
+      () => tasks.map(
+        members,
+        member => send(
+          member,
+          if member == "ann" { "POST tea hi\nMARK\n" } else { "MARK\nPOST tea hi\n" },
+        ),
+      ),
+    )
+
+    close("bob")
+    mark = ask_mark()
+    for reply in replies { expect reply.contains("OK {mark}\n") }
+
+    restart(:power_loss)
+    sign_in("cy again")
+    expect send("cy again", "JOIN tea 3 {mark}\n") == "OK 3\n"
+  })
+}
+
 test "whatever fails as the server starts, a mark that anyone heard of still works" {
   set_time_limit(120s)
   with_server(() => {
