@@ -1,11 +1,7 @@
 # Notes
 
 ## Open questions
-- **Should a mark cover the text that a client was shown, as well as its ids?** It doesn't. A client
-  that's catching up can get a message with a later edit or deletion applied, and drop before that
-  change's own line. If the log then loses that change but not the client's id, its `JOIN` is
-  accepted, and it keeps a text or tombstone that the room no longer has. Catching that would need
-  the client to name the room's last id too.
+None.
 
 ## What must always hold
 1. An id in a room means one thing forever. Ids only go up, even after a restart. Only a restore or
@@ -20,14 +16,24 @@
 9. If my `JOIN` with an id and its mark is accepted, every id up to mine is the same change as when I
    saw it, so I miss nothing.
 10. Restarts, upgrades and crashes that lose no data never make me start over.
+11. However often or late I send a numbered change, it's made at most once, and never after it's
+    canceled or overtaken.
+12. Once I'm told that a number made a change or is canceled, that's still so after a restart or a
+    crash. A restore or a disk that loses data takes numbers and cancels back with the history, so a
+    lost change can be sent again, and one that survived is still a repeat.
+13. Other members never see my devices or numbers.
 
 ## Other rules
 - Edits and deletions take ids, as posts do. A resume sends one line for each id and merges nothing,
   so a message that was posted and then deleted comes as a tombstone at both ids.
 - Members come from `TOKENS`, and every member may join every room.
 - A client's line has at most 4,096 bytes.
-- A repeated command isn't noticed. One that's held up on a dead connection can post twice, or undo a
-  newer edit.
+- A repeated command without `ONCE` isn't noticed. One that's held up on a dead connection can post
+  twice, or undo a newer edit.
+- Numbers and cancels belong to a member's name, a device and a room, and never expire.
+- `ERR overtaken` comes before any refusal of the command itself. A `CANCEL` that gets `OK made id`
+  cancels no lower number, but those that made no change are overtaken already.
+- A mark covers ids only, and not the later edits and deletions that their lines already showed.
 - A slow reader can get text that was replaced after it was queued. The edit or tombstone follows.
 - A room comes into being with its first post. A member who joins later can read all of its history.
 - A message belongs to a name, so it stays its author's when their token changes, and passes to
@@ -60,9 +66,9 @@
 - After a crash on a full disk, everyone gets `BYE storage` until there's room for a copy of the log.
   A restart after a write has failed does the same.
 - All history is held in memory and never expires, and members have no quotas, so one can fill the
-  memory or the disk for everyone. At 70% of the memory limit (`STET_MEMORY`), posts and edits get
-  `ERR full`, but deletions still work. Each takes an id and so a little memory, and deleting very
-  many short messages can take the server past its limit.
+  memory or the disk for everyone. At 70% of the memory limit (`STET_MEMORY`), posts, edits and new
+  cancels get `ERR full`, but deletions still work, numbered or not. Each takes an id and so a little
+  memory, and deleting very many short messages can take the server past its limit.
 - Text that was edited away or deleted stays in the data folder until the log is next rewritten,
   which is within about an hour, and at each start. Clients wait during part of a rewrite.
 - If the log's end is found cut or damaged after a crash, the server starts without it.
