@@ -6,6 +6,7 @@ import tasks
 import server/config
 import server/wal
 import ./feed { Change, Feed }
+import ./ledger { Label, Ledger, Receipt, Sender, kind_of }
 import ./marks { Mark, Start }
 import ./refusal { Refusal }
 import ./room { Action, Entry, Room }
@@ -13,22 +14,40 @@ import ./room { Action, Entry, Room }
 part history_proofs
 
 const empty_room = Room.new()
+const empty_ledger = Ledger.new()
 
-pub shared port History = Rooms { save_mark, commit, last_id, resume, next_change, dump }
+pub shared port History = Rooms {
+  save_mark,
+  commit,
+  commit_once,
+  last_id,
+  resume,
+  next_change,
+  dump,
+}
 
-// The log begins with a checkpoint, which has every start's mark and then each room's entries as
-// they stood. It goes on with the starts and changes since. So a checkpoint erases the text that
-// was edited away or deleted.
+// The log begins with a checkpoint, which has every start's mark, each room's entries as
+// they stood, and then each sender's receipts. It goes on with the starts and changes since. So a
+// checkpoint erases the text that was edited away or deleted.
 type Record =
   | entry(room: Text, id: Int, entry: Entry)  // Only in checkpoints from before there were marks.
   | change(room: Text, id: Int, member: Text, action: Action)
   | start(mark: Mark)
   | kept(room: Text, id: Int, entry: Entry, made_by: Start)
+  // A change and its number share a record, so that a crash can't keep one without the other.
+  | numbered(room: Text, id: Int, member: Text, action: Action, label: Label)
+  | receipt(sender: Sender, receipt: Receipt)
 
 Record is Bytes
 
+fn change_record(name: Str, id: Int, member: Str, action: Action, label: Label?) -> Record {
+  named = label else return :change(name, id, member, action)
+  :numbered(name, id, member, action, named)
+}
+
 pub type Rooms {
   by_name: Map<Text, Room> = Map(),
+  ledgers: Map<Sender, Ledger> = Map(),
   marks: List<Mark> = [],  // The starts that the data descends from, oldest first.
   own_mark: Mark,  // The running start's, which is the last of `marks` once the log has taken it.
 }
@@ -64,6 +83,14 @@ fn Rooms.room(self, name: Str) -> read Room {
   @by_name.get(name) else empty_room
 }
 
+fn Rooms.ledger(self, sender: Sender) -> read Ledger { @ledgers.get(sender) else empty_ledger }
+
+// Whether a change may still be made under this label. One with no label always may.
+fn Rooms.is_open(self, name: Str, member: Str, label: Label?) -> Bool {
+  named = label else return true
+  @ledger(named.sender(name, member)).is_open(named.number)
+}
+
 fn Rooms.has_saved_mark(self) -> Bool { @marks.last() == @own_mark }
 
 // Returns the running start's mark, which it logs if it hasn't yet. As with a change, nobody may
@@ -89,7 +116,8 @@ fn Rooms.log_start(edit self) fails Refusal {
 
 // Takes a member's action, and returns the id of the change. A crash can still undo it, so nobody
 // may hear of it until `wait_until_saved` has returned true.
-pub fn Rooms.commit(edit self, name: Str, member: Str, action: Action) -> Int fails Refusal {
+pub fn Rooms.commit(edit self, name: Str, member: Str, action: Action, label: Label?) -> Int
+    fails Refusal {
   // The action is taken in the room named, as the member named, and no other room changes.
   spec before = (old self).room(name)
   claim if succeeds {
@@ -104,9 +132,9 @@ pub fn Rooms.commit(edit self, name: Str, member: Str, action: Action) -> Int fa
   claim @differs_only_in(old self, name)
   claim if fails { identical(@by_name, old @by_name) }
 
-  // What the room allows is only refused for want of disk or memory, and a deletion only for want
-  // of disk.
-  claim if fails and before.allows(member, action) {
+  // What the room allows is only refused for its number, or for want of disk or memory, and a
+  // deletion never for want of memory.
+  claim if fails and before.allows(member, action) and (old self).is_open(name, member, label) {
     if fails Refusal.full {
       action is not :delete(_) and config.has_memory_for_growth returned false
     } else {
@@ -125,25 +153,47 @@ pub fn Rooms.commit(edit self, name: Str, member: Str, action: Action) -> Int fa
     if wal.write.calls.size < mark_writes {
       bytes.spells(record, Record.start(old @own_mark))
     } else {
-      bytes.spells(record, Record.change(name, before.entries.size + 1, member, action))
+      bytes.spells(record, change_record(name, before.entries.size + 1, member, action, label))
     }
   }
 
   claim wal.write.calls.size <= mark_writes + 1
   claim succeeds == (wal.write.calls.size == mark_writes + 1 and wal.write never failed _)
 
+  if not @is_open(name, member, label) { fail Refusal.overtaken }
   @room(name).check(member, action)
   if action is not :delete(_) and not config.has_memory_for_growth() { fail Refusal.full }
 
   // Without the mark before it, a replay would take the change for the last start's.
   @log_start()
-  write(:change(name, @last_id(name) + 1, member, action))
-  @apply(name, member, action) catch _ { panic("the action was checked above") }
+  write(change_record(name, @last_id(name) + 1, member, action, label))
+  @apply(name, member, action, label) catch _ { panic("the action was checked above") }
 }
 
-fn Rooms.apply(edit self, name: Str, member: Str, action: Action) -> Int fails Refusal {
+pub type Outcome = made(id: Int) | again(id: Int)
+
+// Commits a numbered change, unless its number has made one already.
+pub fn Rooms.commit_once(edit self, name: Str, member: Str, action: Action, label: Label) -> Outcome
+    fails Refusal {
+  if @ledger(label.sender(name, member)).standing(label.number) is :made(receipt) {
+    if receipt.kind != kind_of(action) { fail Refusal.number_reused }
+    return :again(receipt.id)
+  }
+
+  :made(@commit(name, member, action, label))
+}
+
+fn Rooms.apply(edit self, name: Str, member: Str, action: Action, label: Label?) -> Int
+    fails Refusal {
+  if not @is_open(name, member, label) { fail Refusal.overtaken }
   start = Start.of(@marks.size) else panic("no server is started 2^32 times")
-  @by_name.get_or_insert(name, Room.new()).apply(member, action, start)
+  id = @by_name.get_or_insert(name, Room.new()).apply(member, action, start)
+  if label is some(named) {
+    receipt = Receipt { number: named.number, id, kind: kind_of(action) }
+    @ledgers.get_or_insert(named.sender(name, member), Ledger.new()).record(receipt)
+  }
+
+  id
 }
 
 pub fn Rooms.last_id(self, name: Str) -> Size {
@@ -212,8 +262,12 @@ fn Rooms.replay(edit self, saved: [u8]) -> Bool {
     :entry(name, id, entry) => @restore(name, id, entry, made_by: 0)
     :kept(name, id, entry, made_by) => @restore(name, id, entry, made_by)
     :change(name, id, member, action) => {
-      (@apply(name, member, action) catch _ { return false }) == id
+      (@apply(name, member, action, none) catch _ { return false }) == id
     }
+    :numbered(name, id, member, action, label) => {
+      (@apply(name, member, action, label) catch _ { return false }) == id
+    }
+    :receipt(sender, receipt) => @restore_receipt(sender, receipt)
     :start(mark) => {
       @marks.push(mark)
       true
@@ -227,8 +281,16 @@ fn Rooms.restore(edit self, name: Str, id: Int, take entry: Entry, made_by: Star
   restored.restore(entry, made_by) and restored.last_id() == id
 }
 
+fn Rooms.restore_receipt(edit self, sender: Sender, receipt: Receipt) -> Bool {
+  if not @ledger(sender).is_open(receipt.number) { return false }
+  if not (1 <= receipt.id <= @last_id(sender.room)) { return false }
+  @ledgers.get_or_insert(sender, Ledger.new()).record(receipt)
+  true
+}
+
 // A record has to have its room's next id, be something that the room allows, and not come from
-// a start that's yet to be logged.
+// a start that's yet to be logged. A number has to be open, and a receipt be for a change that's
+// there.
 spec fn Rooms.is_followed_by(self, record: Record) -> Bool {
   match record {
     :entry(name, id, entry) => id == @room(name).entries.size + 1 and @room(name).can_hold(entry)
@@ -236,6 +298,11 @@ spec fn Rooms.is_followed_by(self, record: Record) -> Bool {
       id == @room(name).entries.size + 1 and @room(name).can_hold(entry) and made_by <= @marks.size
     :change(name, id, member, action) =>
       id == @room(name).entries.size + 1 and @room(name).allows(member, action)
+    :numbered(name, id, member, action, label) => id == @room(name).entries.size + 1
+      and @room(name).allows(member, action)
+      and @is_open(name, member, label)
+    :receipt(sender, receipt) =>
+      @ledger(sender).is_open(receipt.number) and 1 <= receipt.id <= @room(sender.room).entries.size
     :start(_) => true
   }
 }
@@ -247,7 +314,9 @@ spec fn Rooms.is_after(self, before: Rooms, record: Record) -> Bool {
     :start(mark) => @marks == before.marks + [mark] and identical(@by_name, before.by_name)
     :entry(name, _, entry) => @has_restored(before, name, entry, made_by: 0)
     :kept(name, _, entry, made_by) => @has_restored(before, name, entry, made_by)
-    :change(name, _, member, action) => before.room(name).allows(member, action)
+    :receipt(_, _) => identical(@by_name, before.by_name)
+    :change(name, _, member, action) | :numbered(name, _, member, action, _) => before.room(name)
+        .allows(member, action)
       and @room(name).entries == before.room(name).entries_after(member, action)
       and @room(name).gained(@marks.size, before.room(name))
       and @differs_only_in(before, name)
@@ -264,7 +333,7 @@ spec fn Rooms.differs_only_in(self, before: Rooms, name: Str) -> Bool {
   every other: Text { other == name or @room(other) == before.room(other) }
 }
 
-// Gives `checkpoint` the records that rebuild every mark and room.
+// Gives `checkpoint` the records that rebuild every mark, room and ledger.
 pub fn Rooms.dump(self, checkpoint: wal.Checkpoint) {
   spec records = @checkpoint_records(@by_name.size)
   claim if succeeds { wal.Checkpoint.put.calls.size == records.size }
@@ -292,6 +361,12 @@ pub fn Rooms.dump(self, checkpoint: wal.Checkpoint) {
       made_by = saved_room.made_by[index]
       prove records[start + index] == Record.kept(name, index + 1, entry, made_by)
       checkpoint.put(bytes.encode(Record.kept(name, index + 1, entry, made_by)))
+    }
+  }
+
+  for sender, saved_ledger in @ledgers {
+    for receipt in saved_ledger.receipts {
+      checkpoint.put(bytes.encode(Record.receipt(sender, receipt)))
     }
   }
 }

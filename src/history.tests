@@ -1,8 +1,11 @@
+import system { FakeDisk }
 import ./room { Message }
 
 const own_mark: Mark = "0123456789abcdef"
 
 fn message(author: Str, text: Text?) -> Entry { :message(Message { author, text }) }
+
+fn phone(number: ledger.Number) -> Label { Label { device: "phone", number } }
 
 // A checkpoint in which ann has one message and bob has deleted his, and then a post in another
 // room.
@@ -35,6 +38,7 @@ test "a record is refused unless it has its room's next id" {
     Record.entry(name, id, message("ann", "hi")),
     Record.kept(name, id, message("ann", "hi"), 0),
     Record.change(name, id, "ann", :post("hi")),
+    Record.numbered(name, id, "ann", :post("hi"), phone(1)),
   )
   var rooms = replayed(good_log())
   expect not rooms.replay(bytes.encode(record))
@@ -46,6 +50,7 @@ test "a record is refused if its room wouldn't have allowed it" {
     Record.change("tea", 4, "bob", :delete(1)),
     Record.change("tea", 4, "bob", :rewrite(2, "back again")),
     Record.change("tea", 4, "bob", :delete(3)),
+    Record.numbered("tea", 4, "bob", :delete(1), phone(1)),
     Record.change("films", 1, "ann", :delete(1)),
     Record.entry("tea", 4, :revision(3)),
     Record.entry("tea", 4, :revision(4)),
@@ -78,4 +83,42 @@ test "bytes that aren't one whole record are refused" {
   expect not rooms.replay(whole[..each(0..whole.size)])
   expect not rooms.replay(whole + [0])
   expect rooms.replay(whole)
+}
+
+// ## Numbered changes
+
+const anns_phone = Sender { room: "tea", member: "ann", device: "phone" }
+
+fn receipt_record(number: ledger.Number, id: Int) -> Record {
+  :receipt(anns_phone, Receipt { number, id, kind: :post })
+}
+
+test "a number makes one change, and a replay remembers which"
+    with Fs, Disk, FileInfo, FileControl = FakeDisk.new(),
+      wal.Wal = wal.open("data", "history", _ => false) {
+  var rooms =
+    replayed(good_log() + [receipt_record(2, 1), :numbered("tea", 4, "ann", :delete(1), phone(5))])
+  expect rooms.commit_once("tea", "ann", :post("other words"), phone(2)) == :again(1)
+  expect rooms.commit_once("tea", "ann", :delete(1), phone(5)) == :again(4)
+  expect rooms.commit_once("tea", "ann", :delete(1), phone(2)) fails :number_reused
+  expect rooms.commit_once("tea", "ann", :delete(1), phone(4)) fails :overtaken
+  expect rooms.commit_once("tea", "ann", :delete(1), phone(9)) fails :deleted
+  expect rooms.commit_once("tea", "ann", :post("hi"), phone(6)) == :made(5)
+  expect rooms.commit_once("tea", "ann", :post("hi"), phone(6)) == :again(5)
+  expect rooms.commit_once("tea", "bob", :post("hi"), phone(2)) == :made(6)
+  expect rooms.commit_once("chess", "ann", :post("hi"), phone(2)) == :made(2)
+}
+
+test "a record is refused if its number is settled" {
+  number: ledger.Number = each(1, 2)
+  record =
+    each(receipt_record(number, 2), Record.numbered("tea", 4, "ann", :post("hi"), phone(number)))
+  var rooms = replayed(good_log() + [receipt_record(2, 1)])
+  expect not rooms.replay(bytes.encode(record))
+}
+
+test "a receipt is refused unless its room has that id" {
+  var rooms = replayed(good_log())
+  expect not rooms.replay(bytes.encode(receipt_record(1, each(-1, 0, 4))))
+  expect rooms.replay(bytes.encode(receipt_record(1, 3)))
 }

@@ -18,7 +18,7 @@ pub fn replay_repeats_commit(
   claim result
 
   had_saved_mark = live.has_saved_mark()
-  outcome: Int? = live.commit(name, member, action) catch _ { none }
+  outcome: Int? = live.commit(name, member, action, none) catch _ { none }
   if live.has_saved_mark() and not had_saved_mark {
     if not rebuilt.replay(bytes.encode(Record.start(live.own_mark))) { return proof_only(false) }
   }
@@ -99,6 +99,6 @@ pub fn restart_keeps_resumes(
   proved require rebuilt.has_same_history(stopped) and mark != rebuilt.own_mark
   claim result
 
-  _ = rebuilt.commit(name, member, action) catch _ {}
+  _ = rebuilt.commit(name, member, action, none) catch _ {}
   proof_only(rebuilt.is_unchanged(name, seen, mark) == stopped.is_unchanged(name, seen, mark))
 }

@@ -28,6 +28,8 @@ pub table Refusal   | explanation: Str {
   no_such_message   | "the room has no message with that id"
   not_author        | "only its author can edit or delete a message"
   deleted           | "that message has been deleted"
+  number_reused     | "that number has made a different change"
+  overtaken         | "that number is canceled, or a higher one has been used, so nothing was done"
   unknown_id        | "the room hasn't reached that id"
   history_changed   | "the history has changed, so drop your copy of the room and join from 0"
   not_saved         | "the server can't save changes now, so nothing was done"

@@ -55,7 +55,7 @@ pub fn clients_that_fit() -> u16 {
 pub fn run(listener: net.ConnId, tokens: Tokens, max_clients: u16) {
   // Nothing is taken for sending until every change and mark before it is on disk.
   claim before Session.take_output(_) {
-    after History.commit(_, _, _) returned _ { wal.wait_synced returned true }
+    after History.commit(_, _, _, _) returned _ { wal.wait_synced returned true }
   }
 
   claim before Session.take_output(_) {

@@ -60,7 +60,9 @@ fn Peer.remaining_lines(edit self) -> List<Text> {
 
 // Gives "tea" 100 posts, which is more than a connection's buffers hold.
 fn add_backlog() {
-  for _ in 0..100 { _ = History.commit("tea", "ann", :post("x".repeat(4_000))) }
+  for _ in 0..100 {
+    _ = History.commit("tea", "ann", :post("x".repeat(4_000)), none)
+  }
 }
 
 test "a client that has finished sending gets all that it's owed, but its cut line isn't run" {
@@ -244,8 +246,8 @@ test "on a flaky network, each resumed view agrees with the room at every step"
     with Views = ClientViews {} {
   set_time_limit(120s)
   with_server(() => always(views_agree, () => {
-    _ = History.commit("tea", "ann", :post("0"))
-    _ = History.commit("tea", "bob", :post("0"))
+    _ = History.commit("tea", "ann", :post("0"), none)
+    _ = History.commit("tea", "bob", :post("0"), none)
     Network.set_faults(fake_net.Faults {
       short_io_per_1000: 300,
       resets_per_1000: 50,

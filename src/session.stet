@@ -153,8 +153,9 @@ fn Session.run(edit self, command: Command, tokens: Tokens) -> Text fails Refusa
   proved require if command is :join(room, _, _) { is_field(room) }
 
   // The only change that's made is the one asked for, once, as the member who signed in.
-  claim before History.commit(room, author, action) {
+  claim before History.commit(room, author, action, label) {
     command == :act(room, action)
+      and label is none
       and old @member == author
       and (old self).find_room(room) is not none
   }
@@ -216,7 +217,7 @@ fn Session.run(edit self, command: Command, tokens: Tokens) -> Text fails Refusa
     }
     :act(room, action) => {
       if @find_room(room) is none { fail Refusal.not_joined }
-      "OK {History.commit(room, member, action)}"
+      "OK {History.commit(room, member, action, none)}"
     }
   }
 }
