@@ -24,6 +24,9 @@ spec fn id_in(word: [u8]) -> Int? {
   if word.parse_digits(10) is some(id) and id <= 1 << 56 { id } else { none }
 }
 
+// A change's number is written like an id, but isn't 0.
+spec fn is_number(word: [u8]) -> Bool { id_in(word) is some(number) and number >= 1 }
+
 // What follows the first space, if there is one.
 spec fn after_space(part: [u8]?) -> [u8]? {
   if part is some(bytes) { bytes.cut(' ').1 } else { none }
@@ -56,16 +59,33 @@ spec fn spells(sent: [u8], command: Command) -> Bool {
       }
     :leave(room) =>
       verb == "LEAVE" and first_word(first) == room and is_room(room) and second is none
-    :act(room, action) => first_word(first) == room and is_room(room) and match action {
-      :post(text) => verb == "POST" and second == some(text.bytes) and text.size > 0
-      :rewrite(id, text) => verb == "EDIT"
-        and id_in(first_word(second)) == some(id)
-        and third == some(text.bytes)
-        and text.size > 0
-      :delete(id) => verb == "DELETE" and id_in(first_word(second)) == some(id) and third is none
-    }
+    :act(room, action, none) => spells_change(verb, first, room, action)
+    :act(room, action, some(label)) => verb == "ONCE"
+      and begins_with_label(first, label)
+      and spells_change(first_word(third), after_space(third), room, action)
   }
 }
+
+spec fn spells_change(verb: [u8], first: [u8]?, room: Str, action: Action) -> Bool {
+  second = after_space(first)
+  third = after_space(second)
+  first_word(first) == room and is_room(room) and match action {
+    :post(text) => verb == "POST" and second == some(text.bytes) and text.size > 0
+    :rewrite(id, text) => verb == "EDIT"
+      and id_in(first_word(second)) == some(id)
+      and third == some(text.bytes)
+      and text.size > 0
+    :delete(id) => verb == "DELETE" and id_in(first_word(second)) == some(id) and third is none
+  }
+}
+
+spec fn begins_with_label(part: [u8]?, label: Label) -> Bool {
+  first_word(part) == label.device
+    and is_room(label.device)
+    and id_in(first_word(after_space(part))) == some(label.number)
+}
+
+spec fn is_change_verb(verb: [u8]) -> Bool { verb == "POST" or verb == "EDIT" or verb == "DELETE" }
 
 // Whether `problem` is true of a line that isn't too long.
 spec fn has_problem(sent: [u8], problem: Refusal) -> Bool {
@@ -73,14 +93,31 @@ spec fn has_problem(sent: [u8], problem: Refusal) -> Bool {
   first = after_space(sent)
   second = after_space(first)
   third = after_space(second)
-  takes_id = verb == "EDIT" or verb == "DELETE" or (verb == "JOIN" and second is not none)
-  takes_room = takes_id or verb == "JOIN" or verb == "LEAVE" or verb == "POST"
-  takes_nothing = verb == "PING" or verb == "MARK"
   match problem {
     :not_utf8 => not is_utf8(sent)
     :control_char => is_utf8(sent) and not is_printable(sent)
     :empty_line => sent.size == 0
-    :unknown_command => sent.size > 0 and not (takes_room or takes_nothing or verb == "HELLO")
+    :bad_device => verb == "ONCE" and not is_room(first_word(first))
+    :bad_number => verb == "ONCE" and not is_number(first_word(second))
+    :not_a_change => verb == "ONCE" and not is_change_verb(first_word(third))
+    else => if verb == "ONCE" {
+      is_change_verb(first_word(third))
+        and command_has_problem(first_word(third), after_space(third), problem)
+    } else {
+      sent.size > 0 and command_has_problem(verb, first, problem)
+    }
+  }
+}
+
+// The same, for a command that's on its own or carried by a ONCE.
+spec fn command_has_problem(verb: [u8], first: [u8]?, problem: Refusal) -> Bool {
+  second = after_space(first)
+  third = after_space(second)
+  takes_id = verb == "EDIT" or verb == "DELETE" or (verb == "JOIN" and second is not none)
+  takes_room = takes_id or verb == "JOIN" or verb == "LEAVE" or verb == "POST"
+  takes_nothing = verb == "PING" or verb == "MARK"
+  match problem {
+    :unknown_command => not (takes_room or takes_nothing or verb == "HELLO")
     :missing_token => verb == "HELLO" and first_word(first).size == 0
     :missing_room => takes_room and first_word(first).size == 0
     :bad_room => takes_room and first_word(first).size > 0 and not is_room(first_word(first))

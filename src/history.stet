@@ -6,7 +6,7 @@ import tasks
 import server/config
 import server/wal
 import ./feed { Change, Feed }
-import ./ledger { Label, Ledger, Receipt, Sender, kind_of }
+import ./ledger { Label, Ledger, Receipt, Sender, Standing, kind_of }
 import ./marks { Mark, Start }
 import ./refusal { Refusal }
 import ./room { Action, Entry, Room }
@@ -16,15 +16,7 @@ part history_proofs
 const empty_room = Room.new()
 const empty_ledger = Ledger.new()
 
-pub shared port History = Rooms {
-  save_mark,
-  commit,
-  commit_once,
-  last_id,
-  resume,
-  next_change,
-  dump,
-}
+pub shared port History = Rooms { save_mark, commit, last_id, resume, next_change, dump }
 
 // The log begins with a checkpoint, which has every start's mark, each room's entries as
 // they stood, and then each sender's receipts. It goes on with the starts and changes since. So a
@@ -85,6 +77,10 @@ fn Rooms.room(self, name: Str) -> read Room {
 
 fn Rooms.ledger(self, sender: Sender) -> read Ledger { @ledgers.get(sender) else empty_ledger }
 
+fn Rooms.standing(self, name: Str, member: Str, label: Label) -> Standing {
+  @ledger(label.sender(name, member)).standing(label.number)
+}
+
 // Whether a change may still be made under this label. One with no label always may.
 fn Rooms.is_open(self, name: Str, member: Str, label: Label?) -> Bool {
   named = label else return true
@@ -114,9 +110,22 @@ fn Rooms.log_start(edit self) fails Refusal {
   @marks.push(@own_mark)
 }
 
-// Takes a member's action, and returns the id of the change. A crash can still undo it, so nobody
-// may hear of it until `wait_until_saved` has returned true.
-pub fn Rooms.commit(edit self, name: Str, member: Str, action: Action, label: Label?) -> Int
+pub type Outcome = made(id: Int) | again(id: Int)
+
+// Takes a member's action, unless its number has made a change already. A crash can still undo
+// either change, so nobody may hear of it until `wait_until_saved` has returned true.
+pub fn Rooms.commit(edit self, name: Str, member: Str, action: Action, label: Label?) -> Outcome
+    fails Refusal {
+  if label is some(named) and @standing(name, member, named) is :made(receipt) {
+    if receipt.kind != kind_of(action) { fail Refusal.number_reused }
+    return :again(receipt.id)
+  }
+
+  :made(@make_change(name, member, action, label))
+}
+
+// Returns the id of the change.
+fn Rooms.make_change(edit self, name: Str, member: Str, action: Action, label: Label?) -> Int
     fails Refusal {
   // The action is taken in the room named, as the member named, and no other room changes.
   spec before = (old self).room(name)
@@ -168,19 +177,6 @@ pub fn Rooms.commit(edit self, name: Str, member: Str, action: Action, label: La
   @log_start()
   write(change_record(name, @last_id(name) + 1, member, action, label))
   @apply(name, member, action, label) catch _ { panic("the action was checked above") }
-}
-
-pub type Outcome = made(id: Int) | again(id: Int)
-
-// Commits a numbered change, unless its number has made one already.
-pub fn Rooms.commit_once(edit self, name: Str, member: Str, action: Action, label: Label) -> Outcome
-    fails Refusal {
-  if @ledger(label.sender(name, member)).standing(label.number) is :made(receipt) {
-    if receipt.kind != kind_of(action) { fail Refusal.number_reused }
-    return :again(receipt.id)
-  }
-
-  :made(@commit(name, member, action, label))
 }
 
 fn Rooms.apply(edit self, name: Str, member: Str, action: Action, label: Label?) -> Int

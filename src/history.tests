@@ -98,15 +98,15 @@ test "a number makes one change, and a replay remembers which"
       wal.Wal = wal.open("data", "history", _ => false) {
   var rooms =
     replayed(good_log() + [receipt_record(2, 1), :numbered("tea", 4, "ann", :delete(1), phone(5))])
-  expect rooms.commit_once("tea", "ann", :post("other words"), phone(2)) == :again(1)
-  expect rooms.commit_once("tea", "ann", :delete(1), phone(5)) == :again(4)
-  expect rooms.commit_once("tea", "ann", :delete(1), phone(2)) fails :number_reused
-  expect rooms.commit_once("tea", "ann", :delete(1), phone(4)) fails :overtaken
-  expect rooms.commit_once("tea", "ann", :delete(1), phone(9)) fails :deleted
-  expect rooms.commit_once("tea", "ann", :post("hi"), phone(6)) == :made(5)
-  expect rooms.commit_once("tea", "ann", :post("hi"), phone(6)) == :again(5)
-  expect rooms.commit_once("tea", "bob", :post("hi"), phone(2)) == :made(6)
-  expect rooms.commit_once("chess", "ann", :post("hi"), phone(2)) == :made(2)
+  expect rooms.commit("tea", "ann", :post("other words"), phone(2)) == :again(1)
+  expect rooms.commit("tea", "ann", :delete(1), phone(5)) == :again(4)
+  expect rooms.commit("tea", "ann", :delete(1), phone(2)) fails :number_reused
+  expect rooms.commit("tea", "ann", :delete(1), phone(4)) fails :overtaken
+  expect rooms.commit("tea", "ann", :delete(1), phone(9)) fails :deleted
+  expect rooms.commit("tea", "ann", :post("hi"), phone(6)) == :made(5)
+  expect rooms.commit("tea", "ann", :post("hi"), phone(6)) == :again(5)
+  expect rooms.commit("tea", "bob", :post("hi"), phone(2)) == :made(6)
+  expect rooms.commit("chess", "ann", :post("hi"), phone(2)) == :made(2)
 }
 
 test "a record is refused if its number is settled" {

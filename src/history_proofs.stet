@@ -18,12 +18,12 @@ pub fn replay_repeats_commit(
   claim result
 
   had_saved_mark = live.has_saved_mark()
-  outcome: Int? = live.commit(name, member, action, none) catch _ { none }
+  outcome: Outcome? = live.commit(name, member, action, none) catch _ { none }
   if live.has_saved_mark() and not had_saved_mark {
     if not rebuilt.replay(bytes.encode(Record.start(live.own_mark))) { return proof_only(false) }
   }
 
-  id = outcome else return proof_only(rebuilt.has_same_history(live))
+  some(:made(id)) = outcome else return proof_only(rebuilt.has_same_history(live))
   is_accepted = rebuilt.replay(bytes.encode(Record.change(name, id, member, action)))
   proof_only(is_accepted and rebuilt.has_same_history(live))
 }

@@ -908,6 +908,93 @@ test "data from before there were marks opens, and a mark covers its ids" {
   })
 }
 
+// ## Numbered changes
+
+// Sends one line, and returns its reply without any of the rooms' lines.
+fn ask(connection: Str, line: Str) -> Text {
+  received = send(connection, "{line}\n")
+  replies = received.lines().filter(got => got.starts_with("OK") or got.starts_with("ERR "))
+  replies.map(reply => "{reply}\n").join("")
+}
+
+test "a repeat changes nothing, and each member, device and room has its own numbers" {
+  with_server(() => {
+    for connection in ["ann", "ann again", "bob"] { enter(connection) }
+    posted = "POSTED tea 1 ann at three?\n"
+    expect send("ann", "ONCE phone 1 POST tea at three?\n") == "OK 1\n{posted}"
+    expect receive("bob") == posted and receive("ann again") == posted
+    expect send("ann again", "ONCE phone 1 POST tea at three?\n") == "OK 1 again\n"
+    expect send("ann again", "ONCE phone 01 POST tea other words\n") == "OK 1 again\n"
+    expect receive("bob") == "" and receive("ann") == ""
+
+    expect ask("ann", "ONCE laptop 1 POST tea at three?") == "OK 2\n"
+    expect ask("bob", "ONCE phone 1 POST tea yes") == "OK 3\n"
+    expect ask("ann", "ONCE phone 1 POST cake hi") == refused(:not_joined)
+    expect ask("ann", "JOIN cake\nONCE phone 1 POST cake hi") == "OK 0\nOK 1\n"
+    expect ask("ann", "POST tea at three?\nPOST tea at three?") == "OK 4\nOK 5\n"
+    expect ask("ann", "LEAVE tea\nONCE phone 1 POST tea hi") == "OK\n{refused(:not_joined)}"
+  })
+}
+
+fn move_the_time_twice() {
+  enter("ann")
+  expect ask("ann", "ONCE phone 1 POST tea at two") == "OK 1\n"
+  expect ask("ann", "ONCE phone 2 EDIT tea 1 at three") == "OK 2\n"
+  expect ask("ann", "ONCE phone 5 EDIT tea 1 at four") == "OK 3\n"
+}
+
+test "a late edit can't undo a newer one, and a number can't be put to another use" {
+  with_server(() => {
+    move_the_time_twice()
+    expect ask("ann", "ONCE phone 2 EDIT tea 1 at three") == "OK 2 again\n"
+    expect ask("ann", "ONCE phone 4 EDIT tea 1 at noon") == refused(:overtaken)
+    for command in ["DELETE tea 1", "EDIT tea 9 x", "POST tea x"] {
+      expect ask("ann", "ONCE phone 2 {command}") == refused(:number_reused)
+    }
+
+    expect read_history("bob")
+      == "OK 3\nPOSTED tea 1 ann at four\nEDITED tea 2 1 ann at four\nEDITED tea 3 1 ann at four\n"
+  })
+}
+
+fn repeat_changes_to_deleted_message(connection: Str) {
+  expect ask(connection, "ONCE phone 6 DELETE tea 1") == "OK 4 again\n"
+  expect ask(connection, "ONCE phone 1 POST tea at two") == "OK 1 again\n"
+  expect ask(connection, "ONCE phone 5 EDIT tea 1 at four") == "OK 3 again\n"
+  expect ask(connection, "ONCE phone 7 DELETE tea 1") == refused(:deleted)
+}
+
+test "numbers outlast their message and restarts, but its texts don't, and a refusal uses none" {
+  with_server(() => {
+    move_the_time_twice()
+    expect ask("ann", "ONCE phone 9 DELETE tea 7") == refused(:no_such_message)
+    expect ask("ann", "ONCE phone 6 DELETE tea 1") == "OK 4\n"
+    repeat_changes_to_deleted_message("ann")
+    for how in [Stop.kill, Stop.sigterm] {
+      restart(how)
+      close("ann")
+      expect read_history("ann")
+        == "OK 4\nDELETED tea 1 1\nDELETED tea 2 1\nDELETED tea 3 1\nDELETED tea 4 1\n"
+      repeat_changes_to_deleted_message("ann")
+    }
+
+    for text in ["at two", "at three", "at four"] { expect count_files_containing(text) == 0 }
+
+    expect ask("ann", "ONCE phone 9 POST tea bye") == "OK 5\n"
+  })
+}
+
+test "the limit on a line counts its ONCE too, and the highest number works" {
+  with_server(() => {
+    enter("ann")
+    opening = "ONCE phone 1 POST tea "
+    text = "x".repeat(4_096 - opening.size)
+    expect send("ann", "{opening}{text}x\n") == refused(:too_long)
+    expect send("ann", "{opening}{text}\n") == "OK 1\nPOSTED tea 1 ann {text}\n"
+    expect ask("ann", "ONCE phone 72057594037927936 POST tea x") == "OK 2\n"
+  })
+}
+
 // ## Slow clients and crowds
 
 // Reads until `last` has come.

@@ -1,5 +1,6 @@
 // The lines that clients send, and those that they get back. README.md describes them.
 import ./feed { Change }
+import ./ledger { Label, Number }
 import ./lines { Line, is_field }
 import ./marks { Mark }
 import ./refusal { Refusal }
@@ -17,7 +18,7 @@ pub type Command =
   | mark
   | join(room: Text, seen: Size, mark: Mark?)
   | leave(room: Text)
-  | act(room: Text, action: Action)
+  | act(room: Text, action: Action, label: Label?)
 
 // ## Reading
 
@@ -63,9 +64,11 @@ pub fn parse(line: Line) -> Command fails Refusal {
       :mark => sent == "MARK".bytes
       :join(room, _, _) => sent.starts_with("JOIN ".bytes + room.bytes)
       :leave(room) => sent == "LEAVE ".bytes + room.bytes
-      :act(room, :post(posted)) => sent == "POST ".bytes + room.bytes + " ".bytes + posted.bytes
-      :act(room, :rewrite(_, _)) => sent.starts_with("EDIT ".bytes + room.bytes + " ".bytes)
-      :act(room, :delete(_)) => sent.starts_with("DELETE ".bytes + room.bytes + " ".bytes)
+      :act(room, :post(posted), none) =>
+        sent == "POST ".bytes + room.bytes + " ".bytes + posted.bytes
+      :act(room, :rewrite(_, _), none) => sent.starts_with("EDIT ".bytes + room.bytes + " ".bytes)
+      :act(room, :delete(_), none) => sent.starts_with("DELETE ".bytes + room.bytes + " ".bytes)
+      :act(_, _, some(label)) => sent.starts_with("ONCE ".bytes + label.device.bytes + " ".bytes)
     }
   }
 
@@ -83,7 +86,7 @@ pub fn parse(line: Line) -> Command fails Refusal {
 
   // A room's name and a text can be put in the lines that clients are sent.
   claim if succeeds and result is :join(room, _, _) { is_field(room) }
-  claim if succeeds and result is :act(_, :post(said) | :rewrite(_, said)) { not said.has('\n') }
+  claim if succeeds and result is :act(_, :post(said) | :rewrite(_, said), _) { not said.has('\n') }
 
   // An error names something that's really wrong with the line.
   claim if line is :whole(sent) and fails problem { has_problem(sent, problem) }
@@ -105,10 +108,16 @@ pub fn parse(line: Line) -> Command fails Refusal {
       if arguments.rest is none { none } else { arguments.mark() },
     )
     "LEAVE" => :leave(arguments.room())
-    "POST" => :act(arguments.room(), :post(arguments.text()))
-    "EDIT" => :act(arguments.room(), :rewrite(arguments.id(), arguments.text()))
-    "DELETE" => :act(arguments.room(), :delete(arguments.id()))
-    else => fail Refusal.unknown_command
+    "ONCE" => {
+      label = arguments.label()
+      carried = arguments.word(:not_a_change)
+      (room, action) = arguments.change(carried, if_other: :not_a_change)
+      :act(room, action, label)
+    }
+    else => {
+      (room, action) = arguments.change(verb, if_other: :unknown_command)
+      :act(room, action, none)
+    }
   }
 
   if arguments.rest is not none { fail Refusal.extra_argument }
@@ -137,6 +146,23 @@ fn Arguments.id(edit self) -> Size {
 }
 
 fn Arguments.mark(edit self) -> Mark { Mark.of(@word(:bad_mark)) else fail Refusal.bad_mark }
+
+fn Arguments.label(edit self) -> Label {
+  device = @word(:bad_device)
+  if not is_room_name(device) { fail Refusal.bad_device }
+  number = @word(:bad_number).parse_digits(10) else fail Refusal.bad_number
+  Label { device, number: Number.of(number) else fail Refusal.bad_number }
+}
+
+// The room and the action of a POST, an EDIT or a DELETE.
+fn Arguments.change(edit self, verb: Str, if_other: Refusal) -> (Text, Action) {
+  match verb {
+    "POST" => (@room(), :post(@text()))
+    "EDIT" => (@room(), :rewrite(@id(), @text()))
+    "DELETE" => (@room(), :delete(@id()))
+    else => fail if_other
+  }
+}
 
 // The rest of the line, exactly as it was sent.
 fn Arguments.text(edit self) -> Text {

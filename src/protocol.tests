@@ -48,7 +48,7 @@ test "a mark is 16 of 0-9 and a-f, even with id 0" {
 }
 
 test "an id may have leading zeros, and is refused if it's over 2^56" {
-  expect parse_text("DELETE tea 007") == :act("tea", :delete(7))
+  expect parse_text("DELETE tea 007") == :act("tea", :delete(7), none)
   expect parse_text("JOIN tea {1 << 56}") == :join("tea", 1 << 56, none)
   expect parse_text("JOIN tea {(1 << 56) + 1}") fails :bad_id
 }
@@ -60,17 +60,52 @@ test "a room's name has one spelling, and at most 64 bytes" {
 }
 
 test "a post's text is kept exactly" {
-  expect parse_text("POST tea  two\tthés ") == :act("tea", :post(" two\tthés "))
+  expect parse_text("POST tea  two\tthés ") == :act("tea", :post(" two\tthés "), none)
   expect parse_text(each("POST tea", "POST tea ")) fails :missing_text
 }
 
 test "EDIT and DELETE name a message" {
-  expect parse_text("EDIT tea 3 4 cups") == :act("tea", :rewrite(3, "4 cups"))
-  expect parse_text("DELETE tea 3") == :act("tea", :delete(3))
+  expect parse_text("EDIT tea 3 4 cups") == :act("tea", :rewrite(3, "4 cups"), none)
+  expect parse_text("DELETE tea 3") == :act("tea", :delete(3), none)
   expect parse_text(each("EDIT tea", "DELETE tea")) fails :missing_id
   expect parse_text(each("EDIT tea three cups", "DELETE tea three")) fails :bad_id
   expect parse_text(each("EDIT tea 3", "EDIT tea 3 ")) fails :missing_text
   expect parse_text("DELETE tea 3 4") fails :extra_argument
+}
+
+test "ONCE carries a change, under a device and a number" {
+  label = Label { device: "my-phone_2", number: 7 }
+  expect parse_text("ONCE my-phone_2 007 POST tea  hi ") == :act("tea", :post(" hi "), label)
+  expect parse_text("ONCE my-phone_2 7 EDIT tea 3 hi") == :act("tea", :rewrite(3, "hi"), label)
+  expect parse_text("ONCE my-phone_2 7 DELETE tea 3") == :act("tea", :delete(3), label)
+  expect parse_text("ONCE {"a".repeat(64)} {1 << 56} DELETE tea 3")
+    == :act("tea", :delete(3), Label { device: "a".repeat(64), number: 1 << 56 })
+}
+
+test "a ONCE names its leftmost problem" {
+  (rest, problem): (Text, Refusal) = each(
+    ("", :bad_device),
+    ("  phone 1 POST tea x", :bad_device),
+    (" Phone 0 PING", :bad_device),
+    (" {"a".repeat(65)} 1 POST tea x", :bad_device),
+    (" phone", :bad_number),
+    (" phone 0 POST tea x", :bad_number),
+    (" phone +1 PING", :bad_number),
+    (" phone {(1 << 56) + 1} POST tea x", :bad_number),
+    (" phone {"9".repeat(30)} POST tea x", :bad_number),
+    (" phone 1", :not_a_change),
+    (" phone 1  POST tea x", :not_a_change),
+    (" phone 1 PING", :not_a_change),
+    (" phone 1 JOIN Tea", :not_a_change),
+    (" phone 1 post tea x", :not_a_change),
+    (" phone 1 ONCE phone 2 POST tea x", :not_a_change),
+    (" phone 1 POST", :missing_room),
+    (" phone 1 POST Tea", :bad_room),
+    (" phone 1 POST tea", :missing_text),
+    (" phone 1 EDIT tea x", :bad_id),
+    (" phone 1 DELETE tea 1 x", :extra_argument),
+  )
+  expect parse_text("ONCE{rest}") fails problem
 }
 
 fn spell(command: Command) -> Text {
@@ -81,9 +116,11 @@ fn spell(command: Command) -> Text {
     :join(room, seen, none) => "JOIN {room} {seen}"
     :join(room, seen, some(mark)) => "JOIN {room} {seen} {mark}"
     :leave(room) => "LEAVE {room}"
-    :act(room, :post(text)) => "POST {room} {text}"
-    :act(room, :rewrite(id, text)) => "EDIT {room} {id} {text}"
-    :act(room, :delete(id)) => "DELETE {room} {id}"
+    :act(room, :post(text), none) => "POST {room} {text}"
+    :act(room, :rewrite(id, text), none) => "EDIT {room} {id} {text}"
+    :act(room, :delete(id), none) => "DELETE {room} {id}"
+    :act(room, action, some(label)) =>
+      "ONCE {label.device} {label.number} {spell(:act(room, action, none))}"
   }
 }
 
@@ -93,6 +130,7 @@ type Words = List<Word> where it.size <= 3
 test "a command accounts for every byte of its line" (words: Words) {
   var line: Text =
     each("HELLO", "PING", "MARK", "JOIN tea", "LEAVE", "POST tea", "EDIT tea 1", "DELETE tea")
+  line = each("", "ONCE phone 3 ") + line
   for word in words {
     line.add(match word {
       :number => " 12"

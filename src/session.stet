@@ -154,8 +154,7 @@ fn Session.run(edit self, command: Command, tokens: Tokens) -> Text fails Refusa
 
   // The only change that's made is the one asked for, once, as the member who signed in.
   claim before History.commit(room, author, action, label) {
-    command == :act(room, action)
-      and label is none
+    command == :act(room, action, label)
       and old @member == author
       and (old self).find_room(room) is not none
   }
@@ -170,10 +169,16 @@ fn Session.run(edit self, command: Command, tokens: Tokens) -> Text fails Refusa
 
   // In a room that the member has joined, it's always tried, and the reply has its id.
   claim if old @member is not none
-      and command is :act(room, _)
+      and command is :act(room, _, _)
       and (old self).find_room(room) is not none {
     History.commit called
-      and (fails or any History.commit returned id { result == "OK ".bytes + signed_decimal(id) })
+      and (fails
+        or any History.commit returned outcome {
+          match outcome {
+            :made(id) => result == "OK ".bytes + signed_decimal(id)
+            :again(id) => result == "OK ".bytes + signed_decimal(id) + " again".bytes
+          }
+        })
   }
 
   // A member's MARK gets the mark that was saved.
@@ -215,9 +220,12 @@ fn Session.run(edit self, command: Command, tokens: Tokens) -> Text fails Refusa
       @log("left", [("room", "{room}")])
       "OK"
     }
-    :act(room, action) => {
+    :act(room, action, label) => {
       if @find_room(room) is none { fail Refusal.not_joined }
-      "OK {History.commit(room, member, action, none)}"
+      match History.commit(room, member, action, label) {
+        :made(id) => "OK {id}"
+        :again(id) => "OK {id} again"
+      }
     }
   }
 }
