@@ -63,6 +63,11 @@ spec fn spells(sent: [u8], command: Command) -> Bool {
     :act(room, action, some(label)) => verb == "ONCE"
       and begins_with_label(first, label)
       and spells_change(first_word(third), after_space(third), room, action)
+    :cancel(room, label) => verb == "CANCEL"
+      and first_word(first) == room
+      and is_room(room)
+      and begins_with_label(second, label)
+      and after_space(third) is none
   }
 }
 
@@ -97,8 +102,10 @@ spec fn has_problem(sent: [u8], problem: Refusal) -> Bool {
     :not_utf8 => not is_utf8(sent)
     :control_char => is_utf8(sent) and not is_printable(sent)
     :empty_line => sent.size == 0
-    :bad_device => verb == "ONCE" and not is_room(first_word(first))
-    :bad_number => verb == "ONCE" and not is_number(first_word(second))
+    :bad_device => (verb == "ONCE" and not is_room(first_word(first)))
+      or (verb == "CANCEL" and not is_room(first_word(second)))
+    :bad_number => (verb == "ONCE" and not is_number(first_word(second)))
+      or (verb == "CANCEL" and not is_number(first_word(third)))
     :not_a_change => verb == "ONCE" and not is_change_verb(first_word(third))
     else => if verb == "ONCE" {
       is_change_verb(first_word(third))
@@ -114,7 +121,7 @@ spec fn command_has_problem(verb: [u8], first: [u8]?, problem: Refusal) -> Bool 
   second = after_space(first)
   third = after_space(second)
   takes_id = verb == "EDIT" or verb == "DELETE" or (verb == "JOIN" and second is not none)
-  takes_room = takes_id or verb == "JOIN" or verb == "LEAVE" or verb == "POST"
+  takes_room = takes_id or verb == "JOIN" or verb == "LEAVE" or verb == "POST" or verb == "CANCEL"
   takes_nothing = verb == "PING" or verb == "MARK"
   match problem {
     :unknown_command => not (takes_room or takes_nothing or verb == "HELLO")
@@ -129,7 +136,7 @@ spec fn command_has_problem(verb: [u8], first: [u8]?, problem: Refusal) -> Bool 
     :extra_argument => (takes_nothing and first is not none)
       or ((verb == "HELLO" or verb == "LEAVE") and second is not none)
       or (verb == "DELETE" and third is not none)
-      or (verb == "JOIN" and after_space(third) is not none)
+      or ((verb == "JOIN" or verb == "CANCEL") and after_space(third) is not none)
     else => false
   }
 }

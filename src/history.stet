@@ -6,7 +6,7 @@ import tasks
 import server/config
 import server/wal
 import ./feed { Change, Feed }
-import ./ledger { Label, Ledger, Receipt, Sender, Standing, kind_of }
+import ./ledger { Label, Ledger, Number, Receipt, Sender, Standing, kind_of }
 import ./marks { Mark, Start }
 import ./refusal { Refusal }
 import ./room { Action, Entry, Room }
@@ -16,11 +16,11 @@ part history_proofs
 const empty_room = Room.new()
 const empty_ledger = Ledger.new()
 
-pub shared port History = Rooms { save_mark, commit, last_id, resume, next_change, dump }
+pub shared port History = Rooms { save_mark, commit, cancel, last_id, resume, next_change, dump }
 
 // The log begins with a checkpoint, which has every start's mark, each room's entries as
-// they stood, and then each sender's receipts. It goes on with the starts and changes since. So a
-// checkpoint erases the text that was edited away or deleted.
+// they stood, and then each sender's receipts and last cancel. It goes on with the starts and
+// changes since. So a checkpoint erases the text that was edited away or deleted.
 type Record =
   | entry(room: Text, id: Int, entry: Entry)  // Only in checkpoints from before there were marks.
   | change(room: Text, id: Int, member: Text, action: Action)
@@ -29,6 +29,7 @@ type Record =
   // A change and its number share a record, so that a crash can't keep one without the other.
   | numbered(room: Text, id: Int, member: Text, action: Action, label: Label)
   | receipt(sender: Sender, receipt: Receipt)
+  | cancel(sender: Sender, number: Number)
 
 Record is Bytes
 
@@ -192,6 +193,22 @@ fn Rooms.apply(edit self, name: Str, member: Str, action: Action, label: Label?)
   id
 }
 
+// Makes sure that a number makes no change from now on, and returns the id of the one that it has
+// already made, if any. As with a change, the answer has to wait for `wait_until_saved`.
+pub fn Rooms.cancel(edit self, name: Str, member: Str, label: Label) -> Int? fails Refusal {
+  match @standing(name, member, label) {
+    :made(receipt) => receipt.id
+    :overtaken => none
+    :open => {
+      if not config.has_memory_for_growth() { fail Refusal.full }
+      sender = label.sender(name, member)
+      write(:cancel(sender, label.number))
+      @ledgers.get_or_insert(sender, Ledger.new()).cancel(label.number)
+      none
+    }
+  }
+}
+
 pub fn Rooms.last_id(self, name: Str) -> Size {
   claim result == @room(name).entries.size
 
@@ -264,6 +281,7 @@ fn Rooms.replay(edit self, saved: [u8]) -> Bool {
       (@apply(name, member, action, label) catch _ { return false }) == id
     }
     :receipt(sender, receipt) => @restore_receipt(sender, receipt)
+    :cancel(sender, number) => @restore_cancel(sender, number)
     :start(mark) => {
       @marks.push(mark)
       true
@@ -284,6 +302,12 @@ fn Rooms.restore_receipt(edit self, sender: Sender, receipt: Receipt) -> Bool {
   true
 }
 
+fn Rooms.restore_cancel(edit self, sender: Sender, number: Number) -> Bool {
+  if not @ledger(sender).is_open(number) { return false }
+  @ledgers.get_or_insert(sender, Ledger.new()).cancel(number)
+  true
+}
+
 // A record has to have its room's next id, be something that the room allows, and not come from
 // a start that's yet to be logged. A number has to be open, and a receipt be for a change that's
 // there.
@@ -299,6 +323,7 @@ spec fn Rooms.is_followed_by(self, record: Record) -> Bool {
       and @is_open(name, member, label)
     :receipt(sender, receipt) =>
       @ledger(sender).is_open(receipt.number) and 1 <= receipt.id <= @room(sender.room).entries.size
+    :cancel(sender, number) => @ledger(sender).is_open(number)
     :start(_) => true
   }
 }
@@ -310,7 +335,7 @@ spec fn Rooms.is_after(self, before: Rooms, record: Record) -> Bool {
     :start(mark) => @marks == before.marks + [mark] and identical(@by_name, before.by_name)
     :entry(name, _, entry) => @has_restored(before, name, entry, made_by: 0)
     :kept(name, _, entry, made_by) => @has_restored(before, name, entry, made_by)
-    :receipt(_, _) => identical(@by_name, before.by_name)
+    :receipt(_, _) | :cancel(_, _) => identical(@by_name, before.by_name)
     :change(name, _, member, action) | :numbered(name, _, member, action, _) => before.room(name)
         .allows(member, action)
       and @room(name).entries == before.room(name).entries_after(member, action)
@@ -363,6 +388,10 @@ pub fn Rooms.dump(self, checkpoint: wal.Checkpoint) {
   for sender, saved_ledger in @ledgers {
     for receipt in saved_ledger.receipts {
       checkpoint.put(bytes.encode(Record.receipt(sender, receipt)))
+    }
+
+    if saved_ledger.last_cancel() is some(number) {
+      checkpoint.put(bytes.encode(Record.cancel(sender, number)))
     }
   }
 }

@@ -5,7 +5,7 @@ const own_mark: Mark = "0123456789abcdef"
 
 fn message(author: Str, text: Text?) -> Entry { :message(Message { author, text }) }
 
-fn phone(number: ledger.Number) -> Label { Label { device: "phone", number } }
+fn phone(number: Number) -> Label { Label { device: "phone", number } }
 
 // A checkpoint in which ann has one message and bob has deleted his, and then a post in another
 // room.
@@ -89,7 +89,7 @@ test "bytes that aren't one whole record are refused" {
 
 const anns_phone = Sender { room: "tea", member: "ann", device: "phone" }
 
-fn receipt_record(number: ledger.Number, id: Int) -> Record {
+fn receipt_record(number: Number, id: Int) -> Record {
   :receipt(anns_phone, Receipt { number, id, kind: :post })
 }
 
@@ -110,10 +110,14 @@ test "a number makes one change, and a replay remembers which"
 }
 
 test "a record is refused if its number is settled" {
-  number: ledger.Number = each(1, 2)
-  record =
-    each(receipt_record(number, 2), Record.numbered("tea", 4, "ann", :post("hi"), phone(number)))
-  var rooms = replayed(good_log() + [receipt_record(2, 1)])
+  number: Number = each(1, 2)
+  record = each(
+    receipt_record(number, 2),
+    Record.cancel(anns_phone, number),
+    Record.numbered("tea", 4, "ann", :post("hi"), phone(number)),
+  )
+  settling = each(receipt_record(2, 1), Record.cancel(anns_phone, 2))
+  var rooms = replayed(good_log() + [settling])
   expect not rooms.replay(bytes.encode(record))
 }
 

@@ -1,5 +1,5 @@
 // What has become of the numbers that one sender has used. A number starts open, and is then
-// settled for good: either it made a change, or it was overtaken and never will.
+// settled for good: either it made a change, or it was canceled or overtaken, and never will.
 import ./room { Action }
 
 pub type Number = Int where 1 <= it <= 1 << 56
@@ -30,6 +30,7 @@ pub fn kind_of(action: Action) -> Kind {
 // Says that a number made the change with this id.
 pub data Receipt { number: Number, id: Int, kind: Kind }
 
+// A canceled number counts as overtaken, since no reply tells the two apart.
 pub type Standing = open | made(Receipt) | overtaken
 
 pub type Ledger {
@@ -63,4 +64,17 @@ pub fn Ledger.record(edit self, receipt: Receipt) {
 
   @highest = receipt.number
   @receipts.push(receipt)
+}
+
+// Overtakes this number, and the open ones below it.
+pub fn Ledger.cancel(edit self, number: Number) {
+  proved require @is_open(number)
+
+  @highest = number
+}
+
+// Returns the canceled number that's above every receipt's, if any. Others need no saving, as a
+// higher number covers them.
+pub fn Ledger.last_cancel(self) -> Number? {
+  if @receipts.last()?.number == @highest { none } else { Number.of(@highest) }
 }

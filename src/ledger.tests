@@ -19,6 +19,19 @@ test "the highest number settles all the others" {
   expect ledger.standing(each(1, (1 << 56) - 1)) == :overtaken
 }
 
+test "a cancel overtakes the open numbers up to its own, and leaves those that made a change" {
+  var ledger = Ledger.new()
+  expect ledger.last_cancel() is none
+  ledger.record(receipt(2))
+  ledger.cancel(5)
+  expect ledger.standing(2) == :made(receipt(2)) and ledger.standing(6) == :open
+  expect ledger.standing(each(1, 3, 5)) == :overtaken
+  expect ledger.last_cancel() == 5
+
+  ledger.record(receipt(6))
+  expect ledger.last_cancel() is none
+}
+
 test "actions are of one kind if they differ only in their text" {
   expect kind_of(:post("a")) == kind_of(:post("b"))
   expect kind_of(:rewrite(1, "a")) == kind_of(:rewrite(1, "b"))

@@ -995,6 +995,50 @@ test "the limit on a line counts its ONCE too, and the highest number works" {
   })
 }
 
+test "a canceled number never makes a change, and one that has made a change can't be canceled" {
+  with_server(() => {
+    enter("ann")
+    expect ask("ann", "CANCEL cake phone 3") == refused(:not_joined)
+    expect send("ann", "CANCEL tea phone 3\n") == "OK canceled\n"
+    restart(:kill)
+    restart(:sigterm)
+    close("ann")
+    for member in ["ann", "bob"] { enter(member) }
+    expect ask("ann", "CANCEL tea phone 1") == "OK canceled\n"
+    for number in [3, 2] {
+      expect ask("ann", "ONCE phone {number} POST tea oops") == refused(:overtaken)
+    }
+
+    expect ask("ann", "ONCE phone 4 POST tea hi") == "OK 1\n"
+    expect send("ann", "CANCEL tea phone 4\n") == "OK made 1\n"
+    expect send("bob", "CANCEL tea phone 9\n") == "POSTED tea 1 ann hi\nOK canceled\n"
+    expect ask("ann", "ONCE phone 5 POST tea ho") == "OK 2\n"
+    expect ask("ann", "CANCEL tea phone 8") == "OK canceled\n"
+    expect ask("ann", "ONCE phone 5 POST tea ho") == "OK 2 again\n"
+    expect read_history("cy") == "OK 2\nPOSTED tea 1 ann hi\nPOSTED tea 2 ann ho\n"
+  })
+}
+
+test "on a full disk, settled numbers are still answered, and a refusal settles none" {
+  with_server(() => {
+    enter("ann")
+    expect ask("ann", "ONCE phone 1 POST tea a\nCANCEL tea laptop 2") == "OK 1\nOK canceled\n"
+    set_disk_fault(:full)
+    for _ in 0..2 {
+      expect ask("ann", "ONCE phone 1 POST tea a") == "OK 1 again\n"
+      expect ask("ann", "CANCEL tea phone 1") == "OK made 1\n"
+      expect ask("ann", "CANCEL tea laptop 2") == "OK canceled\n"
+      expect ask("ann", "ONCE laptop 2 POST tea b") == refused(:overtaken)
+      expect ask("ann", "ONCE phone 2 POST tea b") == refused(:not_saved)
+      expect ask("ann", "CANCEL tea phone 3") == refused(:not_saved)
+    }
+
+    set_disk_fault(:ok)
+    wait(2s)
+    expect ask("ann", "ONCE phone 2 POST tea b") == "OK 2\n"
+  })
+}
+
 // ## Slow clients and crowds
 
 // Reads until `last` has come.

@@ -19,6 +19,7 @@ pub type Command =
   | join(room: Text, seen: Size, mark: Mark?)
   | leave(room: Text)
   | act(room: Text, action: Action, label: Label?)
+  | cancel(room: Text, label: Label)
 
 // ## Reading
 
@@ -69,6 +70,7 @@ pub fn parse(line: Line) -> Command fails Refusal {
       :act(room, :rewrite(_, _), none) => sent.starts_with("EDIT ".bytes + room.bytes + " ".bytes)
       :act(room, :delete(_), none) => sent.starts_with("DELETE ".bytes + room.bytes + " ".bytes)
       :act(_, _, some(label)) => sent.starts_with("ONCE ".bytes + label.device.bytes + " ".bytes)
+      :cancel(room, _) => sent.starts_with("CANCEL ".bytes + room.bytes + " ".bytes)
     }
   }
 
@@ -108,6 +110,7 @@ pub fn parse(line: Line) -> Command fails Refusal {
       if arguments.rest is none { none } else { arguments.mark() },
     )
     "LEAVE" => :leave(arguments.room())
+    "CANCEL" => :cancel(arguments.room(), arguments.label())
     "ONCE" => {
       label = arguments.label()
       carried = arguments.word(:not_a_change)

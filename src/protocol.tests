@@ -108,6 +108,17 @@ test "a ONCE names its leftmost problem" {
   expect parse_text("ONCE{rest}") fails problem
 }
 
+test "CANCEL takes a room, a device and a number" {
+  expect parse_text("CANCEL tea phone 03") == :cancel("tea", Label { device: "phone", number: 3 })
+  expect parse_text("CANCEL") fails :missing_room
+  expect parse_text("CANCEL Tea Phone 0") fails :bad_room
+  expect parse_text(each("CANCEL tea", "CANCEL tea ", "CANCEL tea Phone 0")) fails :bad_device
+  expect parse_text(
+    "CANCEL tea phone{each("", " ", " 0 x", " 72057594037927937")}"
+  ) fails :bad_number
+  expect parse_text(each("CANCEL tea phone 1 x", "CANCEL tea phone 1 ")) fails :extra_argument
+}
+
 fn spell(command: Command) -> Text {
   match command {
     :hello(token) => "HELLO {token}"
@@ -116,6 +127,7 @@ fn spell(command: Command) -> Text {
     :join(room, seen, none) => "JOIN {room} {seen}"
     :join(room, seen, some(mark)) => "JOIN {room} {seen} {mark}"
     :leave(room) => "LEAVE {room}"
+    :cancel(room, label) => "CANCEL {room} {label.device} {label.number}"
     :act(room, :post(text), none) => "POST {room} {text}"
     :act(room, :rewrite(id, text), none) => "EDIT {room} {id} {text}"
     :act(room, :delete(id), none) => "DELETE {room} {id}"
@@ -128,8 +140,17 @@ type Word = number | mark | blank | other(Text)
 type Words = List<Word> where it.size <= 3
 
 test "a command accounts for every byte of its line" (words: Words) {
-  var line: Text =
-    each("HELLO", "PING", "MARK", "JOIN tea", "LEAVE", "POST tea", "EDIT tea 1", "DELETE tea")
+  var line: Text = each(
+    "HELLO",
+    "PING",
+    "MARK",
+    "JOIN tea",
+    "LEAVE",
+    "POST tea",
+    "EDIT tea 1",
+    "DELETE tea",
+    "CANCEL tea phone",
+  )
   line = each("", "ONCE phone 3 ") + line
   for word in words {
     line.add(match word {

@@ -53,7 +53,7 @@ pub fn clients_that_fit() -> u16 {
 
 // Serves the clients of `listener` until the task is canceled.
 pub fn run(listener: net.ConnId, tokens: Tokens, max_clients: u16) {
-  // Nothing is taken for sending until every change and mark before it is on disk.
+  // Nothing is taken for sending until every change, cancel and mark before it is on disk.
   claim before Session.take_output(_) {
     after History.commit(_, _, _, _) returned _ { wal.wait_synced returned true }
   }
@@ -62,10 +62,15 @@ pub fn run(listener: net.ConnId, tokens: Tokens, max_clients: u16) {
     after History.save_mark() returned _ { wal.wait_synced returned true }
   }
 
+  claim before Session.take_output(_) {
+    after History.cancel(_, _, _) returned _ { wal.wait_synced returned true }
+  }
+
   // There's no way round that wait, or round the claims on a session's commands.
   claim never uses Conns.send except [Client.send_output, Server.dismiss]
   claim never uses wal.wait_synced except [history.wait_until_saved]
   claim never uses History.commit except [Session.run]
+  claim never uses History.cancel except [Session.run]
   claim never uses Session.run except [Session.answer]
   claim never uses Session.answer except [Session.receive]
 

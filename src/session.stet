@@ -152,9 +152,15 @@ fn Session.answer(edit self, line: Line, tokens: Tokens) {
 fn Session.run(edit self, command: Command, tokens: Tokens) -> Text fails Refusal {
   proved require if command is :join(room, _, _) { is_field(room) }
 
-  // The only change that's made is the one asked for, once, as the member who signed in.
+  // The only change or cancel that's made is the one asked for, once, as the member who signed in.
   claim before History.commit(room, author, action, label) {
     command == :act(room, action, label)
+      and old @member == author
+      and (old self).find_room(room) is not none
+  }
+
+  claim before History.cancel(room, author, label) {
+    command == :cancel(room, label)
       and old @member == author
       and (old self).find_room(room) is not none
   }
@@ -181,6 +187,21 @@ fn Session.run(edit self, command: Command, tokens: Tokens) -> Text fails Refusa
         })
   }
 
+  // So is a CANCEL, and the reply says which way it went.
+  claim if old @member is not none
+      and command is :cancel(room, _)
+      and (old self).find_room(room) is not none {
+    History.cancel failed _
+      or (succeeds
+        and any History.cancel returned made {
+          if made is some(id) {
+            result == "OK made ".bytes + signed_decimal(id)
+          } else {
+            result == "OK canceled"
+          }
+        })
+  }
+
   // A member's MARK gets the mark that was saved.
   claim if old @member is not none and command is :mark {
     History.save_mark failed _
@@ -198,7 +219,10 @@ fn Session.run(edit self, command: Command, tokens: Tokens) -> Text fails Refusa
   // No token under 16 bytes signs anyone in.
   claim @member == old @member or (command is :hello(token) and token.size >= 16)
 
-  claim if fails { @member == old @member and History.commit never returned _ }
+  claim if fails {
+    @member == old @member and History.commit never returned _ and History.cancel never returned _
+  }
+
   claim @replies == old @replies
   claim if succeeds { result.starts_with("OK") and not result.has('\n') }
 
@@ -226,6 +250,11 @@ fn Session.run(edit self, command: Command, tokens: Tokens) -> Text fails Refusa
         :made(id) => "OK {id}"
         :again(id) => "OK {id} again"
       }
+    }
+    :cancel(room, label) => {
+      if @find_room(room) is none { fail Refusal.not_joined }
+      id = History.cancel(room, member, label) else return "OK canceled"
+      "OK made {id}"
     }
   }
 }
