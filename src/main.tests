@@ -562,7 +562,7 @@ test "whatever fails during a checkpoint, the history stays the same" {
   set_time_limit(120s)
   with_server(() => {
     make_revised_history()
-    _ = send("ann", "JOIN chess\nPOST chess e4\n")
+    _ = send("ann", "JOIN chess\nONCE phone 1 POST chess e4\nCANCEL chess phone 2\n")
     mark = ask_mark()
     wait(59m, jumps: 5)
     simulate(() => wait(2m))
@@ -572,6 +572,9 @@ test "whatever fails during a checkpoint, the history stays the same" {
     expect read_history("bob") == revised_history
     expect send("bob", "JOIN chess\n") == "OK 1\nPOSTED chess 1 ann e4\n"
     expect visit("cy", "JOIN tea 4 {mark}\nJOIN chess 1 {mark}\n") == "OK 4\nOK 1\n"
+    close("ann")
+    expect visit("ann", "JOIN chess 1\nCANCEL chess phone 1\nONCE phone 2 POST chess d4\n")
+      == "OK 1\nOK made 1\n{refused(:overtaken)}"
   })
 }
 
@@ -769,17 +772,21 @@ fn post_numbers(first: Int, last: Int) {
   expect visit("ann", lines).contains("OK {last}\n")
 }
 
+// Loses this text and all that follows it. The server has to be stopped.
+fn cut_log_at(text: Str) {
+  for path in log_files {
+    if read_file_bytes(path) is some(log) and log.find_bytes(text) is some(end) {
+      write_file(path, log[..end])
+    }
+  }
+}
+
 test "after a crash that lost the log's end, a client that saw the end is told to start over" {
   with_server(() => {
     d = ask_mark()
     post_numbers(1, 20)
     kill()
-    for path in log_files {
-      if read_file_bytes(path) is some(log) and log.find_bytes("number 11") is some(end) {
-        write_file(path, log[..end])
-      }
-    }
-
+    cut_log_at("number 11")
     start([])
     post_numbers(11, 25)
     expect join("tea 10 {d}") == "OK 25\n{posted_lines(11, 25)}"
@@ -889,16 +896,19 @@ const unmarked_records: List<Text> = [
   "c42073437465610443616e6ec1882302",
 ]
 
+fn write_log(folder: Path, hex_records: [Text]) {
+  scenarios.main_host().run_function(() => {
+    var log = wal.open_blocking(folder, "history", _ => false)
+    for record in hex_records { log.append(codec.from_hex(record) else panic("it's hex")) }
+
+    wal.ended(log)
+  })
+}
+
 test "data from before there were marks opens, and a mark covers its ids" {
   with_server(() => {
     send_sigterm()
-    scenarios.main_host().run_function(() => {
-      var log = wal.open_blocking("unmarked", "history", _ => false)
-      for record in unmarked_records { log.append(codec.from_hex(record) else panic("it's hex")) }
-
-      wal.ended(log)
-    })
-
+    write_log("unmarked", unmarked_records)
     start_on("unmarked")
     g = ask_mark()
     expect join("tea 4 {g}") == "OK 4\n"
@@ -1036,6 +1046,132 @@ test "on a full disk, settled numbers are still answered, and a refusal settles 
     set_disk_fault(:ok)
     wait(2s)
     expect ask("ann", "ONCE phone 2 POST tea b") == "OK 2\n"
+  })
+}
+
+// Puts a new connection in the place of the member's last one, and joins "tea".
+fn come_back(member: Str) {
+  close(member)
+  _ = read_history(member)
+}
+
+// What the server wrote before there were numbers, in hex: a checkpoint of two marks and a post,
+// and then another post.
+const unnumbered_records: List<Text> = [
+  "c1f4615030663061323231363632626331383736",
+  "c1f4615061313130663166366163396232643462",
+  "c438af4374656101c1162c82d8f32cf545666972737443616e6e01",
+  "c42073437465610243616e6ec1a073467365636f6e64",
+]
+
+test "data from before there were numbers opens, and a restore takes numbers and cancels back" {
+  with_server(() => {
+    send_sigterm()
+    put_back(Backup { files: [none, none, none] })
+    write_log("data", unnumbered_records)
+    start([])
+    sign_in("ann")
+    expect send("ann", "JOIN tea 2 a110f1f6ac9b2d4b\n") == "OK 2\n"
+    expect ask("ann", "ONCE phone 1 POST tea one") == "OK 3\n"
+    send_sigterm()
+    backup = back_up()
+
+    start([])
+    come_back("ann")
+    expect ask("ann", "ONCE phone 2 POST tea two\nCANCEL tea phone 3") == "OK 4\nOK canceled\n"
+    send_sigterm()
+    put_back(backup)
+
+    start([])
+    come_back("ann")
+    _ = read_history("bob")
+    expect ask("bob", "POST tea hello") == "OK 4\n"
+    expect ask("ann", "ONCE phone 1 POST tea one") == "OK 3 again\n"
+    expect ask("ann", "ONCE phone 2 POST tea two") == "OK 5\n"
+    expect ask("ann", "ONCE phone 3 POST tea three") == "OK 6\n"
+  })
+}
+
+test "a change that was lost with the log's end can be sent again, and the others are repeats" {
+  posts =
+    List.filled_by(3, index => "ONCE phone {index + 1} POST tea number {index + 1}").join("\n")
+  with_server(() => {
+    enter("ann")
+    expect ask("ann", "{posts}\nCANCEL tea phone 9") == "OK 1\nOK 2\nOK 3\nOK canceled\n"
+    kill()
+    cut_log_at("number 2")
+    start([])
+    come_back("ann")
+    expect ask("ann", posts) == "OK 1 again\nOK 2\nOK 3\n"
+    expect join("tea") == "OK 3\n{posted_lines(1, 3)}"
+  })
+}
+
+test "a post, its repeat and its cancel that race all get the same story" {
+  with_server(() => {
+    for connection in ["ann", "ann old", "ann new"] { enter(connection) }
+    replies = simulate(
+      only: [],
+      () => tasks.all(
+        () => ask("ann", "ONCE phone 1 POST tea hi"),
+        () => ask("ann old", "ONCE phone 1 POST tea hi"),
+        () => ask("ann new", "CANCEL tea phone 1"),
+      ),
+    )
+
+    posting = [replies.0, replies.1].sorted()
+    if replies.2 == "OK canceled\n" {
+      expect posting == [refused(:overtaken), refused(:overtaken)]
+      expect join("tea") == "OK 0\n"
+    } else {
+      expect replies.2 == "OK made 1\n" and posting == ["OK 1\n", "OK 1 again\n"]
+      expect join("tea") == "OK 1\nPOSTED tea 1 ann hi\n"
+    }
+  })
+}
+
+test "whatever fails, a resent post is made once, and a cancel that was confirmed holds" {
+  set_time_limit(120s)
+  with_server(() => {
+    enter("ann")
+    heard = simulate(() => send("ann", "ONCE phone 1 POST tea one\nCANCEL tea laptop 1\n"))
+
+    wait(10s)
+    restart(:power_loss)
+    was_kept = join("tea") != "OK 0\n"
+    expect was_kept or not heard.contains("1")
+    come_back("ann")
+    expect ask("ann", "ONCE phone 1 POST tea one")
+      == if was_kept { "OK 1 again\n" } else { "OK 1\n" }
+    expect join("tea") == "OK 1\nPOSTED tea 1 ann one\n"
+    if heard.contains("OK canceled") {
+      expect ask("ann", "ONCE laptop 1 POST tea two") == refused(:overtaken)
+    }
+  })
+}
+
+test "a repeat isn't confirmed while its change can't be synced" {
+  repeat = each("ONCE phone 1 POST tea one", "CANCEL tea phone 1")
+  with_server(() => {
+    enter("ann")
+    set_disk_fault(:error)
+    expect write_bytes("ann", "ONCE phone 1 POST tea one\n", 40s).bytes() == "BYE storage\n"
+    expect send("ann again", "HELLO {token("ann")}\nJOIN tea\n{repeat}\n") == "BYE storage\n"
+  })
+}
+
+test "no device or number reaches another member, or the server's own log" {
+  with_server(() => {
+    since = checkpoint()
+    for member in ["ann", "bob"] { enter(member) }
+    for command in ["POST tea hi", "EDIT tea 1 ho"] {
+      _ = send("ann", "ONCE pixel 777001 {command}\nCANCEL tea pixel 777002\n")
+    }
+
+    expect receive("bob") == "POSTED tea 1 ann hi\n"
+    expect ask("bob", "CANCEL tea pixel 777001") == "OK canceled\n"
+    expect ask("bob", "ONCE pixel 777001 POST tea hi") == refused(:overtaken)
+    expect not since.was_logged("pixel") and not since.was_logged("77700")
   })
 }
 
