@@ -1409,3 +1409,124 @@ fn check_resumes(topic: Topic, witness: Witness, model: ModelData, left: List<Li
     }
   }
 }
+
+// ## A plain model of numbers
+
+type Device = phone | laptop
+type SmallNumber = Int where 1 <= it <= 4
+type Request = post | rewrite(Target) | delete(Target) | cancel
+
+// Most steps are from one sender, so that their numbers often meet.
+type Origin = usual | other(Member, Device, Topic)
+
+data Attempt { origin: Origin, number: SmallNumber, request: Request }
+
+type Move = attempt(Attempt) | resend(age: Target) | restart(Stop) | back_up | restore
+type Moves = List<Move> where it.size <= 16
+
+fn Attempt.sender(self) -> (Member, Device, Topic) {
+  :other(member, device, topic) = @origin else return (:ann, :phone, :tea)
+  (member, device, topic)
+}
+
+fn Attempt.line(self, text: Str) -> Text {
+  (_, device, topic) = @sender()
+  label = "{device.name} {@number}"
+  match @request {
+    :post => "ONCE {label} POST {topic.name} {text}"
+    :rewrite(id) => "ONCE {label} EDIT {topic.name} {id} {text}"
+    :delete(id) => "ONCE {label} DELETE {topic.name} {id}"
+    :cancel => "CANCEL {topic.name} {label}"
+  }
+}
+
+// The model keeps every attempt that made a change, with its id, and every cancel, and searches
+// them.
+data NumberModel {
+  rooms: List<List<ModelChange>> = [[], []],
+  made: List<(Attempt, Int)> = [],
+  canceled: List<Attempt> = [],
+}
+
+fn NumberModel.reply(edit self, attempt: Attempt, text: Text) -> Text {
+  made = @made.filter(((earlier, _)) => earlier.sender() == attempt.sender())
+  if made.first_where(((earlier, _)) => earlier.number == attempt.number) is some((first, id)) {
+    if attempt.request is :cancel { return "OK made {id}\n" }
+    return if first.request == attempt.request {
+      "OK {id} again\n"
+    } else {
+      refused(:number_reused)
+    }
+  }
+
+  if attempt.request is :cancel {
+    @canceled.push(attempt)
+    return "OK canceled\n"
+  }
+
+  if made.any(((earlier, _)) => earlier.number > attempt.number)
+      or @canceled.any(
+        earlier => earlier.sender() == attempt.sender() and earlier.number >= attempt.number
+      ) {
+    return refused(:overtaken)
+  }
+
+  (author, _, topic) = attempt.sender()
+  edit room = @rooms[Int(topic)]
+  change = match attempt.request {
+    :post | :cancel => ModelChange { message_id: room.size + 1, author, text }
+    :rewrite(id) => ModelChange { message_id: id, author, text }
+    :delete(id) => ModelChange { message_id: id, author, text: none }
+  }
+
+  if attempt.request is not :post and model_refusal(room, change) is some(reason) {
+    return refused(reason)
+  }
+
+  room.push(change)
+  @made.push((attempt, room.size))
+  "OK {room.size}\n"
+}
+
+fn check_attempt(edit model: NumberModel, attempt: Attempt, text: Text) {
+  (member, _, topic) = attempt.sender()
+  expect ask_once(member, topic.name, attempt.line(text)) == model.reply(attempt, text)
+}
+
+test "numbered changes and cancels agree with a plain model, through restarts and restores" (
+  moves: Moves,
+) {
+  set_time_limit(120s)
+  with_server(() => {
+    var model = NumberModel {}
+    var sent: List<Attempt> = [Attempt { origin: :usual, number: 1, request: :post }]
+    check_attempt(edit model, sent[0], "first")
+    var backup = (back_up(), model)
+    for index, move in moves {
+      match move {
+        :attempt(attempt) => {
+          check_attempt(edit model, attempt, "text {index}")
+          sent.push(attempt)
+        }
+        :resend(age) => check_attempt(edit model, sent[max(sent.size - 1 - age, 0)], "text {index}")
+        :restart(how) => restart(how)
+        :back_up => backup = (back_up(), model)
+        :restore => {
+          send_sigterm()
+          put_back(backup.0)
+          model = copy backup.1
+          start([])
+        }
+      }
+    }
+
+    // Everything arrives once more, after a replay of the log and then of a checkpoint.
+    restart(:power_loss)
+    restart(:sigterm)
+    for attempt in sent { check_attempt(edit model, attempt, "late") }
+
+    for topic in Topic.all {
+      expect join(topic.name) == model_resume(topic.name, model.rooms[Int(topic)], 0)
+    }
+  })
+}
