@@ -56,6 +56,16 @@ pub type Rooms {
     }
   }
 
+  // A receipt is for a change that its room has.
+  claim every sender, kept in @ledgers {
+    every receipt in kept.receipts { 1 <= receipt.id <= @room(sender.room).entries.size }
+  }
+
+  // Nothing forgets a receipt or a cancel, or makes a receipt for a number that was settled.
+  claim every method {
+    every sender: Sender { @ledger(sender).follows((old self).ledger(sender)) }
+  }
+
   // While the server runs, nobody who could resume has to start over, and no new change passes for
   // one that another start showed.
   claim every method except [replay, restore, apply] {
@@ -76,7 +86,15 @@ fn Rooms.room(self, name: Str) -> read Room {
   @by_name.get(name) else empty_room
 }
 
-fn Rooms.ledger(self, sender: Sender) -> read Ledger { @ledgers.get(sender) else empty_ledger }
+fn Rooms.ledger(self, sender: Sender) -> read Ledger {
+  claim if @ledgers.get(sender) is some(found) {
+    result == found
+  } else {
+    result.receipts.size == 0 and result.highest == 0
+  }
+
+  @ledgers.get(sender) else empty_ledger
+}
 
 fn Rooms.standing(self, name: Str, member: Str, label: Label) -> Standing {
   @ledger(label.sender(name, member)).standing(label.number)
@@ -100,6 +118,7 @@ pub fn Rooms.save_mark(edit self) -> Mark fails Refusal {
   claim wal.write.calls.size == if (old self).has_saved_mark() { 0 } else { 1 }
   claim @marks == if wal.write returned _ { old @marks + [@own_mark] } else { old @marks }
   claim identical(@by_name, old @by_name) and @own_mark == old @own_mark
+  claim identical(@ledgers, old @ledgers)
 
   @log_start()
   @own_mark
@@ -117,6 +136,65 @@ pub type Outcome = made(id: Int) | again(id: Int)
 // either change, so nobody may hear of it until `wait_until_saved` has returned true.
 pub fn Rooms.commit(edit self, name: Str, member: Str, action: Action, label: Label?) -> Outcome
     fails Refusal {
+  // A repeat gets its first id and changes nothing, whatever the disk, the memory or the room is
+  // like.
+  spec standing = if label is some(named) {
+    (old self).standing(name, member, named)
+  } else {
+    Standing.open
+  }
+
+  claim if standing is :made(receipt) {
+    identical(self, old self)
+      and wal.write never called
+      and if receipt.kind == kind_of(action) {
+        succeeds and result == :again(receipt.id)
+      } else {
+        fails Refusal.number_reused
+      }
+  }
+
+  // A late change does nothing.
+  claim if standing is :overtaken {
+    fails Refusal.overtaken and identical(self, old self) and wal.write never called
+  }
+
+  // Any other is tried once, as it was asked for.
+  claim before Rooms.make_change(_, room, author, asked, named) {
+    room == name and author == member and asked == action and named == label
+  }
+
+  claim Rooms.make_change.calls.size <= 1
+  claim if standing is :open {
+    Rooms.make_change failed _
+      or (succeeds and any Rooms.make_change returned id { result == :made(id) })
+  }
+
+  // Nothing else is done, except that this start's mark may be saved.
+  claim if succeeds and result is :made(id) {
+    standing is :open
+      and id == (old self).room(name).entries.size + 1
+      and @has_saved_mark()
+      and @has_changed(old self, name, member, action)
+      and @has_noted(old self, name, id, member, action, label)
+  } else {
+    identical(@by_name, old @by_name) and identical(@ledgers, old @ledgers)
+  }
+
+  claim @own_mark == old @own_mark
+  claim @marks
+    == if @has_saved_mark() and not (old self).has_saved_mark() {
+      old @marks + [@own_mark]
+    } else {
+      old @marks
+    }
+
+  // Once a number has been answered with an id, it stands for that change.
+  claim if succeeds and label is some(named) and result is :made(id) | :again(id) {
+    @standing(name, member, named)
+      == :made(Receipt { number: named.number, id, kind: kind_of(action) })
+  }
+
   if label is some(named) and @standing(name, member, named) is :made(receipt) {
     if receipt.kind != kind_of(action) { fail Refusal.number_reused }
     return :again(receipt.id)
@@ -140,7 +218,19 @@ fn Rooms.make_change(edit self, name: Str, member: Str, action: Action, label: L
   }
 
   claim @differs_only_in(old self, name)
-  claim if fails { identical(@by_name, old @by_name) }
+  claim if fails {
+    identical(@by_name, old @by_name) and identical(@ledgers, old @ledgers)
+  }
+
+  // Only an open number makes a change, and it's settled by it. Nobody else's numbers are touched.
+  claim if succeeds {
+    (old self).is_open(name, member, label)
+      and @has_noted(old self, name, result, member, action, label)
+  }
+
+  claim if not (old self).is_open(name, member, label) {
+    fails Refusal.overtaken and identical(self, old self) and wal.write never called
+  }
 
   // What the room allows is only refused for its number, or for want of disk or memory, and a
   // deletion never for want of memory.
@@ -196,6 +286,40 @@ fn Rooms.apply(edit self, name: Str, member: Str, action: Action, label: Label?)
 // Makes sure that a number makes no change from now on, and returns the id of the one that it has
 // already made, if any. As with a change, the answer has to wait for `wait_until_saved`.
 pub fn Rooms.cancel(edit self, name: Str, member: Str, label: Label) -> Int? fails Refusal {
+  // A settled number is answered as it stands, whatever the disk or the memory is like.
+  spec standing = (old self).standing(name, member, label)
+  claim match standing {
+    :made(receipt) => succeeds and result == receipt.id
+    :overtaken => succeeds and result is none
+    :open => fails or result is none
+  }
+
+  claim if fails or standing is not :open { identical(self, old self) }
+
+  // After "canceled", the number hasn't made a change and can't. No room or other sender is
+  // touched.
+  claim if succeeds and result is none { @standing(name, member, label) is :overtaken }
+  claim if succeeds and standing is :open {
+    @is_after(old self, Record.cancel(label.sender(name, member), label.number))
+  }
+
+  // A new cancel only counts once the log has taken it, and is only refused for want of disk or
+  // memory.
+  claim before wal.write(record) {
+    config.has_memory_for_growth returned true
+      and bytes.spells(record, Record.cancel(label.sender(name, member), label.number))
+  }
+
+  claim wal.write.calls.size <= 1
+  claim (wal.write returned _) == (succeeds and standing is :open)
+  claim if fails {
+    if fails Refusal.full {
+      config.has_memory_for_growth returned false
+    } else {
+      fails Refusal.not_saved and wal.write failed _
+    }
+  }
+
   match @standing(name, member, label) {
     :made(receipt) => receipt.id
     :overtaken => none
@@ -331,17 +455,50 @@ spec fn Rooms.is_followed_by(self, record: Record) -> Bool {
 // Whether these rooms are `before` with the record added, and no other difference.
 spec fn Rooms.is_after(self, before: Rooms, record: Record) -> Bool {
   if record is not :start(_) and @marks != before.marks { return false }
+  if record is :start(_) | :entry(_, _, _) | :kept(_, _, _, _)
+      and not identical(@ledgers, before.ledgers) {
+    return false
+  }
+
   match record {
     :start(mark) => @marks == before.marks + [mark] and identical(@by_name, before.by_name)
     :entry(name, _, entry) => @has_restored(before, name, entry, made_by: 0)
     :kept(name, _, entry, made_by) => @has_restored(before, name, entry, made_by)
-    :receipt(_, _) | :cancel(_, _) => identical(@by_name, before.by_name)
-    :change(name, _, member, action) | :numbered(name, _, member, action, _) => before.room(name)
-        .allows(member, action)
-      and @room(name).entries == before.room(name).entries_after(member, action)
-      and @room(name).gained(@marks.size, before.room(name))
-      and @differs_only_in(before, name)
+    :change(name, id, member, action) => @has_changed(before, name, member, action)
+      and @has_noted(before, name, id, member, action, none)
+    :numbered(name, id, member, action, label) => @has_changed(before, name, member, action)
+      and @has_noted(before, name, id, member, action, label)
+    :receipt(sender, receipt) => @ledger(sender).gained(receipt, before.ledger(sender))
+      and @differs_only_for(before, sender)
+      and identical(@by_name, before.by_name)
+    :cancel(sender, number) => @ledger(sender).has_canceled(number, before.ledger(sender))
+      and @differs_only_for(before, sender)
+      and identical(@by_name, before.by_name)
   }
+}
+
+spec fn Rooms.has_changed(self, before: Rooms, name: Str, member: Str, action: Action) -> Bool {
+  before.room(name).allows(member, action)
+    and @room(name).entries == before.room(name).entries_after(member, action)
+    and @room(name).gained(@marks.size, before.room(name))
+    and @differs_only_in(before, name)
+}
+
+// Whether the ledgers are `before`'s, with a receipt for this change if it has a label.
+spec fn Rooms.has_noted(
+  self,
+  before: Rooms,
+  name: Str,
+  id: Int,
+  member: Str,
+  action: Action,
+  label: Label?,
+) -> Bool {
+  named = label else return identical(@ledgers, before.ledgers)
+  sender = named.sender(name, member)
+  @differs_only_for(before, sender)
+    and @ledger(sender)
+      .gained(Receipt { number: named.number, id, kind: kind_of(action) }, before.ledger(sender))
 }
 
 spec fn Rooms.has_restored(self, before: Rooms, name: Str, entry: Entry, made_by: Start) -> Bool {
@@ -354,8 +511,24 @@ spec fn Rooms.differs_only_in(self, before: Rooms, name: Str) -> Bool {
   every other: Text { other == name or @room(other) == before.room(other) }
 }
 
+spec fn Rooms.differs_only_for(self, before: Rooms, sender: Sender) -> Bool {
+  every other: Sender { other == sender or @ledger(other) == before.ledger(other) }
+}
+
 // Gives `checkpoint` the records that rebuild every mark, room and ledger.
 pub fn Rooms.dump(self, checkpoint: wal.Checkpoint) {
+  claim if succeeds {
+    Rooms.dump_rooms.calls.size == 1 and Rooms.dump_ledgers.calls.size == 1
+  }
+
+  claim before Rooms.dump_ledgers(_, _) { Rooms.dump_rooms returned _ }
+  claim never uses wal.Checkpoint.put except [Rooms.dump_rooms, Rooms.dump_ledgers]
+
+  @dump_rooms(checkpoint)
+  @dump_ledgers(checkpoint)
+}
+
+fn Rooms.dump_rooms(self, checkpoint: wal.Checkpoint) {
   spec records = @checkpoint_records(@by_name.size)
   claim if succeeds { wal.Checkpoint.put.calls.size == records.size }
   claim before wal.Checkpoint.put(_, saved) {
@@ -384,13 +557,31 @@ pub fn Rooms.dump(self, checkpoint: wal.Checkpoint) {
       checkpoint.put(bytes.encode(Record.kept(name, index + 1, entry, made_by)))
     }
   }
+}
 
-  for sender, saved_ledger in @ledgers {
-    for receipt in saved_ledger.receipts {
+fn Rooms.dump_ledgers(self, checkpoint: wal.Checkpoint) {
+  spec records = @ledger_records(@ledgers.size)
+  claim if succeeds { wal.Checkpoint.put.calls.size == records.size }
+  claim before wal.Checkpoint.put(_, saved) {
+    records.get(wal.Checkpoint.put.calls.size) is some(record) and bytes.spells(saved, record)
+  }
+
+  for position in 0..@ledgers.size {
+    invariant wal.Checkpoint.put.calls.size == @ledger_records(position).size
+
+    sender = @ledgers.key_at(position)
+    spec start = @ledger_records(position).size
+    proof later_ledgers_come_after(self, position + 1, @ledgers.size)
+    saved_ledger = @ledgers.value_at(position)
+    for index, receipt in saved_ledger.receipts {
+      invariant wal.Checkpoint.put.calls.size == start + index
+
+      prove records[start + index] == Record.receipt(sender, receipt)
       checkpoint.put(bytes.encode(Record.receipt(sender, receipt)))
     }
 
     if saved_ledger.last_cancel() is some(number) {
+      prove records[start + saved_ledger.receipts.size] == Record.cancel(sender, number)
       checkpoint.put(bytes.encode(Record.cancel(sender, number)))
     }
   }
@@ -408,6 +599,24 @@ spec fn Rooms.checkpoint_records(self, count: Int) -> [Record] {
 spec fn room_records(name: Text, saved: Room) -> [Record] {
   range_list(0, saved.entries.size)
     .map(index => Record.kept(name, index + 1, saved.entries[index], saved.made_by[index]))
+}
+
+// The receipts and then the last cancel of each of the first `count` senders, in order.
+spec fn Rooms.ledger_records(self, count: Int) -> [Record] {
+  require 0 <= count <= @ledgers.size
+
+  if count == 0 { return [] }
+  last_ledger = @ledgers.entry_list()[count - 1]
+  @ledger_records(count - 1) + sender_records(last_ledger.key, last_ledger.value)
+}
+
+spec fn sender_records(sender: Sender, saved: Ledger) -> [Record] {
+  receipts = saved.receipts.map(receipt => Record.receipt(sender, receipt))
+  if saved.last_cancel() is some(number) {
+    receipts + [Record.cancel(sender, number)]
+  } else {
+    receipts
+  }
 }
 
 // Syncs the log and makes its checkpoints until it's canceled, and then closes it.

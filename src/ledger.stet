@@ -20,6 +20,12 @@ pub fn Label.sender(self, room: Str, member: Str) -> Sender {
 pub type Kind = post | rewrite(message_id: Int) | delete(message_id: Int)
 
 pub fn kind_of(action: Action) -> Kind {
+  claim match result {
+    :post => action is :post(_)
+    :rewrite(id) => action is :rewrite(target, _) and target == id
+    :delete(id) => action == :delete(id)
+  }
+
   match action {
     :post(_) => :post
     :rewrite(id, _) => :rewrite(id)
@@ -49,6 +55,12 @@ pub fn Ledger.new() -> Ledger { Ledger {} }
 pub fn Ledger.is_open(self, number: Number) -> Bool { number > @highest }
 
 pub fn Ledger.standing(self, number: Number) -> Standing {
+  claim match result {
+    :open => number > @highest
+    :made(receipt) => receipt.number == number and @receipts.has(receipt)
+    :overtaken => number <= @highest and every receipt in @receipts { receipt.number != number }
+  }
+
   if @is_open(number) { return :open }
   index = @receipts.partition_point(earlier => earlier.number < number)
   if @receipts.get(index) is some(receipt) and receipt.number == number {
@@ -61,6 +73,7 @@ pub fn Ledger.standing(self, number: Number) -> Standing {
 // Settles the receipt's number, and overtakes the open ones below it.
 pub fn Ledger.record(edit self, receipt: Receipt) {
   proved require @is_open(receipt.number)
+  claim @gained(receipt, old self)
 
   @highest = receipt.number
   @receipts.push(receipt)
@@ -69,6 +82,7 @@ pub fn Ledger.record(edit self, receipt: Receipt) {
 // Overtakes this number, and the open ones below it.
 pub fn Ledger.cancel(edit self, number: Number) {
   proved require @is_open(number)
+  claim @has_canceled(number, old self)
 
   @highest = number
 }
@@ -77,4 +91,29 @@ pub fn Ledger.cancel(edit self, number: Number) {
 // higher number covers them.
 pub fn Ledger.last_cancel(self) -> Number? {
   if @receipts.last()?.number == @highest { none } else { Number.of(@highest) }
+}
+
+// Whether this ledger is `before` with one more receipt, and no other difference.
+pub spec fn Ledger.gained(self, receipt: Receipt, before: Ledger) -> Bool {
+  @receipts == before.receipts + [receipt] and @highest == receipt.number
+}
+
+pub spec fn Ledger.has_canceled(self, number: Int, before: Ledger) -> Bool {
+  @receipts == before.receipts and @highest == number
+}
+
+// Whether this ledger has all that `before` had, and has only added numbers that were open there.
+pub spec fn Ledger.follows(self, before: Ledger) -> Bool {
+  @highest >= before.highest
+    and before.receipts.is_prefix_of(@receipts)
+    and every index in before.receipts.size..@receipts.size {
+      @receipts[index].number > before.highest
+    }
+}
+
+// However a ledger goes on, a number that made a change still names it, and one that was canceled
+// or overtaken still hasn't made any.
+pub proof fn settled_is_for_good(before: Ledger, later: Ledger, number: Number) {
+  require later.follows(before), before.standing(number) is not :open
+  claim later.standing(number) == before.standing(number)
 }
