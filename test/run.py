@@ -3,8 +3,10 @@
 
 The test runner starts this in an empty folder, and sets PROGRAM and PORT.
 """
+import concurrent.futures
 import contextlib
 import os
+import random
 import re
 import resource
 import shutil
@@ -12,6 +14,7 @@ import signal
 import socket
 import subprocess
 import threading
+import time
 
 PORT = int(os.environ["PORT"])
 MAX_LINE = 4096
@@ -65,7 +68,15 @@ class Client:
         assert self.ask(f"HELLO {token(member)}") == f"OK {member}"
 
     def line(self):
-        return self.reader.readline().decode().removesuffix("\n")
+        line = self.reader.readline().decode()
+        if not line.endswith("\n"):
+            raise ConnectionError("the server hung up")
+        return line.removesuffix("\n")
+
+    def reply(self):
+        while (line := self.line()).startswith("POSTED "):
+            pass
+        return line
 
     def ask(self, command):
         self.socket.sendall(f"{command}\n".encode())
@@ -295,12 +306,119 @@ def check_memory_limit():
         server.wait()
 
 
+def check_numbers_when_full():
+    with running(data="numbers", STET_MEMORY="32M"):
+        ann = Client("ann")
+        assert ann.ask("JOIN tea") == "OK 0"
+        assert ann.ask("CANCEL tea laptop 5") == "OK canceled"
+        for id in [1, 2]:
+            assert ann.ask(f"ONCE phone {id} POST tea hi") == f"OK {id}" and ann.line()
+        fill_memory("x" * 4000, 32 << 20)
+
+    with running(data="numbers", STET_MEMORY="28M"):
+        ann = Client("ann")
+        assert ann.ask("JOIN tea 2") == "OK 2"
+        assert ann.ask("ONCE phone 2 POST tea hi") == "OK 2 again"
+        assert ann.ask("CANCEL tea phone 2") == "OK made 2"
+        assert ann.ask("CANCEL tea laptop 5") == "OK canceled"
+        assert ann.ask("ONCE laptop 5 POST tea c").startswith("ERR overtaken ")
+        assert ann.ask("ONCE phone 3 POST tea c").startswith("ERR full ")
+        assert ann.ask("CANCEL tea phone 3").startswith("ERR full ")
+        assert ann.ask("ONCE phone 3 DELETE tea 1") == "OK 3"
+
+
+def check_many_numbers(count=100_000):
+    """Each number is still known after a replay of the log, and then of a checkpoint."""
+    ids = range(1, count + 1)
+    commands = [f"ONCE phone {2 * id} POST tea {id}" for id in ids]
+    commands += [f"CANCEL tea {id:064} {1 << 56}" for id in ids]
+    expected = [f"OK {id}" for id in ids] + ["OK canceled"] * count
+    for _ in range(3):
+        with running(data="many-numbers"):
+            ann = Client("ann")
+            assert ann.ask("JOIN tea").startswith("OK ")
+            ann.send_in_background(commands)
+            for wanted in expected:
+                reply = ann.reply()
+                assert (reply[:14] if reply.startswith("ERR ") else reply) == wanted, reply
+        commands[count:] = [f"ONCE {id:064} {1 << 56} POST tea late" for id in ids]
+        expected = [f"OK {id} again" for id in ids] + ["ERR overtaken "] * count
+
+
+class Resender:
+    """Posts under the numbers 1 to `count`, on connections that drop or are held up."""
+
+    def __init__(self, member, count):
+        self.member, self.count = member, count
+        self.random = random.Random(member)
+        self.ids = {}
+        self.repeats = 0
+
+    def run(self, deadline):
+        held_up = []
+        while len(self.ids) < self.count:
+            assert time.monotonic() < deadline
+            with contextlib.suppress(ConnectionError):  # The server was killed.
+                if held_up and self.random.random() < 0.4:
+                    self.deliver(*held_up.pop(0))
+                    continue
+                client = Client(self.member)
+                assert client.ask("JOIN tea").startswith("OK ")
+                first = len(self.ids) + 1
+                numbers = range(first, min(first + self.random.randint(2, 20), self.count + 1))
+                if len(held_up) < 5 and self.random.random() < 0.2:
+                    held_up.append((client, numbers))
+                else:
+                    self.deliver(client, numbers)
+                continue
+            time.sleep(0.02)
+
+    def deliver(self, client, numbers):
+        """Sends all of the posts, and may hang up before it has read their replies."""
+        with client.socket, client.reader:
+            lines = (f"ONCE phone {number} POST tea {number}\n" for number in numbers)
+            client.socket.sendall("".join(lines).encode())
+            for number in numbers[: self.random.randint(0, 30)]:
+                reply = client.reply()
+                assert (found := re.fullmatch(r"OK (\d+)( again)?", reply)), reply
+                assert self.ids.setdefault(number, int(found[1])) == int(found[1])
+                self.repeats += found[2] is not None
+
+
+def check_resends(count=1000):
+    senders = [Resender(member, count) for member in MEMBERS[:4]]
+    deadline = time.monotonic() + 120
+    with concurrent.futures.ThreadPoolExecutor(len(senders)) as pool:
+        runs = [pool.submit(sender.run, deadline) for sender in senders]
+        for kill_at in range(400, 4 * count + 1, 400):
+            with running(data="resends"):
+                while sum(len(sender.ids) for sender in senders) < kill_at:
+                    for run in concurrent.futures.wait(runs, timeout=0.002).done:
+                        run.result()
+        for run in runs:
+            run.result()
+
+    posts = {}
+    for sender in senders:
+        ids = [sender.ids[number] for number in range(1, count + 1)]
+        assert ids == sorted(ids) and sender.repeats > 0
+        posts |= {id: f"{sender.member} {number}" for number, id in sender.ids.items()}
+    with running(data="resends"):
+        bob = Client("bob")
+        assert bob.ask("JOIN tea") == f"OK {4 * count}"
+        for id in range(1, 4 * count + 1):
+            assert bob.line() == f"POSTED tea {id} {posts[id]}"
+
+
 def main():
     _, max_files = resource.getrlimit(resource.RLIMIT_NOFILE)
     resource.setrlimit(resource.RLIMIT_NOFILE, (min(max_files, 8192), max_files))
     check_token_sizes()
     check_restore()
     check_memory_limit()
+    check_numbers_when_full()
+    check_many_numbers()
+    check_resends()
     for limit in [128, 256, 1024, MAX_CLIENTS]:
         check_file_limit(limit)
     check_unread_replies()
