@@ -68,7 +68,8 @@ None.
 - All history is held in memory and never expires, and members have no quotas, so one can fill the
   memory or the disk for everyone. At 70% of the memory limit (`STET_MEMORY`), posts, edits and new
   cancels get `ERR full`, but deletions still work, numbered or not. Each takes an id and so a little
-  memory, and deleting very many short messages can take the server past its limit.
+  memory, and more if it's numbered, above all from a new device. So deleting very many short messages
+  can take the server past its limit.
 - Text that was edited away or deleted stays in the data folder until the log is next rewritten,
   which is within about an hour, and at each start. Clients wait during part of a rewrite.
 - If the log's end is found cut or damaged after a crash, the server starts without it.

@@ -3,6 +3,7 @@
 A line-based TCP chat server for a club or a small company. Rooms keep their history, with edits and
 deletions, across restarts. A client that reconnects names the last id that it saw in each room, and
 gets exactly what it missed. If it names that id's mark too, it's told when the history has gone back.
+A client that numbers its changes can send them again safely, or call them off.
 
 ## Running it
 
@@ -60,12 +61,13 @@ mix files from two folders, or copy any while the server is running.
 
     mv data data.before-restore && cp -a backup data
 
-The marks are in the folder, so there's nothing else to do. Clients whose marks are from after the
+Marks and numbers are in the folder, so there's nothing else to do. Clients whose marks are from after the
 backup are told to start over. Messages that were deleted or edited since the backup come back as they
 were, and a backup can hold old text that the server has since erased.
 
 Back up before you upgrade from a release without `MARK`. Its data opens, but it can't read that
-folder afterwards, and exits with code 4.
+folder afterwards, and exits with code 4. The same goes for a release without `ONCE`, once a numbered
+change or a cancel has been saved.
 
 ## The protocol
 
@@ -82,6 +84,8 @@ each argument, and a text is the rest of the line. A room's name is 1 to 64 of `
 | `POST room text` | `OK id` | Posts to a room that you've joined |
 | `EDIT room message-id text` | `OK id` | Replaces the text of your message |
 | `DELETE room message-id` | `OK id` | Deletes your message for good |
+| `ONCE device number command` | `OK id`, `OK id again` | Carries a `POST`, `EDIT` or `DELETE`, and makes it at most once |
+| `CANCEL room device number` | `OK canceled`, `OK made id` | Calls off that number and those below it, unless they've made a change |
 | `PING` | `OK` | Shows that the connection works |
 
 Each line gets one reply, in order. A refused line gets `ERR code explanation`, and changes nothing.
@@ -117,10 +121,6 @@ While the mark can't be saved, `MARK` gets `ERR not_saved`, and you can still re
 the same connection. Until you have its mark, keep your last pair and the copy that goes with it, as
 an old mark doesn't cover newer ids.
 
-If a connection ends before a command's reply, the command may or may not have been carried out, so
-resume and look before you send it again. Even then, a command that was held up on the old connection
-can arrive late.
-
 ### What a mark can't catch
 
 - A `JOIN` with no mark is taken on trust. After a restore it gets `ERR unknown_id` until the room
@@ -135,6 +135,58 @@ can arrive late.
 - A snapshot of a running machine keeps the server's mark, so restart the server before clients
   reach one that's been restored. Nor does a mark show that the files were edited by hand.
 
+### Resending
+
+If a connection ends before a command's reply, the command may or may not have been carried out, and
+may still arrive late. So put `ONCE device number` before each change. You pick the device, which is
+spelled like a room's name. A number is 1 to 2^56, and may skip ahead. Each member's name, device and
+room has its own numbers, whatever the connection, and other members never see them. The 4,096 bytes
+count the whole line. The room has to be joined, and then the first row that fits decides:
+
+| If | Reply |
+|-|-|
+| That number has made a change | `OK id again` with that change's id, and nothing is done. Texts aren't compared, but another verb or message id gets `ERR number_reused` |
+| That number or a higher one is canceled, or a higher one has made a change | `ERR overtaken`, and nothing is done |
+| Otherwise | The command runs as it would alone. If it's refused, its number isn't used up |
+
+For each room, keep a counter and a queue of unanswered changes, where they'll outlast your program.
+
+1. Give a new change the next number, and save the counter and the queue before you send it.
+2. Send changes in the order of their numbers. You needn't wait for one's reply to send the next.
+3. On `OK id` or `OK id again`, take the change off the queue.
+4. After you reconnect and `JOIN`, send the whole queue again, lowest number first and with the same
+   numbers, before anything new.
+5. After `ERR not_saved` or `ERR full`, keep the change, and try it again later. A later change that
+   gets through meanwhile overtakes it, so send one at a time if their order matters more than speed.
+6. After `ERR overtaken`, that number will never make a change. If you still want the change, queue it
+   under a new number. After any other error, `CANCEL` its number before you do that or drop it, if
+   a copy may still be on its way on an old connection.
+
+Here Ann's connection drops with two changes unanswered, of which the server got the first:
+
+    > ONCE phone 1 POST tea at three?
+    > ONCE phone 2 EDIT tea 1 at four?
+
+She signs in and joins again, and sends both. The room's lines are left out here:
+
+    > ONCE phone 1 POST tea at three?
+    OK 1 again
+    > ONCE phone 2 EDIT tea 1 at four?
+    OK 2
+
+To give up on a change, send `CANCEL room device number` until it's answered. `OK canceled` means that
+it hasn't been made and never will be. That goes for every lower number that hasn't made a change too,
+so wait for the replies to those that you still want. `OK made id` means that it was too late, and the
+change stays. A cancel that isn't already covered can get `ERR not_saved` or `ERR full`.
+
+- **If you lose count, take a new device name.** Numbers never expire, so a new post under an old
+  number would get `OK id again` and never be posted. Don't let two programs share a name either.
+- **After `ERR history_changed`, a waiting edit's or deletion's message id may mean another message.**
+  Read the room again, and check each one before you send it. So wait for the `JOIN`'s reply first.
+- A restore or a lost log end takes numbers and cancels back with the history. A change that was lost
+  can be sent again, ahead of any higher number, and may get another id. One that survived is still a
+  repeat.
+
 ## What's proved
 
 **Rooms**
@@ -143,16 +195,29 @@ can arrive late.
 - Only the author can edit or delete a message. No action loses a message, changes its author or
   brings a deleted one back.
 - A room takes any post, and an author's edit or deletion of a message that isn't deleted, unless the
-  text or name wouldn't fit one line, the log can't be written or memory is full. A deletion is never
-  refused for memory.
+  text or name wouldn't fit one line, its number is settled, the log can't be written or memory is
+  full. A deletion is never refused for memory.
 - Once a message is edited or deleted, the room is the same whatever its old text was.
 
+**Numbers**
+- A number is settled once it has made a change, or is canceled or overtaken. A numbered change is only
+  made if its number isn't settled, and then settles it and those below it. A refused one settles none.
+- A settled number stays as it is, whatever is asked later. So it makes at most one change, and none
+  after it's canceled or overtaken.
+- A repeat gets its first id, or `number_reused` for another verb or message id, and a late change gets
+  `overtaken`. None of those changes anything or writes to the log, whatever the disk or memory is like.
+- `CANCEL` gives the id if the number has made a change, and otherwise leaves it unable to make one.
+  It changes no room. It's only refused if the number isn't settled, and for want of disk or memory.
+- A change or a cancel leaves the numbers of every other member, device and room as they were.
+
 **Saving**
-- A change is made only after the log has taken a record of exactly that change, and no output is
-  taken for sending until the log has been synced since.
-- A checkpoint is given every mark, and every entry of every room. Replaying those records rebuilds
-  the same marks and rooms, and so does replaying each later change's.
-- A replay takes a room's record only if it has the room's next id and the room allows it.
+- A change or a cancel is made only after the log has taken a record of exactly that, with its number
+  if it has one. No output is taken for sending until the log has been synced since.
+- A checkpoint is given every mark, every entry of every room, and what has become of every number.
+  Replaying those records rebuilds the same marks, rooms and numbers, and so does replaying each later
+  change's or cancel's.
+- A replay takes a room's record only if it has the room's next id and the room allows it, and a
+  number's only if that isn't settled yet.
 
 **Marks**
 - A mark is only given once the log has taken it, and isn't sent until the log has been synced since.
@@ -165,12 +230,12 @@ can arrive late.
 **Reading lines**
 - A line is passed on whole, or is refused for being over 4,096 bytes, however its bytes arrive.
 - A line is accepted if, and only if, it's a command as src/grammar.stet defines them, and it's read
-  as that command, with its own room, id and whole text. Otherwise the error names something that's
+  as that command, with its own room, id, device, number and whole text. Otherwise the error names something that's
   wrong with it.
 - Until a connection is ending, each line that's taken is run once and gets one line in reply. Lines
   are only left for later while 16 KB of the client's replies are waiting, and none is run then.
 - A connection only becomes a member when the token check names that member, and then stays so. The
-  only changes that it makes are those that its lines ask for, as that member, in rooms it has joined.
+  only changes and cancels that it makes are those that its lines ask for, as that member, in rooms it has joined.
 
 **Sending lines**
 - A feed that resumes from id k gives k + 1, k + 2 and so on, once each, and only runs dry at the
@@ -192,7 +257,8 @@ do when asked, but only tests run the two together.
 
 At startup, each record's id and each change's author are checked as the log is replayed, and the
 server won't start on a log that breaks the rules. A checkpoint's authors and texts are taken as
-given if they fit a line, and so is the start that made each change, if its mark is in the log.
+given if they fit a line, and so is the start that made each change, if its mark is in the log, and
+which change each number made, if the room has that id.
 Members' names and tokens are checked at startup too. A room checks that each new text and its author's
 name fit one line, though it's proved that the parser gives it no other text.
 
@@ -207,12 +273,16 @@ Each `HELLO` checks its token's length, and it's proved that no token under 16 b
 - That a client who's let in with a mark has missed nothing, across restores and lost log ends. A plain
   model checks every id with every mark after drawn runs of those. That starts get different marks,
   and that data from before marks opens, is only tested too.
+- That numbers and cancels outlast real restarts, crashes and failing disks, and go back with a restore
+  or a lost log end. A plain model checks their replies, and test/run.py has four members resend 4,000
+  posts through drops and kills. That no device or number is shown to others or logged is only tested.
 - That the event loop gives each connection its own bytes, comes back to lines that were left for
   later, and goes on sending until it's owed nothing.
 - That a connection keeps its place in each feed from one change to the next. One simulation checks
   resuming clients' views against the room at every step, on a flaky network, and a plain model
   checks replies and resumes in two rooms.
-- The id that `JOIN` replies with, and which error a well-formed command gets when it's refused.
+- The id that `JOIN` replies with, that a line's leftmost problem is the one named, and which error a
+  well-formed command gets when it's refused, except as said above.
 - Which tokens sign in, that a bad one stops the server from starting, and that no token or message
   is logged.
 - The limits on connections, rooms, slow readers and wrong tokens, and that a crowd of connections
@@ -222,7 +292,7 @@ Each `HELLO` checks its token's length, and it's proved that no token under 16 b
 
 ## The code
 
-In src/, `lines` and `protocol` turn bytes into commands, `room` and `feed` have the rules, and
-`history` keeps the rooms and their log. `session` is one client's conversation, and `server` is the
-event loop that holds them all. `members` reads `TOKENS`, and `marks` makes a start's mark. `grammar`
-and `history_proofs` are only for the prover.
+In src/, `lines` and `protocol` turn bytes into commands, `room` and `feed` have the rules, `ledger`
+has those for numbers, and `history` keeps the rooms, the ledgers and their log. `session` is one
+client's conversation, and `server` is the event loop that holds them all. `members` reads `TOKENS`,
+and `marks` makes a start's mark. `grammar` and `history_proofs` are only for the prover.
