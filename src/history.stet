@@ -165,6 +165,7 @@ pub fn Rooms.commit(edit self, name: Str, member: Str, action: Action, label: La
   }
 
   claim Rooms.make_change.calls.size <= 1
+  claim never uses wal.write except [Rooms.make_change]
   claim if standing is :open {
     Rooms.make_change failed _
       or (succeeds and any Rooms.make_change returned id { result == :made(id) })
