@@ -1,13 +1,17 @@
 # Notes
 
 ## Open questions
-None.
+- What should a reply quote once the message that it answers is edited or deleted? The ticket doesn't
+  say, and keeping the first quote would break rule 3. So for now the quote follows the edit, and a
+  deleted message is shown as `[re 1 deleted]`, with no text or author, like its tombstone. The cost is
+  that an author can change the question that a "yes" seems to answer. Should the bracket say "edited"?
 
 ## What must always hold
 1. An id in a room means one thing forever. Ids only go up, even after a restart. Only a restore or
    a disk that loses data can undo this or rule 5, and then rule 9 holds.
 2. When I resume from an id, I get every later change once, in order.
-3. I'm only sent a message's latest text, and only a tombstone once it's deleted.
+3. I'm only sent a message's latest text, and only a tombstone once it's deleted. That goes for a
+   reply's quote of it too.
 4. Nobody else can edit or delete my messages.
 5. Whatever the server has confirmed or shown to anyone is still there after a restart or a crash.
 6. Each line that I send is one command, or gets an error that names the problem.
@@ -22,10 +26,14 @@ None.
     crash. A restore or a disk that loses data takes numbers and cancels back with the history, so a
     lost change can be sent again, and one that survived is still a repeat.
 13. Other members never see my devices or numbers.
+14. A reply always names the message that I answered, also after a restart.
+15. My own words in a reply are never cut.
 
 ## Other rules
 - Edits and deletions take ids, as posts do. A resume sends one line for each id and merges nothing,
   so a message that was posted and then deleted comes as a tombstone at both ids.
+- Editing or deleting a message sends no new line for its replies, so a client keeps the quote that it
+  was already sent. The replies stay, and their authors can still edit them.
 - Members come from `TOKENS`, and every member may join every room.
 - A client's line has at most 4,096 bytes.
 - A repeated command without `ONCE` isn't noticed. One that's held up on a dead connection can post
@@ -33,7 +41,8 @@ None.
 - Numbers and cancels belong to a member's name, a device and a room, and never expire.
 - `ERR overtaken` comes before any refusal of the command itself. A `CANCEL` that gets `OK made id`
   cancels no lower number, but those that made no change are overtaken already.
-- A mark covers ids only, and not the later edits and deletions that their lines already showed.
+- A mark covers ids only, and not the later edits and deletions that their lines already showed, in
+  a text or a quote.
 - A slow reader can get text that was replaced after it was queued. The edit or tombstone follows.
 - A room comes into being with its first post. A member who joins later can read all of its history.
 - A message belongs to a name, so it stays its author's when their token changes, and passes to
@@ -66,10 +75,10 @@ None.
 - After a crash on a full disk, everyone gets `BYE storage` until there's room for a copy of the log.
   A restart after a write has failed does the same.
 - All history is held in memory and never expires, and members have no quotas, so one can fill the
-  memory or the disk for everyone. At 70% of the memory limit (`STET_MEMORY`), posts, edits and new
-  cancels get `ERR full`, but deletions still work, numbered or not. Each takes an id and so a little
-  memory, and more if it's numbered, above all from a new device. So deleting very many short messages
-  can take the server past its limit.
+  memory or the disk for everyone. At 70% of the memory limit (`STET_MEMORY`), posts, replies, edits
+  and new cancels get `ERR full`, but deletions still work, numbered or not. Each takes an id and so a
+  little memory, and more if it's numbered, above all from a new device. So deleting very many short
+  messages can take the server past its limit.
 - Text that was edited away or deleted stays in the data folder until the log is next rewritten,
   which is within about an hour, and at each start. Clients wait during part of a rewrite.
 - If the log's end is found cut or damaged after a crash, the server starts without it.
