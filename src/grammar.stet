@@ -76,6 +76,7 @@ spec fn spells_change(verb: [u8], first: [u8]?, room: Str, action: Action) -> Bo
   third = after_space(second)
   first_word(first) == room and is_room(room) and match action {
     :post(text) => verb == "POST" and second == some(text.bytes) and text.size > 0
+    :reply(_, _) => false  // No line asks for one yet.
     :rewrite(id, text) => verb == "EDIT"
       and id_in(first_word(second)) == some(id)
       and third == some(text.bytes)

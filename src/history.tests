@@ -52,6 +52,9 @@ test "a record is refused if its room wouldn't have allowed it" {
     Record.change("tea", 4, "bob", :delete(3)),
     Record.numbered("tea", 4, "bob", :delete(1), phone(1)),
     Record.change("films", 1, "ann", :delete(1)),
+    Record.change("tea", 4, "ann", :reply(2, "too late")),
+    Record.change("tea", 4, "ann", :reply(4, "to itself")),
+    Record.change("films", 1, "ann", :reply(1, "wrong room")),
     Record.entry("tea", 4, :revision(3)),
     Record.entry("tea", 4, :revision(4)),
   )
@@ -69,6 +72,9 @@ test "a record is refused if its text or author could forge a line" {
   )
   var rooms = Rooms.new(own_mark)
   expect not rooms.replay(bytes.encode(record))
+
+  rooms = replayed(good_log())
+  expect not rooms.replay(bytes.encode(Record.change("tea", 4, author, :reply(1, text))))
 }
 
 test "an entry is refused if its start hasn't been logged" {

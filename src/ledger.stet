@@ -17,17 +17,19 @@ pub fn Label.sender(self, room: Str, member: Str) -> Sender {
 }
 
 // An action without its text, which has to be erased once it's edited away or deleted.
-pub type Kind = post | rewrite(message_id: Int) | delete(message_id: Int)
+pub type Kind = post | reply(message_id: Int) | rewrite(message_id: Int) | delete(message_id: Int)
 
 pub fn kind_of(action: Action) -> Kind {
   claim match result {
     :post => action is :post(_)
+    :reply(id) => action is :reply(target, _) and target == id
     :rewrite(id) => action is :rewrite(target, _) and target == id
     :delete(id) => action == :delete(id)
   }
 
   match action {
     :post(_) => :post
+    :reply(id, _) => :reply(id)
     :rewrite(id, _) => :rewrite(id)
     :delete(id) => :delete(id)
   }

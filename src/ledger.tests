@@ -36,5 +36,7 @@ test "actions are of one kind if they differ only in their text" {
   expect kind_of(:post("a")) == kind_of(:post("b"))
   expect kind_of(:rewrite(1, "a")) == kind_of(:rewrite(1, "b"))
   expect kind_of(:rewrite(1, "a")) != kind_of(each(:post("a"), :rewrite(2, "a"), :delete(1)))
+  expect kind_of(:reply(1, "a")) == kind_of(:reply(1, "b"))
+  expect kind_of(:reply(1, "a")) != kind_of(each(:post("a"), :reply(2, "a"), :rewrite(1, "a")))
   expect kind_of(:delete(1)) != kind_of(:delete(2))
 }

@@ -67,6 +67,7 @@ pub fn parse(line: Line) -> Command fails Refusal {
       :leave(room) => sent == "LEAVE ".bytes + room.bytes
       :act(room, :post(posted), none) =>
         sent == "POST ".bytes + room.bytes + " ".bytes + posted.bytes
+      :act(room, :reply(_, _), none) => sent.starts_with("REPLY ".bytes + room.bytes + " ".bytes)
       :act(room, :rewrite(_, _), none) => sent.starts_with("EDIT ".bytes + room.bytes + " ".bytes)
       :act(room, :delete(_), none) => sent.starts_with("DELETE ".bytes + room.bytes + " ".bytes)
       :act(_, _, some(label)) => sent.starts_with("ONCE ".bytes + label.device.bytes + " ".bytes)

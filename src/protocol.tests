@@ -129,6 +129,7 @@ fn spell(command: Command) -> Text {
     :leave(room) => "LEAVE {room}"
     :cancel(room, label) => "CANCEL {room} {label.device} {label.number}"
     :act(room, :post(text), none) => "POST {room} {text}"
+    :act(room, :reply(id, text), none) => "REPLY {room} {id} {text}"
     :act(room, :rewrite(id, text), none) => "EDIT {room} {id} {text}"
     :act(room, :delete(id), none) => "DELETE {room} {id}"
     :act(room, action, some(label)) =>

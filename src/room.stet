@@ -1,13 +1,18 @@
 // One room's history. Every post, edit and deletion is a change, and takes the next id, from 1 up.
-// A message's id is that of its post. Only a message's latest text is kept.
+// A message's id is that of its post. Only a message's latest text is kept, so a reply holds the id
+// of the message that it answers, and none of its words.
 import ./lines { is_field }
 import ./marks { Start }
 import ./refusal { Refusal }
 
-pub type Action = post(text: Text) | rewrite(message_id: Int, text: Text) | delete(message_id: Int)
+pub type Action =
+  | post(text: Text)
+  | reply(message_id: Int, text: Text)
+  | rewrite(message_id: Int, text: Text)
+  | delete(message_id: Int)
 
-// A deleted message has no text.
-pub data Message { author: Text, text: Text? }
+// A deleted message has no text, and answers nothing.
+pub data Message { author: Text, text: Text?, answers: Int? = none }
 
 // Whether a message can be sent without breaking its line, and so forging another.
 pub fn fits_one_line(author: Str, text: Str) -> Bool {
@@ -39,6 +44,13 @@ pub type Room {
     if entry is :revision(id) { 1 <= id <= index and @entries[id - 1] is :message(_) }
   }
 
+  // So is a reply.
+  claim every index, entry in @entries {
+    if entry is :message(message) and message.answers is some(id) {
+      1 <= id <= index and @entries[id - 1] is :message(_)
+    }
+  }
+
   claim every entry in @entries {
     if entry is :message(message) { message.is_sendable() }
   }
@@ -65,6 +77,10 @@ pub fn Room.message(self, id: Int) -> read Message? {
 pub fn Room.check(self, member: Str, action: Action) fails Refusal {
   match action {
     :post(_) => {}
+    :reply(id, _) => {
+      message = @message(id) else fail Refusal.no_such_message
+      if message.text is none { fail Refusal.deleted }
+    }
     :rewrite(id, _) | :delete(id) => {
       message = @message(id) else fail Refusal.no_such_message
       if message.author != member { fail Refusal.not_author }
@@ -73,7 +89,8 @@ pub fn Room.check(self, member: Str, action: Action) fails Refusal {
   }
 
   // No client can get this far with such a text or name, but a damaged log could.
-  if action is :post(text) | :rewrite(_, text) and not fits_one_line(member, text) {
+  if action is :post(text) | :reply(_, text) | :rewrite(_, text)
+      and not fits_one_line(member, text) {
     fail Refusal.control_char
   }
 }
@@ -89,7 +106,8 @@ pub fn Room.apply(edit self, member: Str, action: Action, start: Start) -> Int f
   claim if succeeds { result == old @entries.size + 1 and @entries.size == result }
   claim if succeeds {
     match action {
-      :post(text) => @holds(result, member, text)
+      :post(text) => @holds(result, member, text) and @message(result)?.answers is none
+      :reply(id, text) => @holds(result, member, text) and @message(result)?.answers == id
       :rewrite(id, text) => @holds(id, member, text) and @entries[result - 1] == :revision(id)
       :delete(id) => @holds(id, member, none) and @entries[result - 1] == :revision(id)
     }
@@ -100,24 +118,27 @@ pub fn Room.apply(edit self, member: Str, action: Action, start: Start) -> Int f
   }
 
   // Whatever is asked, no message is lost or changes hands, nobody touches another member's, and a
-  // deleted one never comes back.
+  // deleted one never comes back. Until it's deleted, it answers what it always did.
   claim every index, entry in old @entries {
     if entry is :message(before) {
       @entries[index] is :message(after)
         and after.author == before.author
         and (after.text == before.text or (before.author == member and before.text is not none))
+        and (after.answers == before.answers or after.text is none)
     }
   }
 
   @check(member, action)
   match action {
     :post(text) => @entries.push(:message(Message { author: member, text }))
+    :reply(id, text) => @entries.push(:message(Message { author: member, text, answers: id }))
     :rewrite(id, text) => {
-      @entries[id - 1] = :message(Message { author: member, text })
+      answers = @message(id)?.answers
+      @entries[id - 1] = :message(Message { author: member, text, answers })
       @entries.push(:revision(id))
     }
     :delete(id) => {
-      @entries[id - 1] = :message(Message { author: member, text: none })
+      @entries[id - 1] = :message(Message { author: member, text: none, answers: none })
       @entries.push(:revision(id))
     }
   }
@@ -133,6 +154,10 @@ pub fn Room.restore(edit self, take entry: Entry, start: Start) -> Bool {
   claim @made_by == if result { old @made_by + [start] } else { old @made_by }
 
   if entry is :message(message) and not message.is_sendable() { return false }
+  if entry is :message(message) and message.answers is some(id) and @message(id) is none {
+    return false
+  }
+
   if entry is :revision(id) and @message(id) is none { return false }
   @entries.push(entry)
   @made_by.push(start)
@@ -149,6 +174,7 @@ pub spec fn Room.gained(self, start: Int, before: Room) -> Bool {
 pub spec fn Room.can_hold(self, entry: Entry) -> Bool {
   match entry {
     :message(message) => message.is_sendable()
+      and if message.answers is some(id) { @message(id) is not none }
     :revision(id) => @message(id) is not none
   }
 }
@@ -190,14 +216,18 @@ spec fn Room.differs_only_in_text(self, other: Room, id: Int) -> Bool {
   @message(id) is some(message)
     and @has_live_message(id, message.author)
     and other.has_live_message(id, message.author)
+    and other.message(id)?.answers == message.answers
     and other.entries == @entries.with_item_at(id - 1, other.entries[id - 1])
     and other.made_by == @made_by
 }
 
-// Anyone may post, and a message's author may edit or delete it until it's deleted.
+// Anyone may post. Until a message is deleted, anyone may answer it, and its author may edit or
+// delete it.
 pub spec fn Room.allows(self, member: Str, action: Action) -> Bool {
   match action {
     :post(text) => fits_one_line(member, text)
+    :reply(id, text) =>
+      @message(id) is some(message) and message.text is not none and fits_one_line(member, text)
     :rewrite(id, text) => @has_live_message(id, member) and fits_one_line(member, text)
     :delete(id) => @has_live_message(id, member)
   }
@@ -213,8 +243,11 @@ pub spec fn Room.entries_after(self, member: Str, action: Action) -> [Entry] {
 
   match action {
     :post(text) => @entries + [:message(Message { author: member, text })]
-    :rewrite(id, text) =>
-      @entries.with_item_at(id - 1, :message(Message { author: member, text })) + [:revision(id)]
+    :reply(id, text) => @entries + [:message(Message { author: member, text, answers: id })]
+    :rewrite(id, text) => {
+      edited = Message { author: member, text, answers: @message(id)?.answers }
+      @entries.with_item_at(id - 1, :message(edited)) + [:revision(id)]
+    }
     :delete(id) => @entries.with_item_at(id - 1, :message(Message { author: member, text: none }))
       + [:revision(id)]
   }
