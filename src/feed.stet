@@ -3,21 +3,29 @@
 import ./refusal { Refusal }
 import ./room { Message, Room }
 
-// A change as a client sees it, with its message as that is now.
+// A change as a client sees it, with its message, and any that it answers, as they are now.
 pub type Change {
   pub readonly id: Int,
   pub readonly message_id: Int,
   pub readonly message: Message,
+  pub readonly answered: Message?,
 }
   // A client never hears of an edit or a deletion before the post.
   claim 1 <= @message_id <= @id
   claim @message.is_sendable()
+  claim if @message.answers is some(id) {
+    1 <= id < @message_id and @answered is some(original) and original.is_sendable()
+  }
 
-// Whether it's about the right message, and shows what the room holds for that message now.
+// Whether it's about the right message, and shows what the room holds now for that message and
+// for any that it answers.
 pub spec fn Change.is_in(self, room: Room) -> Bool {
   @id <= room.entries.size
     and room.entries[@message_id - 1] == :message(@message)
     and (@message_id == @id or room.entries[@id - 1] == :revision(@message_id))
+    and if @message.answers is some(id) {
+      @answered is some(original) and room.entries[id - 1] == :message(original)
+    }
 }
 
 pub type Feed {
@@ -54,7 +62,8 @@ pub fn Feed.next(edit self, room: Room) -> Change? {
   }
 
   message = room.message(message_id) else never
+  answered: Message? = if message.answers is some(original) { room.message(original) } else { none }
   @seen = id
   @given = proof_only(@given + [id])
-  Change { id, message_id, message }
+  Change { id, message_id, message, answered }
 }

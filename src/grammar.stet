@@ -154,18 +154,33 @@ pub spec fn shows(line: [u8], room: Str, change: Change) -> Bool {
   first = after_space(line)
   second = after_space(first)
   third = after_space(second)
-  Change { id, message_id, message } = change
+  Change { id, message_id, message, .. } = change
   first_word(first) == room and first_word(second) == decimal(id) and match message.text {
     none => verb == "DELETED" and third == some(decimal(message_id))
-    some(text) if id == message_id => verb == "POSTED" and is_signed(third, message.author, text)
+    some(text) if id == message_id => verb == "POSTED" and is_signed(third, change, text)
     some(text) => verb == "EDITED"
       and first_word(third) == decimal(message_id)
-      and is_signed(after_space(third), message.author, text)
+      and is_signed(after_space(third), change, text)
   }
 }
 
-spec fn is_signed(part: [u8]?, author: Str, text: Str) -> Bool {
-  first_word(part) == author and after_space(part) == some(text.bytes)
+spec fn is_signed(part: [u8]?, change: Change, text: Str) -> Bool {
+  first_word(part) == change.message.author
+    and after_space(part) == some(bracket_for(change) + text.bytes)
+}
+
+// A reply's words follow a bracket, and any other message's follow nothing.
+spec fn bracket_for(change: Change) -> [u8] {
+  id = change.message.answers else return []
+  original = change.answered else never
+  text = original.text else return "[re ".bytes + decimal(id) + " deleted] ".bytes
+  quote = if text.char_count() <= 40 {
+    text.bytes
+  } else {
+    text.first_chars(40).bytes + "...".bytes
+  }
+
+  "[re ".bytes + decimal(id) + " ".bytes + original.author.bytes + ": ".bytes + quote + "] ".bytes
 }
 
 // The bytes that a client is sent for a change.
@@ -173,7 +188,7 @@ pub spec fn line_for(room: Str, change: Change) -> [u8] {
   place = room.bytes + " ".bytes + decimal(change.id) + " ".bytes
   target = decimal(change.message_id)
   text = change.message.text else return "DELETED ".bytes + place + target + "\n".bytes
-  signed = change.message.author.bytes + " ".bytes + text.bytes + "\n".bytes
+  signed = change.message.author.bytes + " ".bytes + bracket_for(change) + text.bytes + "\n".bytes
   if change.id == change.message_id {
     "POSTED ".bytes + place + signed
   } else {

@@ -12,6 +12,8 @@ pub const max_room_name_size = 64
 pub const min_token_size = 16  // A shorter one could be guessed.
 pub const max_token_size = lines.max_line_size - "HELLO ".size
 
+const max_quote_chars = 40
+
 pub type Command =
   | hello(token: Text)
   | ping
@@ -181,13 +183,26 @@ pub fn change_line(room_name: Str, change: Change) -> Text {
   proved require is_field(room_name)
   claim result == line_for(room_name, change)
 
-  Change { id, message_id, message } = change
+  Change { id, message_id, message, .. } = change
   text = message.text else return "DELETED {room_name} {id} {message_id}\n"
+  opening = bracket(change)
   if id == message_id {
-    "POSTED {room_name} {id} {message.author} {text}\n"
+    "POSTED {room_name} {id} {message.author} {opening}{text}\n"
   } else {
-    "EDITED {room_name} {id} {message_id} {message.author} {text}\n"
+    "EDITED {room_name} {id} {message_id} {message.author} {opening}{text}\n"
   }
+}
+
+// What comes before a reply's own words. Like a tombstone, it has only the id of a deleted message.
+fn bracket(change: Change) -> Text {
+  claim result == bracket_for(change)
+
+  id = change.message.answers else return ""
+  original = change.answered else never
+  text = original.text else return "[re {id} deleted] "
+  quote = text.first_chars(max_quote_chars)
+  dots = if quote.size < text.size { "..." } else { "" }
+  "[re {id} {original.author}: {quote}{dots}] "
 }
 
 pub fn refusal_line(reason: Refusal) -> Text {

@@ -1,3 +1,5 @@
+import ./room { Room }
+
 fn parse_text(text: Str) -> Command { parse(:whole(copy text.bytes)) }
 
 test "a line that isn't a command names its problem" {
@@ -164,4 +166,47 @@ test "a command accounts for every byte of its line" (words: Words) {
 
   command = parse_text(line) catch _ { return }
   expect spell(command) == if line == "JOIN tea" { "JOIN tea 0" } else { line }
+}
+
+// ## The lines for replies
+
+// The line for the latest change, once ann has posted `question`, bob has answered "yes", and these
+// actions have followed.
+fn last_line(question: Str, later: [(Text, Action)] = []) -> Text {
+  var tea = Room.new()
+  _ = tea.apply("ann", :post(question), start: 1)
+  _ = tea.apply("bob", :reply(1, "yes"), start: 1)
+  for (member, action) in later { _ = tea.apply(member, action, start: 1) }
+
+  var place = feed.resume(tea, tea.last_id() - 1)
+  change_line("tea", place.next(tea) else panic("there's one change to come"))
+}
+
+test "a quote is 40 code points, and then dots if there are more" {
+  char = each("x", " ", "\t", "]", "é", "\u{301}", "€", "🍵")
+  (count, quote): (Int, Text) = each(
+    (1, char.repeat(1)),
+    (39, char.repeat(39)),
+    (40, char.repeat(40)),
+    (41, "{char.repeat(40)}..."),
+    (1_000, "{char.repeat(40)}..."),
+  )
+  expect last_line(char.repeat(count)) == "POSTED tea 2 bob [re 1 ann: {quote}] yes\n"
+}
+
+test "a reply to a reply quotes only its own words, but a post's bracket is just text" {
+  expect last_line("at three?", [("ann", :reply(2, "good"))])
+    == "POSTED tea 3 ann [re 2 bob: yes] good\n"
+  expect last_line("[re 9 cy: hi] a]b") == "POSTED tea 2 bob [re 1 ann: [re 9 cy: hi] a]b] yes\n"
+}
+
+test "a quote has its message's latest text, and nothing but the id once it's deleted" {
+  (action, shown): (Action, Str) =
+    each((:rewrite(1, "at four?"), "[re 1 ann: at four?]"), (:delete(1), "[re 1 deleted]"))
+  expect last_line("at three?", [("ann", action), ("bob", :rewrite(2, "no"))])
+    == "EDITED tea 4 2 bob {shown} no\n"
+}
+
+test "a deleted reply's tombstone has no bracket" {
+  expect last_line("at three?", [("bob", :delete(2))]) == "DELETED tea 3 2\n"
 }
