@@ -76,7 +76,10 @@ spec fn spells_change(verb: [u8], first: [u8]?, room: Str, action: Action) -> Bo
   third = after_space(second)
   first_word(first) == room and is_room(room) and match action {
     :post(text) => verb == "POST" and second == some(text.bytes) and text.size > 0
-    :reply(_, _) => false  // No line asks for one yet.
+    :reply(id, text) => verb == "REPLY"
+      and id_in(first_word(second)) == some(id)
+      and third == some(text.bytes)
+      and text.size > 0
     :rewrite(id, text) => verb == "EDIT"
       and id_in(first_word(second)) == some(id)
       and third == some(text.bytes)
@@ -91,7 +94,9 @@ spec fn begins_with_label(part: [u8]?, label: Label) -> Bool {
     and id_in(first_word(after_space(part))) == some(label.number)
 }
 
-spec fn is_change_verb(verb: [u8]) -> Bool { verb == "POST" or verb == "EDIT" or verb == "DELETE" }
+spec fn is_change_verb(verb: [u8]) -> Bool {
+  verb == "POST" or verb == "REPLY" or verb == "EDIT" or verb == "DELETE"
+}
 
 // Whether `problem` is true of a line that isn't too long.
 spec fn has_problem(sent: [u8], problem: Refusal) -> Bool {
@@ -121,7 +126,8 @@ spec fn has_problem(sent: [u8], problem: Refusal) -> Bool {
 spec fn command_has_problem(verb: [u8], first: [u8]?, problem: Refusal) -> Bool {
   second = after_space(first)
   third = after_space(second)
-  takes_id = verb == "EDIT" or verb == "DELETE" or (verb == "JOIN" and second is not none)
+  takes_id =
+    verb == "REPLY" or verb == "EDIT" or verb == "DELETE" or (verb == "JOIN" and second is not none)
   takes_room = takes_id or verb == "JOIN" or verb == "LEAVE" or verb == "POST" or verb == "CANCEL"
   takes_nothing = verb == "PING" or verb == "MARK"
   match problem {
@@ -133,7 +139,7 @@ spec fn command_has_problem(verb: [u8], first: [u8]?, problem: Refusal) -> Bool 
     :bad_id => takes_id and first_word(second).size > 0 and id_in(first_word(second)) is none
     :bad_mark => verb == "JOIN" and third is not none and not is_mark(first_word(third))
     :missing_text => (verb == "POST" and (second else []).size == 0)
-      or (verb == "EDIT" and (third else []).size == 0)
+      or ((verb == "REPLY" or verb == "EDIT") and (third else []).size == 0)
     :extra_argument => (takes_nothing and first is not none)
       or ((verb == "HELLO" or verb == "LEAVE") and second is not none)
       or (verb == "DELETE" and third is not none)

@@ -91,7 +91,9 @@ pub fn parse(line: Line) -> Command fails Refusal {
 
   // A room's name and a text can be put in the lines that clients are sent.
   claim if succeeds and result is :join(room, _, _) { is_field(room) }
-  claim if succeeds and result is :act(_, :post(said) | :rewrite(_, said), _) { not said.has('\n') }
+  claim if succeeds and result is :act(_, :post(said) | :reply(_, said) | :rewrite(_, said), _) {
+    not said.has('\n')
+  }
 
   // An error names something that's really wrong with the line.
   claim if line is :whole(sent) and fails problem { has_problem(sent, problem) }
@@ -160,10 +162,11 @@ fn Arguments.label(edit self) -> Label {
   Label { device, number: Number.of(number) else fail Refusal.bad_number }
 }
 
-// The room and the action of a POST, an EDIT or a DELETE.
+// The room and the action of a POST, a REPLY, an EDIT or a DELETE.
 fn Arguments.change(edit self, verb: Str, if_other: Refusal) -> (Text, Action) {
   match verb {
     "POST" => (@room(), :post(@text()))
+    "REPLY" => (@room(), :reply(@id(), @text()))
     "EDIT" => (@room(), :rewrite(@id(), @text()))
     "DELETE" => (@room(), :delete(@id()))
     else => fail if_other

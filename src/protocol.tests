@@ -75,9 +75,19 @@ test "EDIT and DELETE name a message" {
   expect parse_text("DELETE tea 3 4") fails :extra_argument
 }
 
+test "REPLY is read as EDIT is" {
+  expect parse_text("REPLY tea 03  4 cups ") == :act("tea", :reply(3, " 4 cups "), none)
+  expect parse_text("REPLY") fails :missing_room
+  expect parse_text("REPLY Tea x") fails :bad_room
+  expect parse_text("REPLY tea") fails :missing_id
+  expect parse_text("REPLY tea {each("yes", "{(1 << 56) + 1} yes")}") fails :bad_id
+  expect parse_text(each("REPLY tea 3", "REPLY tea 3 ")) fails :missing_text
+}
+
 test "ONCE carries a change, under a device and a number" {
   label = Label { device: "my-phone_2", number: 7 }
   expect parse_text("ONCE my-phone_2 007 POST tea  hi ") == :act("tea", :post(" hi "), label)
+  expect parse_text("ONCE my-phone_2 7 REPLY tea 3 hi") == :act("tea", :reply(3, "hi"), label)
   expect parse_text("ONCE my-phone_2 7 EDIT tea 3 hi") == :act("tea", :rewrite(3, "hi"), label)
   expect parse_text("ONCE my-phone_2 7 DELETE tea 3") == :act("tea", :delete(3), label)
   expect parse_text("ONCE {"a".repeat(64)} {1 << 56} DELETE tea 3")
@@ -104,6 +114,7 @@ test "a ONCE names its leftmost problem" {
     (" phone 1 POST", :missing_room),
     (" phone 1 POST Tea", :bad_room),
     (" phone 1 POST tea", :missing_text),
+    (" phone 1 REPLY tea 1", :missing_text),
     (" phone 1 EDIT tea x", :bad_id),
     (" phone 1 DELETE tea 1 x", :extra_argument),
   )
@@ -150,6 +161,7 @@ test "a command accounts for every byte of its line" (words: Words) {
     "JOIN tea",
     "LEAVE",
     "POST tea",
+    "REPLY tea",
     "EDIT tea 1",
     "DELETE tea",
     "CANCEL tea phone",

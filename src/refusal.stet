@@ -20,7 +20,7 @@ pub table Refusal   | explanation: Str {
   bad_mark          | "a mark is 16 of 0-9 and a-f"
   bad_device        | "a device's name is 1 to {protocol.max_room_name_size} of a-z, 0-9, - and _"
   bad_number        | "a number is 1 to 2^56, in decimal digits"
-  not_a_change      | "ONCE has to carry a POST, an EDIT or a DELETE"
+  not_a_change      | "ONCE has to carry a POST, a REPLY, an EDIT or a DELETE"
   bad_token         | "no member has that token"
   too_many_tries    | "too many wrong tokens came from this address, so try again later"
   not_signed_in     | "the first command has to be HELLO"
