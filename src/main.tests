@@ -1263,6 +1263,92 @@ test "a full disk refuses a reply, which can be sent again" {
   })
 }
 
+test "no quote shows or keeps text that was edited away or deleted" {
+  (command, change, shown) = each(
+    ("EDIT tea 1 at four?", "EDITED tea 3 1 ann at four?", "[re 1 ann: at four?]"),
+    ("DELETE tea 1", "DELETED tea 3 1", "[re 1 deleted]"),
+  )
+  with_server(() => {
+    ask_and_answer()
+    expect ask("ann", command) == "OK 3\n"
+    expect receive("bob") == "{change}\n"
+    edited = "EDITED tea 4 2 bob {shown} no\n"
+    expect send("bob", "EDIT tea 2 no\n") == "OK 4\n{edited}"
+
+    history = "OK 4\nPOSTED tea 2 bob {shown} no\n{change}\n{edited}"
+    expect visit("cy", "JOIN tea 1\n") == history
+    for how in [Stop.kill, Stop.sigterm] {
+      restart(how)
+      expect visit("cy", "JOIN tea 1\n") == history
+      expect count_files_containing("at three") == 0
+    }
+  })
+}
+
+// What the server wrote before there were replies, in hex, for Ann's `ONCE phone 1 POST tea at
+// three?`: first as it was logged, and then in the next start's checkpoint.
+const logged_before_replies: List<Text> = [
+  "c1f4615062373930336661393134353934316339",
+  "c59dab437465610143616e6ec1a0734961742074687265653f82766b83a6014570686f6e65",
+]
+
+const kept_before_replies: List<Text> = [
+  "c1f4615062373930336661393134353934316339",
+  "c1f4615037613633356263366236333037666534",
+  "c438af4374656101c1162c82d8f32cf54961742074687265653f43616e6e01",
+  "c2a55883870583a626cb437465614570686f6e6543616e6e83503bd85d766bc0a0730101",
+]
+
+fn repeat_numbered_reply() {
+  expect ask("ann", "ONCE phone 2 REPLY tea 1 or four") == "OK 2 again\n"
+  for command in ["REPLY tea 2 x", "POST tea x", "EDIT tea 1 x"] {
+    expect ask("ann", "ONCE phone 2 {command}") == refused(:number_reused)
+  }
+}
+
+test "data from before there were replies opens, and a numbered reply is made once" {
+  records = each(logged_before_replies, kept_before_replies)
+  with_server(() => {
+    send_sigterm()
+    put_back(Backup { files: [none, none, none] })
+    write_log("data", records)
+    start([])
+    sign_in("ann")
+    expect send("ann", "JOIN tea 1 b7903fa9145941c9\n") == "OK 1\n"
+    expect send("ann", "ONCE phone 1 POST tea at three?\n") == "OK 1 again\n"
+    expect send("ann", "ONCE phone 2 REPLY tea 1 or four\n")
+      == "OK 2\nPOSTED tea 2 ann [re 1 ann: at three?] or four\n"
+    repeat_numbered_reply()
+    for how in [Stop.kill, Stop.sigterm] {
+      restart(how)
+      come_back("ann")
+      repeat_numbered_reply()
+    }
+
+    expect ask("ann", "DELETE tea 1") == "OK 3\n"
+    repeat_numbered_reply()
+  })
+}
+
+test "a reply that races its message's deletion is refused, or loses its quote" {
+  with_server(() => {
+    for member in ["ann", "bob"] { enter(member) }
+    _ = send("ann", "POST tea oops\n")
+    (_, reply) = simulate(
+      only: [],
+      () => tasks.all(() => ask("ann", "DELETE tea 1"), () => ask("bob", "REPLY tea 1 what")),
+    )
+
+    history = read_history("cy")
+    if reply == "OK 2\n" {
+      expect history
+        == "OK 3\nDELETED tea 1 1\nPOSTED tea 2 bob [re 1 deleted] what\nDELETED tea 3 1\n"
+    } else {
+      expect reply == refused(:deleted) and history == "OK 2\nDELETED tea 1 1\nDELETED tea 2 1\n"
+    }
+  })
+}
+
 // ## Slow clients and crowds
 
 // Reads until `last` has come.
