@@ -1404,6 +1404,7 @@ type Target = Int where 0 <= it <= 5
 
 type Step =
   | post(Topic, Member)
+  | reply(Topic, Member, Target)
   | rewrite(Topic, Member, Target)
   | delete(Topic, Member, Target)
   | restart(Stop)
@@ -1411,26 +1412,39 @@ type Step =
 type Steps = List<Step> where it.size <= 12
 
 // The model keeps every change as it was asked for, and works out a message's text when it's read.
-data ModelChange { message_id: Int, author: Member, text: Text? }
+data ModelChange { message_id: Int, author: Member, text: Text?, answers: Int? = none }
 
 fn latest(model: [ModelChange], message_id: Int) -> ModelChange? {
   model.last_where(change => change.message_id == message_id)
 }
 
 fn model_refusal(model: [ModelChange], change: ModelChange) -> Refusal? {
-  current = latest(model, change.message_id) else return :no_such_message
-  if current.author != change.author { return :not_author }
+  current = latest(model, change.answers else change.message_id) else return :no_such_message
+  if change.answers is none and current.author != change.author { return :not_author }
   if current.text is none { :deleted } else { none }
+}
+
+fn model_bracket(model: [ModelChange], message_id: Int) -> Text {
+  answered = model[message_id - 1].answers else return ""
+  text = latest(model, answered)?.text else return "[re {answered} deleted] "
+  var quote = ""
+  for index, char in text.char_list() {
+    if index < 40 { quote.push_char(char) }
+    if index == 40 { quote.add("...") }
+  }
+
+  "[re {answered} {model[answered - 1].author.name}: {quote}] "
 }
 
 fn model_resume(room: Str, model: [ModelChange], seen: Int) -> Text {
   var output = "OK {model.size}\n"
   for id in seen + 1..=model.size {
     ModelChange { message_id, author, .. } = model[id - 1]
+    bracket = model_bracket(model, message_id)
     output.add(match latest(model, message_id)?.text {
       none => "DELETED {room} {id} {message_id}\n"
-      some(text) if id == message_id => "POSTED {room} {id} {author.name} {text}\n"
-      some(text) => "EDITED {room} {id} {message_id} {author.name} {text}\n"
+      some(text) if id == message_id => "POSTED {room} {id} {author.name} {bracket}{text}\n"
+      some(text) => "EDITED {room} {id} {message_id} {author.name} {bracket}{text}\n"
     })
   }
 
@@ -1456,11 +1470,16 @@ test "replies, and resumes from every id of each room, agree with a plain model"
   with_server(() => {
     var models = Topic.all.map(_ => List<ModelChange>())
     for index, step in first_steps + steps {
-      text = "text {index}"
+      text = "text {index} {"é".repeat(32 + index % 3)}"  // Some fit in a quote, and some don't.
       (topic, command, change) = match step {
         :post(room, author) => {
           message_id = models[Int(room)].size + 1
           (room, "POST {room.name} {text}", ModelChange { message_id, author, text })
+        }
+        :reply(room, author, id) => {
+          message_id = models[Int(room)].size + 1
+          reply = ModelChange { message_id, author, text, answers: id }
+          (room, "REPLY {room.name} {id} {text}", reply)
         }
         :rewrite(room, author, id) =>
           (room, "EDIT {room.name} {id} {text}", ModelChange { message_id: id, author, text })
@@ -1588,7 +1607,7 @@ fn check_resumes(topic: Topic, witness: Witness, model: ModelData, left: List<Li
 
 type Device = phone | laptop
 type SmallNumber = Int where 1 <= it <= 4
-type Request = post | rewrite(Target) | delete(Target) | cancel
+type Request = post | reply(Target) | rewrite(Target) | delete(Target) | cancel
 
 // Most steps are from one sender, so that their numbers often meet.
 type Origin = usual | other(Member, Device, Topic)
@@ -1608,6 +1627,7 @@ fn Attempt.line(self, text: Str) -> Text {
   label = "{device.name} {@number}"
   match @request {
     :post => "ONCE {label} POST {topic.name} {text}"
+    :reply(id) => "ONCE {label} REPLY {topic.name} {id} {text}"
     :rewrite(id) => "ONCE {label} EDIT {topic.name} {id} {text}"
     :delete(id) => "ONCE {label} DELETE {topic.name} {id}"
     :cancel => "CANCEL {topic.name} {label}"
@@ -1649,6 +1669,7 @@ fn NumberModel.reply(edit self, attempt: Attempt, text: Text) -> Text {
   edit room = @rooms[Int(topic)]
   change = match attempt.request {
     :post | :cancel => ModelChange { message_id: room.size + 1, author, text }
+    :reply(id) => ModelChange { message_id: room.size + 1, author, text, answers: id }
     :rewrite(id) => ModelChange { message_id: id, author, text }
     :delete(id) => ModelChange { message_id: id, author, text: none }
   }
