@@ -107,6 +107,33 @@ def check_line_limit():
     assert ann.line() == "POSTED long 1 ann " + longest.removeprefix("POST long ")
 
 
+def check_replies(count=100_000):
+    """A chain of replies, some of them the longest, is whole after a replay and a checkpoint."""
+
+    def words(id):
+        space = MAX_LINE - len(f"REPLY tea {id - 1} ")
+        return "🍵" * (space // 4) + "x" * (space % 4) if id % 50 < 2 else str(id)
+
+    def posted(id):
+        quote = words(id - 1)[:40] + ("..." if len(words(id - 1)) > 40 else "")
+        return f"POSTED tea {id} ann [re {id - 1} ann: {quote}] {words(id)}"
+
+    ids = range(2, count + 1)
+    with running(data="replies"):
+        ann = Client("ann")
+        assert ann.ask("JOIN tea") == "OK 0"
+        assert ann.ask(f"POST tea {words(1)}") == "OK 1"
+        ann.send_in_background(f"REPLY tea {id - 1} {words(id)}" for id in ids)
+        for id in ids:
+            assert ann.reply() == f"OK {id}"
+    for _ in range(2):
+        with running(data="replies"):
+            bob = Client("bob")
+            assert bob.ask("JOIN tea 1") == f"OK {count}"
+            for id in ids:
+                assert bob.line() == posted(id)
+
+
 def flood_text(id):
     return str(id).ljust(4000 if id % 20 == 0 else 50, ".")
 
@@ -280,6 +307,7 @@ def check_full_server(text, posts):
     for id in range(1, posts + 1):
         assert ann.line() == f"POSTED attic {id} ann {text}"
     assert ann.ask("POST attic refused").startswith("ERR full ")
+    assert ann.ask("REPLY attic 1 refused").startswith("ERR full ")
     assert ann.ask("EDIT attic 1 refused").startswith("ERR full ")
 
     # The refusals used up no ids, and deleting makes room again.
@@ -419,6 +447,7 @@ def main():
     check_numbers_when_full()
     check_many_numbers()
     check_resends()
+    check_replies()
     for limit in [128, 256, 1024, MAX_CLIENTS]:
         check_file_limit(limit)
     check_unread_replies()
