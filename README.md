@@ -1,9 +1,9 @@
 # Resumable chat rooms
 
-A line-based TCP chat server for a club or a small company. Rooms keep their history, with edits and
-deletions, across restarts. A client that reconnects names the last id that it saw in each room, and
-gets exactly what it missed. If it names that id's mark too, it's told when the history has gone back.
-A client that numbers its changes can send them again safely, or call them off.
+A line-based TCP chat server for a club or a small company. Rooms keep their history, with replies,
+edits and deletions, across restarts. A client that reconnects names the last id that it saw in each
+room, and gets exactly what it missed. If it names that id's mark too, it's told when the history has
+gone back. A client that numbers its changes can send them again safely, or call them off.
 
 ## Running it
 
@@ -65,15 +65,17 @@ Marks and numbers are in the folder, so there's nothing else to do. Clients whos
 backup are told to start over. Messages that were deleted or edited since the backup come back as they
 were, and a backup can hold old text that the server has since erased.
 
-Back up before you upgrade from a release without `MARK`. Its data opens, but it can't read that
-folder afterwards, and exits with code 4. The same goes for a release without `ONCE`, once a numbered
-change or a cancel has been saved.
+Back up before you upgrade from a release without `REPLY`. Its data opens, but it can't read that
+folder afterwards, even if nobody has replied, and exits with code 4. Each id also takes 16 bytes more
+memory than it did there, which is about 15% more for short messages.
 
 ## The protocol
 
 A client's line is UTF-8, has at most 4,096 bytes, and ends with LF or CR LF. One space comes before
 each argument, and a text is the rest of the line. A room's name is 1 to 64 of `a-z`, `0-9`, `-` and
-`_`. The server's lines end with LF. They add ids and an author to a text, so allow 4,400 bytes.
+`_`. The server's lines end with LF. They add ids, an author and a reply's bracket to a text, so one
+can have 4,307 bytes, plus two members' names. So 4,400 bytes is enough if no name is over 46 bytes,
+and 4,900 if none is over 296.
 
 | Command | Reply | What it does |
 |-|-|-|
@@ -82,9 +84,10 @@ each argument, and a text is the rest of the line. A room's name is 1 to 64 of `
 | `JOIN room [id [mark]]` | `OK last-id` | Sends the changes after `id`, or all of them, and then each new one |
 | `LEAVE room` | `OK` | Stops the room's changes |
 | `POST room text` | `OK id` | Posts to a room that you've joined |
+| `REPLY room message-id text` | `OK id` | Posts an answer to any message in that room that isn't deleted |
 | `EDIT room message-id text` | `OK id` | Replaces the text of your message |
 | `DELETE room message-id` | `OK id` | Deletes your message for good |
-| `ONCE device number command` | `OK id`, `OK id again` | Carries a `POST`, `EDIT` or `DELETE`, and makes it at most once |
+| `ONCE device number command` | `OK id`, `OK id again` | Carries a `POST`, `REPLY`, `EDIT` or `DELETE`, and makes it at most once |
 | `CANCEL room device number` | `OK canceled`, `OK made id` | Calls off that number and those below it, unless they've made a change |
 | `PING` | `OK` | Shows that the connection works |
 
@@ -102,6 +105,23 @@ Every post, edit and deletion takes its room's next id, so a client sees 1, 2, 3
 gaps, its own changes included. A line shows its message as it is when the line is queued for
 sending. So a post that has since been edited comes with its latest text, and any change to a message
 that has since been deleted comes as a tombstone.
+
+### Replies
+
+A reply comes as a `POSTED` line, whose text begins with the answered message's id, its author and a
+quote. The quote is that message's first 40 Unicode code points, and then `...` if there are more.
+
+    > REPLY tea 1 yes
+    OK 2
+    POSTED tea 2 bob [re 1 ann: at three?] yes
+
+- A reply is its author's message like any other. `EDIT` replaces its own words, and the `EDITED` line
+  has the bracket too. The bracket doesn't count toward the client's 4,096 bytes.
+- A reply to a reply quotes only that reply's own words.
+- The quote shows the answered message as it is when the line is queued. So it follows an edit, and
+  after a deletion the bracket is just `[re 1 deleted]`. A line that was already sent isn't sent again.
+- Nothing is trimmed or escaped, and a `POST` can begin with such a bracket too. So a bracket doesn't
+  prove that anyone said what it quotes.
 
 ### Resuming
 
@@ -128,8 +148,8 @@ an old mark doesn't cover newer ids.
   nor is a client caught that pairs an id with another connection's mark.
 - A mark covers ids, and not the later edits and deletions that their lines already showed. If a
   client drops while catching up, and such a change is then lost with the log's end, it can be let in
-  with a text or tombstone that the room no longer has. A backup that was copied from a running server
-  can do the same.
+  with a text, quote or tombstone that the room no longer has. A backup that was copied from a running
+  server can do the same.
 - It doesn't say what was lost, or bring it back. A client whose ids all survived isn't told, even if
   a later post of its own got `OK` and was lost.
 - A snapshot of a running machine keeps the server's mark, so restart the server before clients
@@ -181,7 +201,7 @@ change stays. A cancel that isn't already covered can get `ERR not_saved` or `ER
 
 - **If you lose count, take a new device name.** Numbers never expire, so a new post under an old
   number would get `OK id again` and never be posted. Don't let two programs share a name either.
-- **After `ERR history_changed`, a waiting edit's or deletion's message id may mean another message.**
+- **After `ERR history_changed`, a waiting `REPLY`, `EDIT` or `DELETE` may name another message.**
   Read the room again, and check each one before you send it. So wait for the `JOIN`'s reply first.
 - A restore or a lost log end takes numbers and cancels back with the history. A change that was lost
   can be sent again, ahead of any higher number, and may get another id. One that survived is still a
@@ -194,9 +214,11 @@ change stays. A cancel that isn't already covered can get `ERR not_saved` or `ER
   room changes, and a refused change leaves them all as they were.
 - Only the author can edit or delete a message. No action loses a message, changes its author or
   brings a deleted one back.
-- A room takes any post, and an author's edit or deletion of a message that isn't deleted, unless the
-  text or name wouldn't fit one line, its number is settled, the log can't be written or memory is
-  full. A deletion is never refused for memory.
+- A room takes any post, and anyone's reply to a message that isn't deleted or its author's edit or
+  deletion, unless the text or name wouldn't fit one line, its number is settled, the log can't be
+  written or memory is full. A deletion is never refused for memory.
+- A reply keeps its whole text and the id that it answers, which is an earlier message's in its room.
+  Only deleting the reply drops that id.
 - Once a message is edited or deleted, the room is the same whatever its old text was.
 
 **Numbers**
@@ -245,6 +267,8 @@ change stays. A cancel that isn't already covered can get `ERR not_saved` or `ER
   but that room's `LEAVE` ends the feed.
 - Each change that a feed gives is exactly one line of the connection's output, with its own room and
   id. A tombstone has no text, and no text or name can add a line or pass for another field.
+- A reply's line has its bracket and then all of its own words. The bracket has the answered id, and
+  the author and the start of the text that the room then holds for it, or neither if it's deleted.
 - A batch of output is queued whole, and the next isn't taken until it has been.
 
 No index or conversion in the program's own code can fail.
@@ -276,6 +300,8 @@ Each `HELLO` checks its token's length, and it's proved that no token under 16 b
 - That numbers and cancels outlast real restarts, crashes and failing disks, and go back with a restore
   or a lost log end. A plain model checks their replies, and test/run.py has four members resend 4,000
   posts through drops and kills. That no device or number is shown to others or logged is only tested.
+- That replies outlast real restarts, and that data from before them opens. The plain models draw
+  replies too. The longest that a server's line can be is only worked out by hand.
 - That the event loop gives each connection its own bytes, comes back to lines that were left for
   later, and goes on sending until it's owed nothing.
 - That a connection keeps its place in each feed from one change to the next. One simulation checks
