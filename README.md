@@ -209,73 +209,78 @@ change stays. A cancel that isn't already covered can get `ERR not_saved` or `ER
 
 ## What's proved
 
+Each rule here is proved for one part of the server, such as the rooms or a connection. That the parts
+work together is only tested, and so are Stet's libraries, which keep the log's files, check tokens and
+move bytes. So where a rule says what a command gets, that's the answer that the server decides on.
+That the client is then sent that same `OK` or `ERR` is only tested. No rule here covers a restore, or a
+disk that loses data.
+
 **Rooms**
 - A change is made in the room named, as the member named, and takes that room's next id. No other
   room changes, and a refused change leaves them all as they were.
 - Only the author can edit or delete a message. No action loses a message, changes its author or
   brings a deleted one back.
-- A room takes any post, and anyone's reply to a message that isn't deleted or its author's edit or
-  deletion, unless the text or name wouldn't fit one line, its number is settled, the log can't be
-  written or memory is full. A deletion is never refused for memory.
+- Anyone may post. Until a message is deleted, anyone may reply to it, and its author may edit or
+  delete it. Such a change is only refused if its text or name would break a line, its number is settled
+  (see below), the log can't be written or memory is full. A deletion is never refused for memory.
 - A reply keeps its whole text and the id that it answers, which is an earlier message's in its room.
   Only deleting the reply drops that id.
-- Once a message is edited or deleted, the room is the same whatever its old text was.
+- Once a message is edited or deleted, the room keeps nothing of its old text. Erasing that from the
+  disk is only tested.
 
 **Numbers**
 - A number is settled once it has made a change, or is canceled or overtaken. A numbered change is only
   made if its number isn't settled, and then settles it and those below it. A refused one settles none.
 - A settled number stays as it is, whatever is asked later. So it makes at most one change, and none
   after it's canceled or overtaken.
-- A repeat gets its first id, or `number_reused` for another verb or message id, and a late change gets
-  `overtaken`. None of those changes anything or writes to the log, whatever the disk or memory is like.
+- A repeat gets its first id, or `number_reused` for another verb or message id. A change whose number
+  is canceled or overtaken gets `overtaken`. These change nothing, and need no room on disk or in memory.
 - `CANCEL` gives the id if the number has made a change, and otherwise leaves it unable to make one.
   It changes no room. It's only refused if the number isn't settled, and for want of disk or memory.
 - A change or a cancel leaves the numbers of every other member, device and room as they were.
 
 **Saving**
 - A change or a cancel is made only after the log has taken a record of exactly that, with its number
-  if it has one. No output is taken for sending until the log has been synced since.
-- A checkpoint is given every mark, every entry of every room, and what has become of every number.
-  Replaying those records rebuilds the same marks, rooms and numbers, and so does replaying each later
-  change's or cancel's.
-- A replay takes a room's record only if it has the room's next id and the room allows it, and a
-  number's only if that isn't settled yet.
+  if it has one. Nobody is told of it until the log has been synced to disk.
+- When the log is rewritten, it begins with a checkpoint of every mark, room and number. Replaying that,
+  and then each later change and cancel, rebuilds them all exactly.
+- A replay only takes a change if it has its room's next id and the room allows it. It never settles a
+  number twice.
 
 **Marks**
-- A mark is only given once the log has taken it, and isn't sent until the log has been synced since.
+- A mark is only given once the log has taken it, and isn't sent until the log has been synced.
   It's only refused if the log can't be written. No change is logged ahead of its start's mark.
-- A mark that isn't in the data covers only id 0. The running start's, once it's saved, covers every
-  id that the room has reached. A `JOIN` with an id that its mark doesn't cover is refused.
-- No new change, and no restart that rebuilds the same history, alters which ids an earlier start's
-  mark covers. That takes the new start's mark to be different, which is left to 64 random bits.
+- A `JOIN` is refused if its mark doesn't cover its id. An unknown mark covers only id 0. The running
+  server's mark, once it's saved, covers every id that the room has reached.
+- An earlier start's mark goes on covering the same ids, through new changes and restarts that lose
+  nothing. This assumes that no two starts draw the same 64 random bits.
 
 **Reading lines**
 - A line is passed on whole, or is refused for being over 4,096 bytes, however its bytes arrive.
 - A line is accepted if, and only if, it's a command as src/grammar.stet defines them, and it's read
-  as that command, with its own room, id, device, number and whole text. Otherwise the error names something that's
-  wrong with it.
-- Until a connection is ending, each line that's taken is run once and gets one line in reply. Lines
-  are only left for later while 16 KB of the client's replies are waiting, and none is run then.
-- A connection only becomes a member when the token check names that member, and then stays so. The
-  only changes and cancels that it makes are those that its lines ask for, as that member, in rooms it has joined.
+  as that command, with its own room, id, device, number and whole text. Otherwise the error names
+  something that's wrong with it.
+- Until a connection begins to close, each of its lines is run once and gets one line in reply. Lines
+  only wait while many of the client's replies are unsent. When a connection closes is only tested.
+- A connection only becomes a member when the token check names that member, and then stays so. It
+  only makes the changes and cancels that its lines ask for, as that member, in rooms it has joined.
 
 **Sending lines**
-- A feed that resumes from id k gives k + 1, k + 2 and so on, once each, and only runs dry at the
-  room's last id. Each change shows what the room then holds for its message.
-- A member's `JOIN` starts a feed at the id that it names, unless the connection is already in that
-  room or in 256 others, or the room hasn't reached that id, or its mark doesn't cover it. No command
-  but that room's `LEAVE` ends the feed.
+- A member's `JOIN` starts a *feed* of the room's changes, from the id that it names. It's only refused
+  if the connection is already in that room or in 256 others, the room hasn't reached that id, or its
+  mark doesn't cover it. No command but that room's `LEAVE` ends the feed.
+- A feed from id k gives k + 1, k + 2 and so on, once each, up to the room's last id. Each change shows
+  its message as it is then.
 - Each change that a feed gives is exactly one line of the connection's output, with its own room and
-  id. A tombstone has no text, and no text or name can add a line or pass for another field.
+  id. A tombstone has no text. No text or name can add a line, or change a line's room, ids or author,
+  though a text can imitate a reply's bracket.
 - A reply's line has its bracket and then all of its own words. The bracket has the answered id, and
   the author and the start of the text that the room then holds for it, or neither if it's deleted.
-- A batch of output is queued whole, and the next isn't taken until it has been.
+- Output is queued in whole batches of lines. That each batch reaches its client, and just once, is only
+  tested.
 
-No index or conversion in the program's own code can fail.
-
-The proofs stop at Stet's libraries, which keep the log's files, check tokens and move bytes. They
-also stop at the `History` port: what a session asks of the rooms is proved, and so is what the rooms
-do when asked, but only tests run the two together.
+No index in the program's own code can be out of range. It checks four assumptions as it runs, and stops if
+one is false, such as that there have been fewer than 2^32 starts.
 
 ## What's checked as it runs
 
