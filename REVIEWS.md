@@ -44,3 +44,60 @@ README.md or NOTES.md names each of these gaps. Each was seen, and could hurt a 
 
 Also noticed: the server won't start with a name over 255 bytes, which README.md doesn't say. So a client
 that allows 4,900 bytes for a line is always safe.
+
+## 2027-01-07, at e548b82
+
+A second review of the same code, which looked where the first didn't. **Two bugs found.** Neither is in the
+protocol, and the first is in README.md's steps.
+
+### Bugs
+
+1. **After a second backup, a restore brings back the first, with no warning.**
+   - Input: `POST tea monday`, stop, and run README.md's `cp -a data backup`. Start, `POST tea tuesday`, stop,
+     and run it again. Then run its `mv data data.before-restore && cp -a backup data`, start, and `JOIN tea`.
+   - Right answer: both posts, since both were there at the last backup. Or the second backup should fail.
+   - What happened: each command succeeded, and the room had only `monday`. The newer copy was in
+     `backup/data`, which the server ignores. A third use of the restore line fails, with "Directory not empty".
+2. **After a start on a full disk, deleted text stays there for longer than the hour that's promised.**
+   - Input: `POST t SECRET`, `DELETE t 1`, and stop. Start with no room for a copy of the log, so that it logs
+     "can't compact the history". Free the room at once, and let members only read. I gave the disk's errors by
+     `strace -e inject=pwrite64:error=ENOSPC`, and then detached it. A soft `ulimit -f` that's under the log's
+     size, and is then lifted by `prlimit`, also makes the start's rewrite fail.
+   - Right answer: no `SECRET` in the data folder after about an hour, as NOTES.md says. The server's own log
+     says that the rewrite "will be retried later".
+   - What happened: after 65 minutes it was still in `history.1`, and no retry had been logged. That was so
+     whether or not the start had saved its mark. A restart erased it, and in a shorter run so did 11,000 posts.
+
+### What else was tried
+
+All on the built server, with nothing lost or wrong:
+
+- **Timed rewrites:** deleted text was gone after 60 s with 11,000 changes, 5 minutes with 150, and an hour
+  with a handful. Marks, numbers and cancels outlasted that and a kill. A client that was quiet for the hour
+  got the next post.
+- **Failing disks:** 56 runs with errors or kills put into real writes, reads and syncs, while three members
+  resent under `ONCE`. A write that stalled for 90 s, a sync for 45 s and a rewrite for 105 s.
+- **Power failures:** 791 states of the log's two files, rebuilt from a trace of system calls with unsynced
+  writes dropped at random. Each opened, with every confirmed post.
+- **Size:** with 10 million short posts, or 2.3 GB of long ones, nobody waited over 1.3 s, and a restart took
+  10 s. 60,000 reset connections leaked no memory or descriptors. A history of three times `STET_MEMORY` opened.
+- **Surroundings:** standard error closed, full or unread, odd `--data` and `--listen`, a port in use, signals,
+  and a 70 s freeze. The limit on wrong tokens held for loopback clients that were made to look public.
+
+Not tried: a real power failure, a real full disk or a real network.
+
+### For the owner to decide
+
+These go on from the list above. Each was seen, and README.md or NOTES.md names all but 10 and 11.
+
+10. **While the disk has room for posts but not for a copy of the log, nothing is erased.** Posts get `OK`, and
+    only the server's log tells. NOTES.md's "within about an hour" makes no exception for this.
+11. **A member can fill the disk without posting.** Each empty line is logged as refused, and 32 connections
+    made 213 MB of standard error in 6 s.
+12. **A restore undoes deletions and cancels.** Ann's deleted `my pin is 1234` was shown to everyone again, and
+    a number that had got `OK canceled` made a post. Should deletions be kept apart from backups?
+13. **A stranger can keep out members on slow links.** Beside 4,000 silent connections a second, 10 of 10 members
+    got in if their `HELLO` took 0.3 s, and none if it took 1 s. A member who was already in stayed in.
+14. **Without `ONCE`, an edit that's held up on an old connection undoes a newer one,** and both get `OK`.
+
+Also noticed: with `ulimit -n` at 8 or 10, the server exits with code 3, though no other server has the data open.
