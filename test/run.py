@@ -6,6 +6,7 @@ The test runner starts this in an empty folder, and sets PROGRAM and PORT.
 import concurrent.futures
 import contextlib
 import os
+import pathlib
 import random
 import re
 import resource
@@ -20,6 +21,7 @@ PORT = int(os.environ["PORT"])
 MAX_LINE = 4096
 MAX_CLIENTS = 2048
 MEMBERS = ["ann", "bob"] + [f"member{n}" for n in range(70)]
+README = pathlib.Path(__file__).resolve().parent.parent / "README.md"
 
 
 def token(member):
@@ -177,15 +179,73 @@ def post_and_stop(data, text):
     return mark
 
 
-def check_restore():
-    """Backs up and restores as README.md says to."""
-    first = post_and_stop("club", "kept")
-    shutil.copytree("club", "backup")
-    lost = post_and_stop("club", "lost")
-    shutil.rmtree("club")
-    shutil.copytree("backup", "club")
-    assert post_and_stop("club", "new") not in [first, lost]
-    with running(data="club"):
+def readme_steps():
+    """Returns the commands that README.md shows for a backup, and those for a restore."""
+    section = README.read_text().split("## Backing up and restoring\n")[1].split("\n## ")[0]
+    return re.findall(r"(?:^    .*\n)+", section, re.MULTILINE)
+
+
+BACK_UP, RESTORE = readme_steps()
+
+
+def succeeds(commands, folder, room=None):
+    """Runs commands in a folder. With `room`, a write fails once its file has that many bytes."""
+
+    def limit_room():
+        signal.signal(signal.SIGXFSZ, signal.SIG_IGN)
+        resource.setrlimit(resource.RLIMIT_FSIZE, (room, room))
+
+    shell = subprocess.run(
+        ["sh", "-c", commands],
+        cwd=folder,
+        capture_output=True,
+        preexec_fn=None if room is None else limit_room,
+    )
+    return shell.returncode == 0
+
+
+def posts_in(data):
+    """Returns the texts of Ann's posts in "tea"."""
+    with running(data=data) as server:
+        bob = Client("bob")
+        ids = range(1, int(bob.ask("JOIN tea").removeprefix("OK ")) + 1)
+        texts = [bob.line().removeprefix(f"POSTED tea {id} ann ") for id in ids]
+        bob.socket.shutdown(socket.SHUT_WR)
+        server.terminate()
+        assert server.wait(timeout=30) == 0
+    return texts
+
+
+def check_latest_backup():
+    for day in ["monday", "tuesday"]:
+        post_and_stop("week/data", day)
+        assert succeeds(BACK_UP, "week")
+    post_and_stop("week/data", "wednesday")
+    for _ in range(4):
+        assert succeeds(RESTORE, "week")
+        assert (posts := posts_in("week/data")) == ["monday", "tuesday"], posts
+    kept = [posts_in(folder) for folder in pathlib.Path("week").glob("data?*")]
+    assert len(kept) == 4 and ["monday", "tuesday", "wednesday"] in kept, kept
+
+
+def check_failed_backup():
+    post_and_stop("cramped/data", "monday")
+    assert not succeeds(RESTORE, "cramped")
+    assert posts_in("cramped/data") == ["monday"]
+    assert succeeds(BACK_UP, "cramped")
+    post_and_stop("cramped/data", "tuesday")
+    assert not succeeds(BACK_UP, "cramped", room=100)
+    assert succeeds(RESTORE, "cramped")
+    assert posts_in("cramped/data") == ["monday"]
+
+
+def check_marks_after_restore():
+    first = post_and_stop("club/data", "kept")
+    assert succeeds(BACK_UP, "club")
+    lost = post_and_stop("club/data", "lost")
+    assert succeeds(RESTORE, "club")
+    assert post_and_stop("club/data", "new") not in [first, lost]
+    with running(data="club/data"):
         bob = Client("bob")
         assert bob.ask(f"JOIN tea 2 {lost}").startswith("ERR history_changed ")
         assert bob.ask(f"JOIN tea 1 {first}") == "OK 2"
@@ -442,7 +502,9 @@ def main():
     _, max_files = resource.getrlimit(resource.RLIMIT_NOFILE)
     resource.setrlimit(resource.RLIMIT_NOFILE, (min(max_files, 8192), max_files))
     check_token_sizes()
-    check_restore()
+    check_latest_backup()
+    check_failed_backup()
+    check_marks_after_restore()
     check_memory_limit()
     check_numbers_when_full()
     check_many_numbers()
