@@ -239,6 +239,87 @@ def check_failed_backup():
     assert posts_in("cramped/data") == ["monday"]
 
 
+def files_in(folder):
+    """Returns each file's bytes and mode, and the folder's own mode. None if there's no folder."""
+    if not folder.is_dir():
+        return None
+    return {
+        path.relative_to(folder): (path.is_file() and path.read_bytes(), path.stat().st_mode)
+        for path in [folder, *folder.rglob("*")]
+    }
+
+
+def with_broken_programs(commands, first, last):
+    """Makes these of the programs that the commands run fail, counting from 1 as they're run.
+
+    If all fail from some point on, it's as if the shell had been killed there.
+    """
+    programs = {word for word in re.findall("[a-z]+", commands) if shutil.which(word)}
+    wrappers = "".join(
+        f'{name}() {{ is_working && command {name} "$@"; }}\n'
+        for name in sorted(programs - {"false", "true"})
+    )
+    return f"""
+        : > ../programs-run
+        is_working() {{
+          command echo >> ../programs-run
+          [ $(command wc -l < ../programs-run) -lt {first} ] ||
+            [ $(command wc -l < ../programs-run) -gt {last} ]
+        }}
+        {wrappers}{commands}"""
+
+
+def check_drawn_backups(seed):
+    """Whatever was done or failed before, a restore gives the last backup, and destroys nothing."""
+    draw = random.Random(seed)
+    folder = pathlib.Path(f"drawn-{seed}")
+    data = folder / "data"
+    folder.mkdir()
+
+    def run(commands):
+        """Returns whether the commands succeeded, and whether anything was done to stop them."""
+        first = draw.randint(1, 7)
+        fault = draw.choice(["none", "none", "no room", "error", "kill"])
+        if fault in ["error", "kill"]:
+            commands = with_broken_programs(commands, first, first if fault == "error" else 99)
+        room = 500 * first if fault == "no room" else None
+        return succeeds(commands, folder, room), fault != "none"
+
+    backups = [None]  # What a restore may give. A backup can fail after it has taken effect.
+    for _ in range(30):
+        before = files_in(data)
+        step = draw.choice(["change"] * 3 + ["back up"] * 3 + ["restore"] * 3 + ["lose"])
+        if step in ["change", "lose"]:
+            shutil.rmtree(data, ignore_errors=True)
+        if step == "change":
+            data.mkdir(mode=0o700)
+            for name in draw.sample(["history.0", "history.1", "history.end"], draw.randint(1, 3)):
+                (data / name).touch(mode=0o600)
+                (data / name).write_bytes(draw.randbytes(draw.randint(0, 4000)))
+        elif step == "back up":
+            is_done, had_fault = run(BACK_UP)
+            assert files_in(data) == before, f"{seed}: a backup changed the data"
+            assert is_done == bool(before) or (had_fault and not is_done), f"{seed}: wrong status"
+            if before:
+                backups = [before] if is_done else backups + [before]
+            for path in folder.glob("backup*"):
+                assert path.stat().st_mode & 0o077 == 0, f"{seed}: others can read a backup"
+        elif step == "restore":
+            kept = [files_in(path) for path in folder.glob("data.before-restore*")] + [before]
+            is_done, had_fault = run(RESTORE)
+            after = files_in(data)
+            if is_done:
+                assert after and after in backups, f"{seed}: that isn't the last backup"
+                backups = [after]
+            elif had_fault:
+                assert after in [before, None] + backups, f"{seed}: the data is partly restored"
+            else:
+                assert None in backups, f"{seed}: a backup can't be restored"
+                assert after == before, f"{seed}: with no backup, the data was moved"
+            now = [files_in(path) for path in folder.iterdir()]
+            assert all(files in now for files in kept if files), f"{seed}: a folder was destroyed"
+
+
 def check_marks_after_restore():
     first = post_and_stop("club/data", "kept")
     assert succeeds(BACK_UP, "club")
@@ -502,6 +583,8 @@ def main():
     _, max_files = resource.getrlimit(resource.RLIMIT_NOFILE)
     resource.setrlimit(resource.RLIMIT_NOFILE, (min(max_files, 8192), max_files))
     check_token_sizes()
+    for seed in range(20):
+        check_drawn_backups(seed)
     check_latest_backup()
     check_failed_backup()
     check_marks_after_restore()
