@@ -28,6 +28,7 @@
 13. Other members never see my devices or numbers.
 14. A reply always names the message that I answered, also after a restart.
 15. My own words in a reply are never cut.
+16. A restore by README.md's steps brings back my latest finished backup.
 
 ## Other rules
 - Edits and deletions take ids, as posts do. A resume sends one line for each id and merges nothing,

@@ -52,18 +52,30 @@ If Bob lost his connection after id 1, and had been given that mark too, he resu
 
 ## Backing up and restoring
 
-To back up, stop the server with SIGTERM, copy the whole data folder, and start it again:
+To back up, stop the server with SIGTERM, run this beside the data folder, and start it again. It packs
+the whole folder, and only replaces the last `backup.tar` once the new one is whole and on disk. So it
+needs room for both, and the last one is still good if it fails partway.
 
-    cp -a data backup
+    (umask 077 && tar -cf backup.partial -C data . && sync backup.partial &&
+      mv backup.partial backup.tar && sync .) || { rm -f backup.partial; false; }
 
-To restore, stop the server, put a copy of the backup in the folder's place, and start it again. Don't
-mix files from two folders, or copy any while the server is running.
+To restore, stop the server, run this, and start it again once it has succeeded. It unpacks the backup
+first, so with no backup or no room it fails and leaves `data` in place. The folder that it replaces is
+kept as `data.before-restore.1`, or under the next free number, until you remove it.
 
-    mv data data.before-restore && cp -a backup data
+    (rm -rf data.partial && mkdir data.partial &&
+      tar -xf backup.tar -C data.partial && sync data.partial/* data.partial &&
+      n=1 && while [ -e data.before-restore.$n ]; do n=$((n + 1)); done &&
+      if [ -e data ]; then mv data data.before-restore.$n; fi &&
+      mv data.partial data && sync .) || { rm -rf data.partial; false; }
+
+Don't mix files from two folders, or copy any while the server is running. A restore only reads
+`backup.tar`. If your backup is a folder, pack it first by the backup step, with its name in place of
+`data`. If it has a folder `data` inside, that one is the newer copy.
 
 Marks and numbers are in the folder, so there's nothing else to do. Clients whose marks are from after the
 backup are told to start over. Messages that were deleted or edited since the backup come back as they
-were, and a backup can hold old text that the server has since erased.
+were, and a backup or a replaced folder can hold old text that the server has since erased.
 
 Back up before you upgrade from a release without `REPLY`. Its data opens, but it can't read that
 folder afterwards, even if nobody has replied, and exits with code 4. Each id also takes 16 bytes more
@@ -299,6 +311,8 @@ Each `HELLO` checks its token's length, and it's proved that no token under 16 b
   the server with exit code 4. After a crash, damage at the log's end isn't refused (see NOTES.md).
 - That several rooms' history and ids are intact after a restart, a crash, a power failure or a
   failing disk, and that old text is erased from the disk.
+- That a restore brings back the latest finished backup. test/run.py runs the commands above as they're
+  written, in drawn orders, and has them fail at any step or for want of room. It doesn't cut the power.
 - That a client who's let in with a mark has missed nothing, across restores and lost log ends. A plain
   model checks every id with every mark after drawn runs of those. That starts get different marks,
   and that data from before marks opens, is only tested too.
