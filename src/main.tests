@@ -578,6 +578,38 @@ test "whatever fails during a checkpoint, the history stays the same" {
   })
 }
 
+// ## Rewrites that fail
+
+const plenty_of_room = 1_000_000_000
+const room_for_a_record = 60
+
+fn set_free_bytes(count: Int) {
+  scenarios.main_host().edit_disk(disk => disk.free_bytes = count)
+}
+
+test "after a start with no room for a copy of the log, old text goes once there's room" {
+  can_save_mark = each(false, true)
+  delay = each(0s, 2h)
+  with_server(() => {
+    enter("ann")
+    expect ask("ann", "POST tea SECRET\nDELETE tea 1") == "OK 1\nOK 2\n"
+    send_sigterm()
+    set_free_bytes(if can_save_mark { room_for_a_record } else { 0 })
+    since = checkpoint()
+    start([])
+    expect since.was_logged("can't compact the history")
+    expect since.was_logged("can't write to the log") != can_save_mark
+    expect read_history("bob") == "OK 2\nDELETED tea 1 1\nDELETED tea 2 1\n"
+    wait(delay)
+    expect count_files_containing("SECRET") == 1
+
+    set_free_bytes(plenty_of_room)
+    wait(10m)
+    expect count_files_containing("SECRET") == 0
+    expect send("bob", "PING\n") == "OK\n"
+  })
+}
+
 // ## Damaged data
 
 // Stops the server, and writes a well-formed log in "picked" from the start's mark and some of the
