@@ -610,6 +610,60 @@ test "after a start with no room for a copy of the log, old text goes once there
   })
 }
 
+type Syncs = Int where 0 <= it <= 7
+type Minutes = Int where 0 <= it <= 130
+type Ailment = healthy | full | cramped | fails_after(Syncs)
+
+// A while after some text is replaced, the disk goes wrong for a while, perhaps across a restart.
+data Trouble { begins: Minutes, ailment: Ailment, restart: Stop?, lasts: Minutes }
+type Troubles = List<Trouble> where 1 <= it.size <= 3
+
+fn go_through(trouble: Trouble) {
+  wait(1m * trouble.begins, jumps: 10)
+  if trouble.restart is some(how) { stop(how) }
+  match trouble.ailment {
+    :healthy => {}
+    :full => set_disk_fault(:full, optional: true)
+    :cramped => set_free_bytes(room_for_a_record)
+    :fails_after(syncs) => set_disk_fault(:error_after(syncs), optional: true)
+  }
+
+  if trouble.restart is not none { start([]) }
+  wait(1m * trouble.lasts, jumps: 10)
+  set_disk_fault(:ok)
+  set_free_bytes(plenty_of_room)
+  if not scenarios.program_is_running() { start([]) }
+}
+
+fn check_erasing(troubles: [Trouble]) {
+  with_server(() => {
+    for index, trouble in troubles {
+      id = 2 * index + 1
+      change: Text = if index == 1 { "EDIT tea {id} final" } else { "DELETE tea {id}" }
+      expect ask_once(:ann, "tea", "POST tea SECRET") == "OK {id}\n"
+      expect ask_once(:ann, "tea", change) == "OK {id + 1}\n"
+      go_through(trouble)
+      wait(if trouble.restart is none { 61m } else { 10m }, jumps: 30)
+      expect count_files_containing("SECRET") == 0
+    }
+
+    history = join("tea")
+    restart(:power_loss)
+    expect join("tea") == history and history.starts_with("OK {2 * troubles.size}\n")
+  })
+}
+
+test "whatever failed before, old text goes in time once the disk works" (troubles: Troubles) {
+  set_time_limit(120s)
+  check_erasing(troubles)
+}
+
+// One that fails at its last steps logs nothing, and leaves the old file as it was.
+test "old text goes in time, at whichever sync the hourly rewrite failed" {
+  ailment = Ailment.fails_after(each(0..=7))
+  check_erasing([Trouble { begins: 55, ailment, restart: none, lasts: 10 }])
+}
+
 // ## Damaged data
 
 // Stops the server, and writes a well-formed log in "picked" from the start's mark and some of the
