@@ -29,6 +29,8 @@
 14. A reply always names the message that I answered, also after a restart.
 15. My own words in a reply are never cut.
 16. A restore by README.md's steps brings back my latest finished backup.
+17. Given room for a copy of the log, old text leaves the data folder within about an hour, whatever
+    failed before.
 
 ## Other rules
 - Edits and deletions take ids, as posts do. A resume sends one line for each id and merges nothing,
@@ -82,6 +84,8 @@
   messages can take the server past its limit.
 - Text that was edited away or deleted stays in the data folder until the log is next rewritten,
   which is within about an hour, and at each start. Clients wait during part of a rewrite.
+- Nothing is erased while there's no room for a copy of the log, even if changes are still taken. If a
+  start's rewrite or the hourly one fails, that's logged, and it's tried again every five minutes.
 - If the log's end is found cut or damaged after a crash, the server starts without it.
 - The exit code is 2 for a bad option or `TOKENS`, 3 if another server has the data open, 4 if the
   data is damaged, and 1 for any other failure.

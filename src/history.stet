@@ -16,6 +16,9 @@ part history_proofs
 const empty_room = Room.new()
 const empty_ledger = Ledger.new()
 
+const compact_interval = 1h
+const compact_retry_delay = 5m
+
 pub shared port History = Rooms { save_mark, commit, cancel, last_id, resume, next_change, dump }
 
 // The log begins with a checkpoint, which has every start's mark, each room's entries as
@@ -631,10 +634,23 @@ pub fn run_log_writer() {
   )
 }
 
-// Call this at startup. The log's timer only counts new records, so it would leave the last run's
-// old text on the disk. If this fails, as on a full disk, the old log stays in use.
-pub fn compact() {
-  if not wal.checkpoint_now() { logging.warn("can't compact the history") }
+// Erases the old text from the disk, and returns the number of the last record that this covers.
+// If it fails, as on a full disk, it returns none and the old log stays in use.
+pub fn compact() -> Int? {
+  newest = wal.last_seq()
+  if wal.checkpoint_now() { return newest }
+  logging.warn("can't compact the history")
+  none
+}
+
+// Goes on from a `compact` that returned `compacted`, until it's canceled. The log's own timer
+// can't be relied on to erase text: it only counts new records, and doesn't repeat a checkpoint
+// that failed, or tell us of one.
+pub fn keep_compacting(compacted: Int?) {
+  var covered = compacted
+  while tasks.sleep(if covered is none { compact_retry_delay } else { compact_interval }) is :woke {
+    if covered != wal.last_seq() { covered = compact() }
+  }
 }
 
 // Waits until every change so far would survive a power failure, even during a shutdown. Returns

@@ -38,7 +38,7 @@ fn main() {
 // Serves until SIGTERM or SIGINT.
 fn serve(address: net.Address, tokens: Tokens) {
   _ = History.save_mark() catch _ {}  // It's tried again at each MARK and each change.
-  history.compact()
+  compacted = history.compact()       // The last run may have left old text on the disk.
   max_clients = server.clients_that_fit()
   _serving = serving.begin()
   listener = net.listen(address.host, address.port)
@@ -46,6 +46,9 @@ fn serve(address: net.Address, tokens: Tokens) {
   Console.line("listening on {address.line_with_port(port)}")
   tasks.cancel_when(
     () => server.run(listener.id(), tokens, max_clients),
-    () => _ = Signal.wait_for_term(),
+    () => tasks.cancel_when(
+      () => _ = Signal.wait_for_term(),
+      () => history.keep_compacting(compacted),
+    ),
   )
 }

@@ -3,8 +3,9 @@ import codec
 import json
 import tasks
 import server/scenarios {
-  checkpoint, close, count_files_containing, kill, power_loss, read_file_bytes, remove_file,
-  send_sigterm, set_disk_fault, start, wait, write_bytes, write_bytes_until, write_file,
+  checkpoint, close, count_files_containing, count_writes_containing, kill, power_loss,
+  read_file_bytes, remove_file, send_sigterm, set_disk_fault, start, wait, write_bytes,
+  write_bytes_until, write_file,
 }
 import server/wal
 import ./refusal { Refusal }
@@ -628,11 +629,17 @@ fn go_through(trouble: Trouble) {
     :fails_after(syncs) => set_disk_fault(:error_after(syncs), optional: true)
   }
 
+  since = checkpoint()
   if trouble.restart is not none { start([]) }
   wait(1m * trouble.lasts, jumps: 10)
   set_disk_fault(:ok)
   set_free_bytes(plenty_of_room)
-  if not scenarios.program_is_running() { start([]) }
+  if not scenarios.program_is_running() {
+    // The log can't be opened while syncs fail.
+    expect since.exit_codes() == [1] and trouble.restart is not none
+    expect trouble.ailment is :fails_after(_)
+    start([])
+  }
 }
 
 fn check_erasing(troubles: [Trouble]) {
@@ -662,6 +669,28 @@ test "whatever failed before, old text goes in time once the disk works" (troubl
 test "old text goes in time, at whichever sync the hourly rewrite failed" {
   ailment = Ailment.fails_after(each(0..=7))
   check_erasing([Trouble { begins: 55, ailment, restart: none, lasts: 10 }])
+}
+
+test "whatever fails during the hourly rewrite, old text goes soon after" {
+  set_time_limit(120s)
+  with_server(() => {
+    make_revised_history()
+    wait(59m, jumps: 5)
+    simulate(() => wait(2m))
+
+    wait(20m, jumps: 10)  // A simulated disk may hang for ten.
+    expect count_files_containing("secret") == 0
+  })
+}
+
+test "the log isn't rewritten while nothing changes" {
+  with_server(() => {
+    post_numbers(1, 1)
+    wait(2h)
+    writes = count_writes_containing("number 1")
+    wait(5h)
+    expect count_writes_containing("number 1") == writes
+  })
 }
 
 // ## Damaged data
