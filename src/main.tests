@@ -1511,6 +1511,47 @@ test "a client that never reads is dropped, and can resume" {
   })
 }
 
+// ## The server's own log
+
+const left_out = `warn: left lines out of the log member="ann" count=`
+
+test "a flood's lines are cut short and counted, within two minutes or at a stop" {
+  stops = each(false, true)
+  with_server(() => {
+    wait(each(0s, 59s))
+    since = checkpoint()
+    sign_in("ann")
+    for index in 0..20 {
+      expect send("ann", "\n".repeat(250)) == refused(:empty_line).repeat(250)
+      if index == 18 { enter("bob") }
+    }
+
+    if stops { send_sigterm() } else { wait(2m) }
+    anns = since.log_lines().filter(line => line.contains(`member="ann"`))
+    counts = anns.filter_map(line => line.strip_prefix(left_out)?.to_int())
+    expect 1_000 <= anns.size - counts.size <= 2_000 and counts.size <= 2
+    expect anns.size - counts.size + counts.sum() == 5_001
+    expect since.was_logged(`signed in member="bob"`)
+    expect since.was_logged(`joined room="tea" member="bob"`)
+  })
+}
+
+test "a member's lines are logged again a minute after a flood, with no count while under the limit" {
+  with_server(() => {
+    sign_in("ann")
+    _ = send("ann", "\n".repeat(1_100))
+    wait(1m)
+    since = checkpoint()
+    sign_in("ann again")
+    _ = send("ann again", List.filled_by(256, index => "JOIN room-{index}\n").join(""))
+    wait(2m)
+    send_sigterm()
+    anns = since.log_lines().filter(line => line.contains(`member="ann"`))
+    expect anns.size == 257 and anns.count(line => line.starts_with("info: joined ")) == 256
+    expect not since.was_logged("left lines out")
+  })
+}
+
 // ## A plain model
 
 type Member = ann | bob

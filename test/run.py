@@ -333,6 +333,55 @@ def check_marks_after_restore():
         assert bob.line() == "POSTED tea 2 ann new"
 
 
+@contextlib.contextmanager
+def logging_to(lines):
+    """Runs a server and stops it cleanly, and then adds what it logged to `lines`."""
+    with running(data="floods") as server, open("server.log") as log:
+        log.seek(0, os.SEEK_END)
+        yield
+        server.terminate()
+        assert server.wait(timeout=30) == 0
+        lines += log.read().splitlines()
+
+
+def check_share(lines, count_line, expected, began):
+    """At most 1,000 of a caller's lines were logged in each minute, and the rest were counted."""
+    counts = [int(line.removeprefix(count_line)) for line in lines if line.startswith(count_line)]
+    logged = len(lines) - len(counts)
+    assert logged <= 1000 * (2 + (time.monotonic() - began) // 60), logged
+    assert logged + sum(counts) == expected, (logged, counts)
+
+
+def check_log_floods():
+    anns_count = 'warn: left lines out of the log member="ann" count='
+    lines, began = [], time.monotonic()
+    with logging_to(lines):
+        ann = Client("ann")
+        ann.send_in_background([""] * 100_000)
+        for n in range(100_000):
+            assert ann.line().startswith("ERR empty_line ")
+            if n == 50_000:
+                assert Client("bob").ask("JOIN tea") == "OK 0"
+        ann.socket.shutdown(socket.SHUT_WR)
+    check_share([line for line in lines if '"ann"' in line], anns_count, 100_001, began)
+    assert len([line for line in lines if '"bob"' in line]) == 2
+
+    lines, began = [], time.monotonic()
+    with logging_to(lines):
+        for _ in range(10_000):
+            with connect() as link:
+                link.sendall(b"\n")
+                assert link.makefile("rb").read().startswith(b"ERR empty_line ")
+        for _ in range(5000):
+            with connect() as link:
+                link.sendall(f"HELLO {token('ann')}\nJOIN tea\nLEAVE tea\n".encode())
+                link.shutdown(socket.SHUT_WR)
+                assert link.makefile("rb").read() == b"OK ann\nOK 0\nOK\n"
+    check_share([line for line in lines if '"ann"' in line], anns_count, 15_000, began)
+    strangers_count = "warn: left lines out of the log source=strangers count="
+    check_share([line for line in lines if '"ann"' not in line], strangers_count, 10_000, began)
+
+
 def check_token_sizes():
     for size in [15, MAX_LINE - 5]:
         server = launch(PORT, data="tokens", TOKENS=f"ann:{'x' * size}")
@@ -588,6 +637,7 @@ def main():
     check_latest_backup()
     check_failed_backup()
     check_marks_after_restore()
+    check_log_floods()
     check_memory_limit()
     check_numbers_when_full()
     check_many_numbers()
