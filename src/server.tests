@@ -173,6 +173,92 @@ test "a public address that guesses is cut off, which doesn't lock a member out"
   })
 }
 
+// ## Floods and the log
+
+type Flood =
+  | refused_lines
+  | joins
+  | sign_ins
+  | wrong_tokens
+  | silent_strangers
+  | posts_on_full_disk
+  | sign_ins_on_failing_disk
+
+type Floods = List<Flood> where 1 <= it.size <= 3
+
+const flood_size = 1_100
+
+fn send_all(lines: Str) {
+  var ann = sign_in("ann")
+  ann.socket.add(lines)
+  Net.shutdown(ann.socket)
+  expect ann.remaining_lines().size == lines.count("\n")
+}
+
+// Each flood is Ann's or the strangers'.
+fn Flood.run(self) {
+  var peers = List<Peer>()
+  match self {
+    :refused_lines => send_all("\n".repeat(flood_size))
+    :joins => send_all("JOIN hall\nLEAVE hall\n".repeat(flood_size))
+    :sign_ins => for _ in 0..flood_size { peers.push(sign_in("ann")) }
+    :wrong_tokens => for index in 0..flood_size {
+      fake_net.at(fake_net.nth_address(1 + index % 20))
+      var stranger = connect()
+      stranger.socket.add("HELLO guess\n")
+      expect stranger.remaining_lines().size == 1
+    }
+    :silent_strangers => for _ in 0..flood_size { peers.push(connect()) }
+    :posts_on_full_disk => {
+      Disk.free_bytes = 0
+      send_all("JOIN hall\n" + "POST hall hi\n".repeat(flood_size))
+      Disk.free_bytes = 1 << 30
+      expect Log.lines.any(line => line.starts_with("error: can't write to the log"))
+    }
+    :sign_ins_on_failing_disk => {
+      Disk.syncs_before_failure = 0
+      for _ in 0..flood_size {
+        var ann = connect()
+        ann.socket.add("HELLO {token("ann")}\nJOIN attic\nPOST attic hi\n")
+        expect ann.remaining_lines() == ["BYE storage"]
+      }
+
+      Disk.syncs_before_failure = none
+      expect Log.lines.any(line => line.starts_with("error: can't sync the history"))
+    }
+  }
+
+  _ = tasks.sleep(10s)  // The disk recovers.
+}
+
+fn check_floods(floods: [Flood]) {
+  with_server(() => {
+    began = Clock.monotonic()
+    for flood in floods {
+      flood.run()
+      _ = sign_in("bob")
+    }
+
+    expect Clock.monotonic() - began < 1m
+    bobs = Log.lines.count(line => line.contains(`member="bob"`))
+    anns = Log.lines.count(line => line.contains(`member="ann"`) or line.contains("member_limit"))
+    disks = Log.lines.count(line => line.starts_with("error: ") or line.starts_with("journal: "))
+    strangers = Log.lines.size - bobs - anns - disks
+    expect bobs == floods.size and anns <= 1_000 and strangers <= 1_000 and disks <= 10
+  })
+}
+
+test "no kind of flood adds over 1,000 lines to the log in a minute" {
+  check_floods([each(Flood.all)])
+}
+
+test "floods share their caller's lines, and hide neither another member nor a failing disk" (
+  floods: Floods,
+) {
+  set_time_limit(120s)
+  check_floods(floods)
+}
+
 // ## Resuming on a flaky network
 
 // What a client has made of the lines that it got. Each text is a number that rises with time.
