@@ -31,6 +31,7 @@
 16. A restore by README.md's steps brings back my latest finished backup.
 17. Given room for a copy of the log, old text leaves the data folder within about an hour, whatever
     failed before.
+18. However much a client sends, it adds only a bounded amount to standard error each minute.
 
 ## Other rules
 - Edits and deletions take ids, as posts do. A resume sends one line for each id and merges nothing,
@@ -86,6 +87,8 @@
   which is within about an hour, and at each start. Clients wait during part of a rewrite.
 - Nothing is erased while there's no room for a copy of the log, even if changes are still taken. If a
   start's rewrite or the hourly one fails, that's logged, and it's tried again every five minutes.
+- The minutes of the limit on standard error are fixed, and counted from the start. The line for a reset
+  connection counts as that connection's. A crash loses the counts of what the last minute left out.
 - If the log's end is found cut or damaged after a crash, the server starts without it.
 - The exit code is 2 for a bad option or `TOKENS`, 3 if another server has the data open, 4 if the
   data is damaged, and 1 for any other failure.

@@ -17,6 +17,12 @@ change the list, restart the server, which SIGTERM stops cleanly. There's no TLS
 tunnel or a TLS proxy on a network that you don't trust. The log goes to standard error, and records
 sign-ins, joins, resumes and refused lines, but no token or message.
 
+Each member's connections together add at most 1,000 lines to that log in a minute, and all those that
+haven't signed in share another 1,000. A disk that can't be written, or can't be synced, gets one line
+a minute of its own, whoever runs into it. The rest are counted, and at the end of the minute or at a
+clean stop, a line such as `warn: left lines out of the log member="ann" count=99001` says whose they
+were. Clients get their replies all the same.
+
 Connect with `nc 127.0.0.1 7000`. The lines that you type are marked with `>` here:
 
     > HELLO ann-0123456789abcdef
@@ -291,6 +297,12 @@ disk that loses data.
 - Output is queued in whole batches of lines. That each batch reaches its client, and just once, is only
   tested.
 
+**The log on standard error**
+- The event loop only logs a line if the limit has let it through. That leaves out what Stet's
+  libraries log as they check tokens and keep the history's files.
+- Until its allowances are renewed, the limit lets through just the first 1,000 lines of each member
+  and of the strangers, and the first of each kind of disk failure. None uses up another's.
+
 No index in the program's own code can be out of range. It checks four assumptions as it runs, and stops if
 one is false, such as that there have been fewer than 2^32 starts.
 
@@ -330,6 +342,8 @@ Each `HELLO` checks its token's length, and it's proved that no token under 16 b
   well-formed command gets when it's refused, except as said above.
 - Which tokens sign in, that a bad one stops the server from starting, and that no token or message
   is logged.
+- That each line is charged to the right member, that the log's allowances are renewed once a minute
+  and no sooner, and that what's left out is counted.
 - The limits on connections, rooms, slow readers and wrong tokens, and that a crowd of connections
   can't use up the server's descriptors or memory.
 - When memory counts as full. test/run.py fills the built server's, and also runs it with 100,000
@@ -340,4 +354,5 @@ Each `HELLO` checks its token's length, and it's proved that no token under 16 b
 In src/, `lines` and `protocol` turn bytes into commands, `room` and `feed` have the rules, `ledger`
 has those for numbers, and `history` keeps the rooms, the ledgers and their log. `session` is one
 client's conversation, and `server` is the event loop that holds them all. `members` reads `TOKENS`,
-and `marks` makes a start's mark. `grammar` and `history_proofs` are only for the prover.
+`marks` makes a start's mark, and `log_limit` limits what goes to standard error. `grammar` and
+`history_proofs` are only for the prover.

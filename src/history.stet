@@ -7,6 +7,7 @@ import server/config
 import server/wal
 import ./feed { Change, Feed }
 import ./ledger { Label, Ledger, Number, Receipt, Sender, Standing, kind_of }
+import ./log_limit
 import ./marks { Mark, Start }
 import ./refusal { Refusal }
 import ./room { Action, Entry, Room }
@@ -386,7 +387,7 @@ pub fn open_log(folder: Path, edit rooms: Rooms) -> wal.Writer {
 
 fn write(record: Record) fails Refusal {
   _ = wal.write(bytes.encode(record)) catch e {
-    logging.error("can't write to the log", [("cause", "{e}")])
+    log_limit.log(:disk_writes, :error, "can't write to the log", [("cause", "{e}")])
     fail Refusal.not_saved
   }
 }

@@ -11,6 +11,7 @@ import tasks
 import server/config { Tokens }
 import server/wal
 import ./history { History, Rooms }
+import ./log_limit
 import ./marks
 import ./members
 import ./server
@@ -30,7 +31,10 @@ fn main() {
   var log = history.open_log(options.data?.path() else "data", edit rooms)
   with wal.Wal = edit log {
     with History = take rooms {
-      tasks.cancel_when(() => serve(options.listen, tokens), history.run_log_writer)
+      tasks.cancel_when(
+        () => tasks.cancel_when(() => serve(options.listen, tokens), log_limit.run),
+        history.run_log_writer,
+      )
     }
   }
 }

@@ -1536,6 +1536,21 @@ test "a flood's lines are cut short and counted, within two minutes or at a stop
   })
 }
 
+test "a full disk is logged once in each minute, even by a member who has no lines left" {
+  with_server(() => {
+    enter("ann")
+    set_disk_fault(:full)
+    for _ in 0..2 {
+      _ = send("ann", "\n".repeat(1_100))
+      since = checkpoint()
+      expect send("ann", "POST tea hi\n".repeat(5)) == refused(:not_saved).repeat(5)
+      expect since.log_lines() == ["error: can't write to the log cause=the disk is full"]
+      wait(1m)
+      expect since.was_logged("left lines out of the log source=disk_writes count=4")
+    }
+  })
+}
+
 test "a member's lines are logged again a minute after a flood, with no count while under the limit" {
   with_server(() => {
     sign_in("ann")

@@ -5,10 +5,12 @@ import conns { Conns }
 import logging
 import net
 import tasks
+import server/auth_throttle
 import server/config { Tokens }
 import server/listener { Options }
 import server/wal
 import ./history { History }
+import ./log_limit { Source }
 import ./session { Session }
 
 const wanted_clients = 2_048
@@ -74,6 +76,10 @@ pub fn run(listener: net.ConnId, tokens: Tokens, max_clients: u16) {
   claim never uses Session.run except [Session.answer]
   claim never uses Session.answer except [Session.receive]
 
+  // Nothing that a client does is logged outside the limit. The token check and the
+  // write-ahead log only tell of their own troubles, and not of each call.
+  claim never uses Log except [log_limit.log, auth_throttle.verify_token_text, wal.Wal]
+
   limits = conns.Limits {
     max_unsent_bytes: 32 << 10,
     max_connections: Int(max_clients) + 64,  // A newcomer is accepted before room is made for it.
@@ -94,7 +100,7 @@ pub fn run(listener: net.ConnId, tokens: Tokens, max_clients: u16) {
       server.send_output()
     } else {
       // What any client is owed may depend on an unsaved change. Each finds out when it resumes.
-      logging.error("can't sync the history, so every client is disconnected")
+      log_limit.log(:disk_syncs, :error, "can't sync the history, so every client is disconnected")
       server.dismiss_everyone("storage")
     }
   }
@@ -178,8 +184,15 @@ fn Server.connections_of(self, member: Text?) -> List<Int> {
 // Resets the connection, which frees its place at once.
 fn Server.drop_oldest(edit self, connections: [Int], reason: LogLine) {
   oldest = connections.min() else return
-  logging.log(:warn, "dropped a connection", [("reason", reason)], [("connection", oldest)])
-  _ = @clients.swap_remove(oldest)
+  client = @clients.swap_remove(oldest) else panic("it's one of the clients")
+  source = Source.of_client(client.session.member)
+  log_limit.log(
+    source,
+    :warn,
+    "dropped a connection",
+    [("reason", reason)],
+    [("connection", oldest)],
+  )
   @sockets.abort(oldest)
 }
 

@@ -1,11 +1,11 @@
 // One client's conversation. It takes bytes and gives lines, and never waits.
-import logging
 import net
 import server/auth_throttle
 import server/config { Tokens }
 import ./feed { Feed }
 import ./history { History }
 import ./lines { Line, Splitter, is_field }
+import ./log_limit { Source }
 import ./marks { Mark }
 import ./protocol { Command }
 import ./refusal { Refusal }
@@ -322,5 +322,5 @@ fn Session.refuse(edit self, reason: Refusal) {
 fn Session.log(self, event: LogLine, details: [(LogLine, LogLine)] = []) {
   var fields = copy details
   if @member is some(name) { fields.push(("member", "{name}")) }
-  logging.log(:info, event, fields, [("connection", @number)])
+  log_limit.log(Source.of_client(@member), :info, event, fields, [("connection", @number)])
 }
