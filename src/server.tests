@@ -126,7 +126,26 @@ fn Peer.is_connected(edit self) -> Bool {
   (@next_line() catch _ { none }) == "OK"
 }
 
-test "a member's 33rd connection takes the place of their oldest" {
+test "a member's 33rd connection takes the place of the one that has been quiet for longest" {
+  with_server(() => {
+    var bob = sign_in("bob"), desktop = sign_in("ann"), phones = List<Peer>()
+    for _ in 1..=31 { phones.push(sign_in("ann")) }
+
+    expect desktop.is_connected()
+    phones.push(sign_in("ann"))
+    expect not phones[0].is_connected()
+    phones[1].socket.add("\n")
+    expect phones[1].next_line() is some(reply) and reply.starts_with("ERR empty_line ")
+    phones.push(sign_in("ann"))
+    expect not phones[2].is_connected()
+
+    for index, edit phone in phones { expect phone.is_connected() == (index is not 0 | 2) }
+
+    expect desktop.is_connected() and bob.is_connected()
+  })
+}
+
+test "a member's 33rd connection takes the place of their oldest, if none has sent another line" {
   with_server(() => {
     var bob = sign_in("bob"), anns = List<Peer>()
     for _ in 0..33 { anns.push(sign_in("ann")) }
