@@ -121,10 +121,13 @@ test "a flood of lines is answered in order and in full, however late the client
   })
 }
 
-fn Peer.is_connected(edit self) -> Bool {
-  @socket.add("PING\n") catch _ { return false }
-  (@next_line() catch _ { none }) == "OK"
+// Returns none if the connection has been reset.
+fn Peer.ask(edit self, line: Str) -> Text? {
+  @socket.add("{line}\n") catch _ { return none }
+  @next_line() catch _ { none }
 }
+
+fn Peer.is_connected(edit self) -> Bool { @ask("PING") == "OK" }
 
 test "a member's 33rd connection takes the place of the one that has been quiet for longest" {
   with_server(() => {
@@ -153,6 +156,83 @@ test "a member's 33rd connection takes the place of their oldest, if none has se
     for index, edit ann in anns { expect ann.is_connected() == (index > 0) }
 
     expect bob.is_connected()
+  })
+}
+
+// Counts from the connection that has been quiet for longest.
+type Place = Int where 0 <= it <= 3
+
+type Activity =
+  | ping(Place)
+  | refused_line(Place)
+  | too_long_line(Place)
+  | part_of_a_line(Place)
+  | sign_in
+  | sign_in_on_old_socket
+
+type Activities = List<Activity> where it.size <= 12
+
+test "whatever a member's connections have sent, only the quietest makes way for a new one" (
+  activities: Activities,
+) {
+  with_server(() => {
+    var old_sockets = List<Peer>()
+    for _ in 0..4 { old_sockets.push(connect()) }
+
+    var bob = sign_in("bob")
+    var anns = List<Peer>()  // They're kept in the order of their last lines.
+    for _ in 0..32 { anns.push(sign_in("ann")) }
+
+    for activity in activities + [Activity.sign_in] {
+      match activity {
+        :ping(place) => move_to_back(edit anns, place, "PING")
+        :refused_line(place) => move_to_back(edit anns, place, "")
+        :too_long_line(place) => move_to_back(edit anns, place, "x".repeat(5_000))
+        :part_of_a_line(place) => {
+          anns[place].socket.add("PI")
+          _ = tasks.sleep(1s)
+        }
+        :sign_in | :sign_in_on_old_socket => {
+          var newcomer = if activity is :sign_in {
+            connect()
+          } else {
+            old_sockets.pop() else connect()
+          }
+
+          expect newcomer.ask("HELLO {token("ann")}") == "OK ann"
+          anns.push(newcomer)
+          var quietest = anns.remove(0)
+          expect quietest.ask("") is none
+        }
+      }
+    }
+
+    for edit ann in anns { expect ann.ask("") is not none }
+
+    expect bob.is_connected()
+  })
+}
+
+fn move_to_back(edit peers: List<Peer>, place: Int, line: Str) {
+  expect peers[place].ask(line) is not none
+  peers.push(peers.remove(place))
+}
+
+test "lines that arrive together are a tie, which the oldest loses unless it's the new one" {
+  has_old_socket = each(false, true)
+  senders = each(1, 32)
+  with_server(() => {
+    var early = connect(), anns = List<Peer>()
+    for _ in 0..32 { anns.push(sign_in("ann")) }
+
+    var newcomer = if has_old_socket { early } else { connect() }
+    _ = tasks.sleep(1s)
+    newcomer.socket.add("HELLO {token("ann")}\n")
+    for index in reverse 0..senders { anns[index].socket.add("PING\n") }
+
+    expect newcomer.next_line() == "OK ann"
+    loser = if senders == 32 { 0 } else { 1 }
+    for index, edit ann in anns { expect ann.is_connected() == (index != loser) }
   })
 }
 
