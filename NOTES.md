@@ -65,9 +65,10 @@
   `JOIN`'s id with nothing after it gets `ERR bad_mark`.
 - A start saves its mark as it begins. If it can't, each `MARK` and each change tries again, and gets
   `ERR not_saved` until that works. Full memory doesn't stop it.
-- A connection may be in 256 rooms. A member may have 32 connections, and another resets their
-  oldest. The server holds 2,048, and another resets the oldest that hasn't signed in, which may be
-  the new one.
+- A connection may be in 256 rooms. The server holds 2,048 connections, and another resets the oldest
+  that hasn't signed in, which may be the new one.
+- A line keeps a member's connection its place from when the server reads its LF, and lines that are
+  read together are a tie. Nothing is read from a client while its earlier lines are waiting.
 - The server holds fewer connections, and logs how many, if its limits are low: at most three quarters
   of `ulimit -n`, and one for each 512 KB of its memory limit. So 2,048 need 1 GB.
 - A quiet client stays connected. One that reads none of its waiting output for 60 s is reset, and

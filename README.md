@@ -124,6 +124,11 @@ gaps, its own changes included. A line shows its message as it is when the line 
 sending. So a post that has since been edited comes with its latest text, and any change to a message
 that has since been deleted comes as a tombstone.
 
+A member may have 32 connections. When a 33rd signs in, the server resets the one of the others that has
+gone longest without sending a line, or the oldest of those that tie. Any whole line counts, even a
+refused one. The server can't tell a dead connection from one that only listens, so send a `PING` now
+and then to keep your place.
+
 ### Replies
 
 A reply comes as a `POSTED` line, whose text begins with the answered message's id, its author and a
@@ -344,6 +349,7 @@ Each `HELLO` checks its token's length, and it's proved that no token under 16 b
   is logged.
 - That each line is charged to the right member, that the log's allowances are renewed once a minute
   and no sooner, and that what's left out is counted.
+- Which of a member's connections makes way for a 33rd. A plain model checks that after drawn lines.
 - The limits on connections, rooms, slow readers and wrong tokens, and that a crowd of connections
   can't use up the server's descriptors or memory.
 - When memory counts as full. test/run.py fills the built server's, and also runs it with 100,000

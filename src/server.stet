@@ -24,6 +24,7 @@ type Client {
   session: Session,
   unread: List<u8> = [],  // Input that the session hasn't taken, since many replies were waiting.
   has_sent_all: Bool = false,
+  last_line_round: Int = 0,  // The round in which the end of its latest line was read.
   held: Text = "",  // Output that didn't fit in the socket's buffer. It waits for :writable.
   is_blocked: Bool = false,
 }
@@ -34,6 +35,8 @@ type Server {
   sockets: Conns<Int>,
   clients: Map<Int, Client> = Map(),
   last_number: Int = 0,
+  round: Int = 0,
+  just_signed_in: Set<Int> = Set(),  // Connections that `limit_members` has yet to make room for.
 }
 
 // How many connections the process's limits have room for. Strangers are only dropped once the
@@ -95,7 +98,9 @@ pub fn run(listener: net.ConnId, tokens: Tokens, max_clients: u16) {
     tasks.limit_waits(patience, () => server.sockets.wait_and_accept([listener]))
     for number in ready { server.run_input(number) }
 
+    server.round += 1
     while server.sockets.next() is some(event) { server.handle(event) }
+    server.limit_members()
     if history.wait_until_saved() {
       server.send_output()
     } else {
@@ -113,6 +118,7 @@ fn Server.handle(edit self, take event: conns.Event<Int>) {
   match take event {
     :accepted(socket, _) => @admit(socket)
     :data(number, bytes) => if edit @clients.get(number) is some(client) {
+      if bytes.has('\n') { client.last_line_round = @round }
       client.unread.append(bytes)
       @run_input(number)
     }
@@ -126,12 +132,15 @@ fn Server.handle(edit self, take event: conns.Event<Int>) {
 }
 
 fn Server.admit(edit self, take socket: net.Conn) {
+  @limit_members()  // The round's input has all been read, and this may free a place.
   @last_number += 1
   client = Client { session: Session.new(@last_number, socket.id()) }
   if @sockets.add(@last_number, socket) { @clients[@last_number] = client }
 
   // Strangers can't keep members out. If every other client is a member, the newcomer goes.
-  if @clients.size > @max_clients { @drop_oldest(@connections_of(none), "server_full") }
+  if @clients.size > @max_clients and @strangers().min() is some(oldest) {
+    @drop(oldest, "server_full")
+  }
 }
 
 // Returns the connections whose unread input can be run now.
@@ -145,14 +154,30 @@ fn Server.run_input(edit self, number: Int) {
   edit client = @clients.get(number) else return
   was_stranger = client.session.member is none
   client.run_input(@tokens)
-  if not was_stranger { return }
+  if was_stranger and client.session.member is not none { @just_signed_in.add(number) }
+}
 
-  // A flaky link leaves dead connections behind, so it's the oldest that goes.
-  member = copy (client.session.member else return)
-  connections = @connections_of(member)
-  if connections.size > max_clients_per_member {
-    @drop_oldest(connections.filter(other => other != number), "member_limit")
+// A flaky link leaves dead connections behind, so a member's new one takes the place of the one
+// that has gone longest without a line. Call this once the round's input has been read, or a line
+// that came along with the HELLO wouldn't count.
+fn Server.limit_members(edit self) {
+  for number in @just_signed_in.keys() {
+    if @displaced_by(number) is some(quietest) { @drop(quietest, "member_limit") }
+    @just_signed_in.swap_remove(number)
   }
+}
+
+// Returns the connection that has to make way for one that has just signed in, if any does.
+fn Server.displaced_by(self, newcomer: Int) -> Int? {
+  member = (try @clients.get(newcomer)).session.member
+  others = @clients.filter_map((number, client) => {
+    is_rival = client.session.member == member and not @just_signed_in.has(number)
+    if is_rival { (client.last_line_round, number) } else { none }
+  })
+
+  if others.size < max_clients_per_member { return none }
+  (_, quietest) = try others.min()  // On a tie, the oldest has the lowest number.
+  quietest
 }
 
 fn Client.run_input(edit self, tokens: Tokens) {
@@ -171,29 +196,22 @@ fn Client.run_input(edit self, tokens: Tokens) {
   if @has_sent_all and @unread.is_empty() { @session.end_input() }
 }
 
-// With none, returns the connections that haven't signed in.
-fn Server.connections_of(self, member: Text?) -> List<Int> {
-  var numbers = List<Int>()
-  for number, client in @clients {
-    if client.session.member == member { numbers.push(number) }
-  }
-
-  numbers
+fn Server.strangers(self) -> List<Int> {
+  @clients.filter_map((number, client) => if client.session.member is none { number } else { none })
 }
 
 // Resets the connection, which frees its place at once.
-fn Server.drop_oldest(edit self, connections: [Int], reason: LogLine) {
-  oldest = connections.min() else return
-  client = @clients.swap_remove(oldest) else panic("it's one of the clients")
+fn Server.drop(edit self, number: Int, reason: LogLine) {
+  client = @clients.swap_remove(number) else return
   source = Source.of_client(client.session.member)
   log_limit.log(
     source,
     :warn,
     "dropped a connection",
     [("reason", reason)],
-    [("connection", oldest)],
+    [("connection", number)],
   )
-  @sockets.abort(oldest)
+  @sockets.abort(number)
 }
 
 fn Server.send_output(edit self) {

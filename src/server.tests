@@ -227,8 +227,12 @@ test "lines that arrive together are a tie, which the oldest loses unless it's t
 
     var newcomer = if has_old_socket { early } else { connect() }
     _ = tasks.sleep(1s)
-    newcomer.socket.add("HELLO {token("ann")}\n")
-    for index in reverse 0..senders { anns[index].socket.add("PING\n") }
+
+    // These only arrive together if the network doesn't split or delay them, and if the server
+    // doesn't run between the writes, as it would with `add`.
+    Network.set_faults(fake_net.no_faults)
+    _ = Net.write_some(newcomer.socket, "HELLO {token("ann")}\n")
+    for index in reverse 0..senders { _ = Net.write_some(anns[index].socket, "PING\n") }
 
     expect newcomer.next_line() == "OK ann"
     loser = if senders == 32 { 0 } else { 1 }
