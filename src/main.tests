@@ -282,6 +282,19 @@ test "a command in the wrong room or state is refused, and changes nothing" {
   })
 }
 
+test "an id that's too big is told the range of ids" {
+  bad_id = "ERR bad_id an id is 0 to 2^56, in decimal digits\n"
+  with_server(() => {
+    sign_in("ann")
+    expect send("ann", "JOIN tea 72057594037927937\nJOIN tea x\n") == bad_id.repeat(2)
+    expect send("ann", "JOIN tea 72057594037927936\n") == refused(:unknown_id)
+    expect send("ann", "JOIN tea\n") == "OK 0\n"
+    expect send("ann", "EDIT tea 99999999999999999999 x\n") == bad_id
+    expect send("ann", "ONCE phone 1 DELETE tea 72057594037927937\n") == bad_id
+    expect send("ann", "DELETE tea 72057594037927936\n") == refused(:no_such_message)
+  })
+}
+
 test "a connection may be in 256 rooms" {
   with_server(() => {
     sign_in("ann")
