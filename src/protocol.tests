@@ -55,6 +55,54 @@ test "an id may have leading zeros, and is refused if it's over 2^56" {
   expect parse_text("JOIN tea {(1 << 56) + 1}") fails :bad_id
 }
 
+// Reads the range that an explanation gives, as in "1 to 64" or "1 to 2^56,".
+fn stated_range(reason: Refusal) -> (Int, Int)? {
+  words = reason.explanation.words().list()
+  at = try words.find("to")
+  top = words[at + 1].trim_suffix(",")
+  high = if top.strip_prefix("2^") is some(power) {
+    1 << try power.to_int()
+  } else {
+    try top.to_int()
+  }
+
+  (try words[at - 1].to_int(), high)
+}
+
+// Each place where a line has a number, or a name with a limit on its size.
+table Slot      | line: Str                   | refusal: Refusal {
+  join_id       | "JOIN tea #"                | :bad_id
+  reply_id      | "REPLY tea # x"             | :bad_id
+  edit_id       | "EDIT tea # x"              | :bad_id
+  delete_id     | "ONCE phone 1 DELETE tea #" | :bad_id
+  once_number   | "ONCE phone # POST tea x"   | :bad_number
+  cancel_number | "CANCEL tea phone #"        | :bad_number
+  room_name     | "LEAVE @"                   | :bad_room
+  device_name   | "CANCEL tea @ 1"            | :bad_device
+}
+
+test "a well-formed argument is refused just if it's outside the range that its refusal gives" {
+  (slot, power, offset) = (each(Slot.all), each(0..=70), each(-1, 0, 1))
+  is_name = slot.line.has('@')
+  value = (i128(1) << if is_name { 1 + power % 10 } else { power }) + offset
+  argument: Text = if is_name { "a".repeat(Int(value)) } else { "{value}" }
+  line = slot.line.replace(if is_name { "@" } else { "#" }, argument)
+  refusal: Refusal? = {
+    _ = parse_text(line)
+    none
+  } catch reason {
+    reason
+  }
+
+  is_allowed = if stated_range(slot.refusal) is some((low, high)) {
+    low <= value <= high
+  } else {
+    true
+  }
+
+  expect refusal == if is_allowed { none } else { slot.refusal }
+}
+
 test "a room's name has one spelling, and at most 64 bytes" {
   expect parse_text("LEAVE {"a".repeat(64)}") == :leave("a".repeat(64))
   expect parse_text("LEAVE {each("a".repeat(65), "Tea", "thé", "#tea")}") fails :bad_room
