@@ -16,7 +16,7 @@ pub table Refusal   | explanation: Str {
   missing_id        | "the command needs an id"
   missing_text      | "the command needs a text"
   bad_room          | "a room's name is 1 to {protocol.max_room_name_size} of a-z, 0-9, - and _"
-  bad_id            | "an id is a whole number in decimal digits"
+  bad_id            | "an id is 0 to 2^56, in decimal digits"
   bad_mark          | "a mark is 16 of 0-9 and a-f"
   bad_device        | "a device's name is 1 to {protocol.max_room_name_size} of a-z, 0-9, - and _"
   bad_number        | "a number is 1 to 2^56, in decimal digits"
