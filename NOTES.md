@@ -1,10 +1,8 @@
 # Notes
 
 ## Open questions
-- What should a reply quote once the message that it answers is edited or deleted? The ticket doesn't
-  say, and keeping the first quote would break rule 3. So for now the quote follows the edit, and a
-  deleted message is shown as `[re 1 deleted]`, with no text or author, like its tombstone. The cost is
-  that an author can change the question that a "yes" seems to answer. Should the bracket say "edited"?
+- Should `ERR control_char` name U+2028 and U+2029? They get it too, though its explanation only speaks
+  of control characters. Its words stay as they are for now, since a client may match them.
 
 ## What must always hold
 1. An id in a room means one thing forever. Ids only go up, even after a restart. Only a restore or
@@ -38,6 +36,7 @@
   so a message that was posted and then deleted comes as a tombstone at both ids.
 - Editing or deleting a message sends no new line for its replies, so a client keeps the quote that it
   was already sent. The replies stay, and their authors can still edit them.
+- A reply's bracket doesn't say whether the message that it quotes was edited.
 - Members come from `TOKENS`, and every member may join every room.
 - A client's line has at most 4,096 bytes.
 - A repeated command without `ONCE` isn't noticed. One that's held up on a dead connection can post

@@ -101,3 +101,8 @@ These go on from the list above. Each was seen, and README.md or NOTES.md names 
 14. **Without `ONCE`, an edit that's held up on an old connection undoes a newer one,** and both get `OK`.
 
 Also noticed: with `ulimit -n` at 8 or 10, the server exits with code 3, though no other server has the data open.
+
+### What the owner decided
+
+Both bugs were to be fixed, and so were gaps 9 and 11, and they have been. NOTES.md now names gap 10. The
+other gaps are accepted as they are.
