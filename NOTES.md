@@ -66,8 +66,8 @@
   `ERR not_saved` until that works. Full memory doesn't stop it.
 - A connection may be in 256 rooms. The server holds 2,048 connections, and another resets the oldest
   that hasn't signed in, which may be the new one.
-- A line keeps a member's connection its place from when the server reads its LF, and lines that are
-  read together are a tie. Nothing is read from a client while its earlier lines are waiting.
+- For the rule on a member's 33rd connection, a line counts from when the server reads its LF, and lines
+  that are read together are a tie. Nothing is read from a client while its earlier lines are waiting.
 - The server holds fewer connections, and logs how many, if its limits are low: at most three quarters
   of `ulimit -n`, and one for each 512 KB of its memory limit. So 2,048 need 1 GB.
 - A quiet client stays connected. One that reads none of its waiting output for 60 s is reset, and

@@ -41,6 +41,8 @@ pub fn Tally.admit(edit self, source: Source) -> Bool {
 
 // Starts a new minute, and returns how many lines were left out of the last one, and whose.
 pub fn Tally.end_minute(edit self) -> List<(Source, Int)> {
+  claim every source: Source { @lines_of(source) == 0 }
+
   replace(edit @lines, Map()).filter_map((source, count) => {
     if count > allowance(source) { (source, count - allowance(source)) } else { none }
   })
@@ -56,6 +58,7 @@ pub fn log(
 ) {
   claim before logging.log(_, _, _, _) { last LogLimit.admit(source) returned true }
   claim logging.log.calls.size <= 1
+  claim never uses Log except [logging.log]
 
   if LogLimit.admit(source) { logging.log(level, message, fields, numbers) }
 }
