@@ -320,6 +320,7 @@ fn Flood.run(self) {
     }
     :sign_ins_on_failing_disk => {
       Disk.syncs_before_failure = 0
+      _ = History.commit("attic", "ann", :post("never synced"), none)
       for _ in 0..flood_size {
         var ann = connect()
         ann.socket.add("HELLO {token("ann")}\nJOIN attic\nPOST attic hi\n")
