@@ -1,8 +1,7 @@
 # Notes
 
 ## Open questions
-- Should `ERR control_char` name U+2028 and U+2029? They get it too, though its explanation only speaks
-  of control characters. Its words stay as they are for now, since a client may match them.
+None.
 
 ## What must always hold
 1. An id in a room means one thing forever. Ids only go up, even after a restart. Only a restore or
@@ -50,7 +49,8 @@
 - A room comes into being with its first post. A member who joins later can read all of its history.
 - A message belongs to a name, so it stays its author's when their token changes, and passes to
   whoever is given that name next.
-- A text can't be empty, or have a control character other than tab, or U+2028 or U+2029.
+- A text can't be empty, or have a control character other than tab, or U+2028 or U+2029. Those two
+  get `ERR control_char` too, though its explanation only speaks of control characters.
 - An id may have leading zeros. One over 2^56 gets `ERR bad_id`.
 - The message for a bad `TOKENS` names the rule that was broken, and shows no token or name. A tab in
   a token is refused too, with the general message on the setting's form.
@@ -90,5 +90,5 @@
 - The minutes of the limit on standard error are fixed, and counted from the start. The line for a reset
   connection counts as that connection's. A crash loses the counts of what the last minute left out.
 - If the log's end is found cut or damaged after a crash, the server starts without it.
-- The exit code is 2 for a bad option or `TOKENS`, 3 if another server has the data open, 4 if the
-  data is damaged, and 1 for any other failure.
+- The exit code is 2 for a bad option or `TOKENS`, 3 if another server has the data open or there's no
+  descriptor left to listen with, as at `ulimit -n 10`, 4 if the data is damaged, and 1 for any other failure.

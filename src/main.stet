@@ -21,8 +21,8 @@ data Options is cli.Cli {
   data: cli.File?,      // the folder that holds the history (data by default)
 }
 
-// The exit code is 2 for a bad option or setting, 3 if the data is in use, 4 if it's damaged, and 1
-// for any other failure.
+// The exit code is 2 for a bad option or setting, 3 if the data is in use or there's no descriptor
+// left to listen with, 4 if the data is damaged, and 1 for any other failure.
 fn main() {
   system.private_file_modes()
   options = cli.read<Options>("chat")
