@@ -9,36 +9,13 @@ import server/scenarios {
 }
 import server/wal
 import ./refusal { Refusal }
+import ./scenes/helpers {
+  Backup, Stop, ask, ask_mark, back_up, cut_log_at, enter, make_revised_history, post_numbers,
+  posted_lines, put_back, receive, refused, restart, revised_history, send, sign_in, start_on,
+  start_on_full_disk, stop, token, visit, with_server,
+}
 
 with scenarios
-
-fn token(member: Str) -> Text { "{member}-0123456789abcdef" }
-
-fn with_server(scene: fn()) {
-  tokens = ["ann", "bob", "cy"].map(member => "{member}:{token(member)}").join(",")
-  scenarios.run(main, settings: ["TOKENS={tokens}", "--listen", "127.0.0.1:8090"], scene)
-}
-
-// Sends text on the named connection, which stays open, and returns what arrives within a second.
-fn send(connection: Str, text: Str) -> Text {
-  write_bytes(connection, text, 1s).bytes().utf8_lossy()
-}
-
-fn receive(connection: Str) -> Text { send(connection, "") }
-
-// A connection is named after its member, as in "ann" or "ann phone".
-fn sign_in(connection: Str) {
-  (member, _) = connection.cut(' ')
-  expect send(connection, "HELLO {token(member)}\n") == "OK {member}\n"
-}
-
-// Signs in, and joins the room "tea" while it's still empty.
-fn enter(connection: Str) {
-  sign_in(connection)
-  expect send(connection, "JOIN tea\n") == "OK 0\n"
-}
-
-fn refused(reason: Refusal) -> Text { "ERR {reason.name} {reason.explanation}\n" }
 
 test "each line gets one reply, however it's split" {
   with_server(() => {
@@ -395,21 +372,6 @@ test "an edit that races a deletion never brings the message back" {
 
 // ## Restarts and a failing disk
 
-type Stop = sigterm | kill | power_loss
-
-fn stop(how: Stop) {
-  match how {
-    :sigterm => send_sigterm()
-    :kill => kill()
-    :power_loss => power_loss()
-  }
-}
-
-fn restart(how: Stop) {
-  stop(how)
-  start([])
-}
-
 // Joins "tea" on a new connection, and returns all that comes.
 fn read_history(connection: Str) -> Text {
   sign_in(connection)
@@ -545,14 +507,6 @@ test "whatever fails, a post that anyone heard of is kept under its id" {
 }
 
 // ## Checkpoints
-
-const revised_history =
-  "OK 4\nPOSTED tea 1 ann final\nDELETED tea 2 2\nEDITED tea 3 1 ann final\nDELETED tea 4 2\n"
-
-fn make_revised_history() {
-  enter("ann")
-  _ = send("ann", "POST tea draft\nPOST tea secret\nEDIT tea 1 final\nDELETE tea 2\n")
-}
 
 test "old text is erased from the disk in time, and the history stays the same" {
   how = each(Stop.all)
@@ -727,8 +681,6 @@ fn stop_and_pick_records(indexes: [Int]) {
   })
 }
 
-fn start_on(folder: Str) { start(["--listen", "127.0.0.1:8090", "--data", folder]) }
-
 test "the server starts on a copy of its log's records" {
   with_server(() => {
     make_revised_history()
@@ -772,41 +724,6 @@ test "the server won't start on a log whose bytes have changed, and leaves it to
 }
 
 // ## History that has gone back
-
-const log_files: List<Text> = ["data/history.0", "data/history.1", "data/history.end"]
-
-data Backup { files: List<List<u8>?> }
-
-fn back_up() -> Backup {
-  Backup { files: log_files.map(path => read_file_bytes(path)) }
-}
-
-// The server has to be stopped.
-fn put_back(backup: Backup) {
-  for index, path in log_files {
-    if backup.files[index] is some(contents) {
-      write_file(path, contents)
-    } else if read_file_bytes(path) is not none {
-      remove_file(path)
-    }
-  }
-}
-
-// Sends a member's lines on a new connection, and returns what follows the reply to HELLO.
-fn visit(member: Str, lines: Str) -> Text {
-  sign_in(member)
-  received = send(member, lines)
-  close(member)
-  received
-}
-
-fn ask_mark() -> Text {
-  reply = visit("bob", "MARK\n")
-  expect reply.starts_with("OK ")
-  mark = reply.trim_prefix("OK ").trim_suffix("\n")
-  expect mark.size == 16 and mark.bytes.all(byte => "0123456789abcdef".has(byte))
-  mark
-}
 
 test "a start has one mark, on every connection, and the next start has another" {
   how = each(Stop.all)
@@ -883,30 +800,6 @@ test "after a restore, a client that saw lost changes is told to start over, and
     expect join("tea 4") == "OK 5\nPOSTED tea 5 ann bye\n"
     expect join("tea 6") == refused(:unknown_id)
   })
-}
-
-// The lines for Ann's posts in "tea" with these ids, each of which has its id for a text.
-fn posted_lines(first: Int, last: Int) -> Text {
-  var lines = ""
-  for id in first..=last { lines.add("POSTED tea {id} ann number {id}\n") }
-
-  lines
-}
-
-fn post_numbers(first: Int, last: Int) {
-  var lines = "JOIN tea\n"
-  for id in first..=last { lines.add("POST tea number {id}\n") }
-
-  expect visit("ann", lines).contains("OK {last}\n")
-}
-
-// Loses this text and all that follows it. The server has to be stopped.
-fn cut_log_at(text: Str) {
-  for path in log_files {
-    if read_file_bytes(path) is some(log) and log.find_bytes(text) is some(end) {
-      write_file(path, log[..end])
-    }
-  }
 }
 
 test "after a crash that lost the log's end, a client that saw the end is told to start over" {
@@ -1047,13 +940,6 @@ test "data from before there were marks opens, and a mark covers its ids" {
 }
 
 // ## Numbered changes
-
-// Sends one line, and returns its reply without any of the rooms' lines.
-fn ask(connection: Str, line: Str) -> Text {
-  received = send(connection, "{line}\n")
-  replies = received.lines().filter(got => got.starts_with("OK") or got.starts_with("ERR "))
-  replies.map(reply => "{reply}\n").join("")
-}
 
 test "a repeat changes nothing, and each member, device and room has its own numbers" {
   with_server(() => {
@@ -1758,14 +1644,6 @@ test "whatever is restored, a mark lets in just the clients whose copy is still 
       }
     }
   })
-}
-
-// The disk has room again by the time that this returns.
-fn start_on_full_disk() {
-  set_disk_fault(:full)
-  start([])
-  set_disk_fault(:ok)
-  wait(1m)
 }
 
 // Resumes from each id. `left` is what the witness's start left, if the data descends from it.

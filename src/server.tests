@@ -9,10 +9,9 @@ import server/wal
 import ./feed { Change }
 import ./history { History, Rooms }
 import ./protocol { refusal_line }
+import ./scenes/helpers { token }
 
 const port: net.Port = 7000
-
-fn token(member: Str) -> Text { "{member}-0123456789abcdef" }
 
 fn environment() -> FakeEnv {
   FakeEnv { vars: Map.of_pairs([("TOKENS", "ann:{token("ann")},bob:{token("bob")}")]) }

@@ -1,0 +1,143 @@
+// What the scenes share.
+import server/scenarios {
+  close, kill, power_loss, read_file_bytes, remove_file, send_sigterm, set_disk_fault, start, wait,
+  write_bytes, write_file,
+}
+import ../main
+import ../refusal { Refusal }
+
+pub fn token(member: Str) -> Text { "{member}-0123456789abcdef" }
+
+// Runs the scene beside a server that has no data yet.
+pub fn with_server(scene: fn()) {
+  tokens = ["ann", "bob", "cy"].map(member => "{member}:{token(member)}").join(",")
+  scenarios.run(main.main, settings: ["TOKENS={tokens}", "--listen", "127.0.0.1:8090"], scene)
+}
+
+// ## Talking to the server
+
+// Sends text on the named connection, which stays open, and returns what arrives within a second.
+pub fn send(connection: Str, text: Str) -> Text {
+  write_bytes(connection, text, 1s).bytes().utf8_lossy()
+}
+
+pub fn receive(connection: Str) -> Text { send(connection, "") }
+
+// Sends one line, and returns its reply without any of the rooms' lines.
+pub fn ask(connection: Str, line: Str) -> Text {
+  received = send(connection, "{line}\n")
+  replies = received.lines().filter(got => got.starts_with("OK") or got.starts_with("ERR "))
+  replies.map(reply => "{reply}\n").join("")
+}
+
+// A connection is named after its member, as in "ann" or "ann phone".
+pub fn sign_in(connection: Str) {
+  (member, _) = connection.cut(' ')
+  expect send(connection, "HELLO {token(member)}\n") == "OK {member}\n"
+}
+
+// Signs in, and joins the room "tea" while it's still empty.
+pub fn enter(connection: Str) {
+  sign_in(connection)
+  expect send(connection, "JOIN tea\n") == "OK 0\n"
+}
+
+// Sends a member's lines on a new connection, and returns what follows the reply to HELLO.
+pub fn visit(member: Str, lines: Str) -> Text {
+  sign_in(member)
+  received = send(member, lines)
+  close(member)
+  received
+}
+
+pub fn refused(reason: Refusal) -> Text { "ERR {reason.name} {reason.explanation}\n" }
+
+pub fn ask_mark() -> Text {
+  reply = visit("bob", "MARK\n")
+  expect reply.starts_with("OK ")
+  mark = reply.trim_prefix("OK ").trim_suffix("\n")
+  expect mark.size == 16 and mark.bytes.all(byte => "0123456789abcdef".has(byte))
+  mark
+}
+
+// ## Stopping and starting it
+
+pub type Stop = sigterm | kill | power_loss
+
+pub fn stop(how: Stop) {
+  match how {
+    :sigterm => send_sigterm()
+    :kill => kill()
+    :power_loss => power_loss()
+  }
+}
+
+pub fn restart(how: Stop) {
+  stop(how)
+  start([])
+}
+
+pub fn start_on(folder: Str) { start(["--listen", "127.0.0.1:8090", "--data", folder]) }
+
+// The disk has room again by the time that this returns.
+pub fn start_on_full_disk() {
+  set_disk_fault(:full)
+  start([])
+  set_disk_fault(:ok)
+  wait(1m)
+}
+
+// ## Its files
+
+pub const log_files: List<Text> = ["data/history.0", "data/history.1", "data/history.end"]
+
+pub data Backup { files: List<List<u8>?> }
+
+pub fn back_up() -> Backup {
+  Backup { files: log_files.map(path => read_file_bytes(path)) }
+}
+
+// The server has to be stopped.
+pub fn put_back(backup: Backup) {
+  for index, path in log_files {
+    if backup.files[index] is some(contents) {
+      write_file(path, contents)
+    } else if read_file_bytes(path) is not none {
+      remove_file(path)
+    }
+  }
+}
+
+// Loses this text and all that follows it. The server has to be stopped.
+pub fn cut_log_at(text: Str) {
+  for path in log_files {
+    if read_file_bytes(path) is some(log) and log.find_bytes(text) is some(end) {
+      write_file(path, log[..end])
+    }
+  }
+}
+
+// ## Histories for "tea"
+
+pub fn post_numbers(first: Int, last: Int) {
+  var lines = "JOIN tea\n"
+  for id in first..=last { lines.add("POST tea number {id}\n") }
+
+  expect visit("ann", lines).contains("OK {last}\n")
+}
+
+// The lines for Ann's posts in "tea" with these ids, each of which has its id for a text.
+pub fn posted_lines(first: Int, last: Int) -> Text {
+  var lines = ""
+  for id in first..=last { lines.add("POSTED tea {id} ann number {id}\n") }
+
+  lines
+}
+
+pub fn make_revised_history() {
+  enter("ann")
+  _ = send("ann", "POST tea draft\nPOST tea secret\nEDIT tea 1 final\nDELETE tea 2\n")
+}
+
+pub const revised_history =
+  "OK 4\nPOSTED tea 1 ann final\nDELETED tea 2 2\nEDITED tea 3 1 ann final\nDELETED tea 4 2\n"
