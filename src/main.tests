@@ -3,9 +3,8 @@ import codec
 import json
 import tasks
 import server/scenarios {
-  checkpoint, close, count_files_containing, count_writes_containing, kill, power_loss,
-  read_file_bytes, remove_file, send_sigterm, set_disk_fault, start, wait, write_bytes,
-  write_bytes_until, write_file,
+  checkpoint, close, count_files_containing, count_writes_containing, kill, read_file_bytes,
+  send_sigterm, set_disk_fault, start, wait, write_bytes, write_bytes_until, write_file,
 }
 import server/wal
 import ./refusal { Refusal }
@@ -372,19 +371,14 @@ test "an edit that races a deletion never brings the message back" {
 
 // ## Restarts and a failing disk
 
-// Joins "tea" on a new connection, and returns all that comes.
-fn read_history(connection: Str) -> Text {
-  sign_in(connection)
-  send(connection, "JOIN tea\n")
-}
-
 test "history, authors and ids outlast a restart" {
   how = each(Stop.all)
   with_server(() => {
     enter("ann")
     _ = send("ann", "POST tea one\nEDIT tea 1 ONE\nPOST tea two\nDELETE tea 3\n")
     restart(how)
-    expect read_history("bob")
+    sign_in("bob")
+    expect send("bob", "JOIN tea\n")
       == "OK 4\nPOSTED tea 1 ann ONE\nEDITED tea 2 1 ann ONE\nDELETED tea 3 3\nDELETED tea 4 3\n"
     expect send("bob", "DELETE tea 1\n") == refused(:not_author)
     expect send("bob", "POST tea three\n") == "OK 5\nPOSTED tea 5 bob three\n"
@@ -435,7 +429,7 @@ test "a full disk refuses a change without using up an id, and reading goes on" 
     _ = send("ann", "POST tea one\n")
     set_disk_fault(:full)
     expect send("ann", "EDIT tea 1 lost\n") == refused(:not_saved)
-    expect read_history("bob") == "OK 1\nPOSTED tea 1 ann one\n"
+    expect visit("bob", "JOIN tea") == "OK 1\nPOSTED tea 1 ann one\n"
 
     set_disk_fault(:ok)
     wait(2s)
@@ -455,7 +449,8 @@ test "after a crash, a change that wasn't synced isn't shown until the disk has 
 
     set_disk_fault(:ok)
     wait(1m)
-    expect read_history("bob") == "OK 1\nPOSTED tea 1 ann one\n"
+    sign_in("bob")
+    expect send("bob", "JOIN tea\n") == "OK 1\nPOSTED tea 1 ann one\n"
     expect send("bob", "POST tea two\n") == "OK 2\nPOSTED tea 2 bob two\n"
   })
 }
@@ -470,7 +465,7 @@ test "nobody hears of a change that can't be synced, and the server recovers wit
 
     set_disk_fault(:ok)
     wait(10s)
-    expect read_history("bob again") == "OK 1\nPOSTED tea 1 ann maybe\n"
+    expect visit("bob", "JOIN tea") == "OK 1\nPOSTED tea 1 ann maybe\n"
   })
 }
 
@@ -495,14 +490,15 @@ test "whatever fails, a post that anyone heard of is kept under its id" {
     heard = simulate(() => send("ann", "POST tea one\n") + receive("bob"))
 
     wait(10s)
-    first = read_history("cy")
+    sign_in("cy")
+    first = send("cy", "JOIN tea\n")
     expect first == "OK 1\nPOSTED tea 1 ann one\n"
       or (first == "OK 0\n" and not heard.contains("1"))
 
     id = first.lines().size
     expect send("cy", "POST tea two\n") == "OK {id}\nPOSTED tea {id} cy two\n"
     restart(:power_loss)
-    expect read_history("cy again") == "OK {id}\n{first[5..]}POSTED tea {id} cy two\n"
+    expect visit("cy", "JOIN tea") == "OK {id}\n{first[5..]}POSTED tea {id} cy two\n"
   })
 }
 
@@ -518,9 +514,10 @@ test "old text is erased from the disk in time, and the history stays the same" 
     expect count_files_containing("secret") == 0 and count_files_containing("draft") == 0
 
     restart(how)
-    expect read_history("bob") == revised_history
+    sign_in("bob")
+    expect send("bob", "JOIN tea\n") == revised_history
     expect send("bob", "EDIT tea 1 mine\n") == refused(:not_author)
-    _ = read_history("ann again")
+    enter("ann again", last_id: 4)
     expect send("ann again", "EDIT tea 2 back\n") == refused(:deleted)
     expect send("ann again", "DELETE tea 1\n") == "OK 5\nDELETED tea 5 1\n"
   })
@@ -537,11 +534,11 @@ test "whatever fails during a checkpoint, the history stays the same" {
 
     wait(10s)
     restart(:power_loss)
-    expect read_history("bob") == revised_history
+    sign_in("bob")
+    expect send("bob", "JOIN tea\n") == revised_history
     expect send("bob", "JOIN chess\n") == "OK 1\nPOSTED chess 1 ann e4\n"
-    expect visit("cy", "JOIN tea 4 {mark}\nJOIN chess 1 {mark}\n") == "OK 4\nOK 1\n"
-    close("ann")
-    expect visit("ann", "JOIN chess 1\nCANCEL chess phone 1\nONCE phone 2 POST chess d4\n")
+    expect visit("cy", "JOIN tea 4 {mark}\nJOIN chess 1 {mark}") == "OK 4\nOK 1\n"
+    expect visit("ann", "JOIN chess 1\nCANCEL chess phone 1\nONCE phone 2 POST chess d4")
       == "OK 1\nOK made 1\n{refused(:overtaken)}"
   })
 }
@@ -567,7 +564,8 @@ test "after a start with no room for a copy of the log, old text goes once there
     start([])
     expect since.was_logged("can't compact the history")
     expect since.was_logged("can't write to the log") != can_save_mark
-    expect read_history("bob") == "OK 2\nDELETED tea 1 1\nDELETED tea 2 1\n"
+    sign_in("bob")
+    expect send("bob", "JOIN tea\n") == "OK 2\nDELETED tea 1 1\nDELETED tea 2 1\n"
     wait(delay)
     expect count_files_containing("SECRET") == 1
 
@@ -614,16 +612,18 @@ fn check_erasing(troubles: [Trouble]) {
     for index, trouble in troubles {
       id = 2 * index + 1
       change: Text = if index == 1 { "EDIT tea {id} final" } else { "DELETE tea {id}" }
-      expect ask_once(:ann, "tea", "POST tea SECRET") == "OK {id}\n"
-      expect ask_once(:ann, "tea", change) == "OK {id + 1}\n"
+      enter("ann", last_id: id - 1)
+      expect ask("ann", "POST tea SECRET") == "OK {id}\n"
+      expect ask("ann", change) == "OK {id + 1}\n"
+      close("ann")
       go_through(trouble)
       wait(if trouble.restart is none { 61m } else { 10m }, jumps: 30)
       expect count_files_containing("SECRET") == 0
     }
 
-    history = join("tea")
+    history = visit("bob", "JOIN tea")
     restart(:power_loss)
-    expect join("tea") == history and history.starts_with("OK {2 * troubles.size}\n")
+    expect visit("bob", "JOIN tea") == history and history.starts_with("OK {2 * troubles.size}\n")
   })
 }
 
@@ -686,7 +686,7 @@ test "the server starts on a copy of its log's records" {
     make_revised_history()
     stop_and_pick_records([0, 1, 2, 3])
     start_on("picked")
-    expect read_history("bob") == revised_history
+    expect visit("bob", "JOIN tea") == revised_history
   })
 }
 
@@ -719,7 +719,7 @@ test "the server won't start on a log whose bytes have changed, and leaves it to
 
     write_file(path, intact)
     start([])
-    expect read_history("bob") == revised_history
+    expect visit("bob", "JOIN tea") == revised_history
   })
 }
 
@@ -729,7 +729,7 @@ test "a start has one mark, on every connection, and the next start has another"
   how = each(Stop.all)
   with_server(() => {
     mark = ask_mark()
-    expect visit("ann", "MARK\nMARK\nMARK now\n")
+    expect visit("ann", "MARK\nMARK\nMARK now")
       == "OK {mark}\nOK {mark}\n{refused(:extra_argument)}"
     restart(how)
     expect ask_mark() != mark
@@ -739,7 +739,7 @@ test "a start has one mark, on every connection, and the next start has another"
 test "a mark that's saved is still given when the disk fills" {
   with_server(() => {
     set_disk_fault(:full)
-    expect visit("ann", "JOIN tea\nPOST tea one\n") == "OK 0\n{refused(:not_saved)}"
+    expect visit("ann", "JOIN tea\nPOST tea one") == "OK 0\n{refused(:not_saved)}"
     _ = ask_mark()
   })
 }
@@ -760,22 +760,20 @@ test "a mark that can't be saved is refused until it can, and reading goes on" {
   })
 }
 
-fn join(arguments: Str) -> Text { visit("bob", "JOIN {arguments}\n") }
-
 fn is_told_to_start_over(arguments: Str) -> Bool {
-  reply = join(arguments)
+  reply = visit("bob", "JOIN {arguments}")
   reply.starts_with("ERR history_changed ") and reply.lines().size == 1
 }
 
 test "after a restore, a client that saw lost changes is told to start over, and no other is" {
   with_server(() => {
-    _ = visit("ann", "JOIN tea\nPOST tea one\nPOST tea two\n")
+    _ = visit("ann", "JOIN tea\nPOST tea one\nPOST tea two")
     a = ask_mark()
     send_sigterm()
     backup = back_up()
 
     start([])
-    _ = visit("ann", "JOIN tea\nPOST tea three\nPOST tea four\n")
+    _ = visit("ann", "JOIN tea\nPOST tea three\nPOST tea four")
     b = ask_mark()
     send_sigterm()
     put_back(backup)
@@ -784,21 +782,22 @@ test "after a restore, a client that saw lost changes is told to start over, and
     c = ask_mark()
     expect a != b and b != c and c != a
     expect is_told_to_start_over("tea 4 {b}")
-    _ = visit("ann", "JOIN tea\nPOST tea meeting moved\nDELETE tea 1\nPOST tea bye\n")
-    expect visit("bob", "JOIN tea 4 {b}\nPOST tea hi\n") == join("tea 4 {b}") + refused(:not_joined)
+    _ = visit("ann", "JOIN tea\nPOST tea meeting moved\nDELETE tea 1\nPOST tea bye")
+    expect visit("bob", "JOIN tea 4 {b}\nPOST tea hi")
+      == visit("bob", "JOIN tea 4 {b}") + refused(:not_joined)
 
     older = "DELETED tea 1 1\nPOSTED tea 2 ann two\n"
     newer = "POSTED tea 3 ann meeting moved\nDELETED tea 4 1\nPOSTED tea 5 ann bye\n"
-    expect join("tea") == "OK 5\n{older}{newer}"
-    expect join("tea 2 {a}") == "OK 5\n{newer}"
-    expect join("tea 0 {b}") == "OK 5\n{older}{newer}"
-    expect join("tea 5 {c}") == "OK 5\n"
+    expect visit("bob", "JOIN tea") == "OK 5\n{older}{newer}"
+    expect visit("bob", "JOIN tea 2 {a}") == "OK 5\n{newer}"
+    expect visit("bob", "JOIN tea 0 {b}") == "OK 5\n{older}{newer}"
+    expect visit("bob", "JOIN tea 5 {c}") == "OK 5\n"
     for place in ["tea 4 {b}", "tea 3 {a}", "tea 2 {b}", "tea 6 {c}", "cake 1 {a}"] {
       expect is_told_to_start_over(place)
     }
 
-    expect join("tea 4") == "OK 5\nPOSTED tea 5 ann bye\n"
-    expect join("tea 6") == refused(:unknown_id)
+    expect visit("bob", "JOIN tea 4") == "OK 5\nPOSTED tea 5 ann bye\n"
+    expect visit("bob", "JOIN tea 6") == refused(:unknown_id)
   })
 }
 
@@ -810,7 +809,7 @@ test "after a crash that lost the log's end, a client that saw the end is told t
     cut_log_at("number 11")
     start([])
     post_numbers(11, 25)
-    expect join("tea 10 {d}") == "OK 25\n{posted_lines(11, 25)}"
+    expect visit("bob", "JOIN tea 10 {d}") == "OK 25\n{posted_lines(11, 25)}"
     expect is_told_to_start_over("tea 11 {d}") and is_told_to_start_over("tea 20 {d}")
   })
 }
@@ -828,7 +827,7 @@ test "a mark outlasts fifty starts, even if its own changed nothing and was kill
     }
 
     start([])
-    expect join("tea 2 {f}") == "OK 52\n{posted_lines(3, 52)}"
+    expect visit("bob", "JOIN tea 2 {f}") == "OK 52\n{posted_lines(3, 52)}"
     expect is_told_to_start_over("tea 3 {f}")
   })
 }
@@ -836,11 +835,12 @@ test "a mark outlasts fifty starts, even if its own changed nothing and was kill
 test "a mark that no start gave is refused, and the client is told what to do" {
   with_server(() => {
     post_numbers(1, 1)
-    expect join("tea 1 0123456789abcdef")
+    expect visit("bob", "JOIN tea 1 0123456789abcdef")
       == "ERR history_changed the history has changed, so drop your copy of the room and join from 0\n"
-    expect join("tea 0 0123456789abcdef") == "OK 1\n{posted_lines(1, 1)}"
-    expect join("tea 1 abc") == refused(:bad_mark)
-    expect join("tea 1\nJOIN tea 1 0123456789abcdef") == "OK 1\n{refused(:already_joined)}"
+    expect visit("bob", "JOIN tea 0 0123456789abcdef") == "OK 1\n{posted_lines(1, 1)}"
+    expect visit("bob", "JOIN tea 1 abc") == refused(:bad_mark)
+    expect visit("bob", "JOIN tea 1\nJOIN tea 1 0123456789abcdef")
+      == "OK 1\n{refused(:already_joined)}"
   })
 }
 
@@ -857,7 +857,7 @@ test "a start that couldn't save its mark at first never passes for the one befo
     own = ask_mark()
     restart(each(Stop.all))
     expect is_told_to_start_over("tea 2 {mark}")
-    expect join("tea 2 {own}") == "OK 2\n"
+    expect visit("bob", "JOIN tea 2 {own}") == "OK 2\n"
   })
 }
 
@@ -878,7 +878,6 @@ test "members who post and ask for an unsaved mark at once all get one that cove
       ),
     )
 
-    close("bob")
     mark = ask_mark()
     for reply in replies { expect reply.contains("OK {mark}\n") }
 
@@ -901,9 +900,9 @@ test "whatever fails as the server starts, a mark that anyone heard of still wor
 
     wait(10s)
     restart(:power_loss)
-    expect join("tea 1 {earlier}") == "OK 1\n"
+    expect visit("bob", "JOIN tea 1 {earlier}") == "OK 1\n"
     if heard.strip_prefix("OK cy\nOK ") is some(rest) and rest.cut('\n') is (mark, some(_)) {
-      expect join("tea 1 {mark}") == "OK 1\n"
+      expect visit("bob", "JOIN tea 1 {mark}") == "OK 1\n"
     }
   })
 }
@@ -932,10 +931,10 @@ test "data from before there were marks opens, and a mark covers its ids" {
     write_log("unmarked", unmarked_records)
     start_on("unmarked")
     g = ask_mark()
-    expect join("tea 4 {g}") == "OK 4\n"
+    expect visit("bob", "JOIN tea 4 {g}") == "OK 4\n"
     restart(each(Stop.all))
-    expect join("tea 4 {g}") == "OK 4\n"
-    expect join("tea") == revised_history
+    expect visit("bob", "JOIN tea 4 {g}") == "OK 4\n"
+    expect visit("bob", "JOIN tea") == revised_history
   })
 }
 
@@ -976,7 +975,7 @@ test "a late edit can't undo a newer one, and a number can't be put to another u
       expect ask("ann", "ONCE phone 2 {command}") == refused(:number_reused)
     }
 
-    expect read_history("bob")
+    expect visit("bob", "JOIN tea")
       == "OK 3\nPOSTED tea 1 ann at four\nEDITED tea 2 1 ann at four\nEDITED tea 3 1 ann at four\n"
   })
 }
@@ -997,7 +996,8 @@ test "numbers outlast their message and restarts, but its texts don't, and a ref
     for how in [Stop.kill, Stop.sigterm] {
       restart(how)
       close("ann")
-      expect read_history("ann")
+      sign_in("ann")
+      expect send("ann", "JOIN tea\n")
         == "OK 4\nDELETED tea 1 1\nDELETED tea 2 1\nDELETED tea 3 1\nDELETED tea 4 1\n"
       repeat_changes_to_deleted_message("ann")
     }
@@ -1039,7 +1039,7 @@ test "a canceled number never makes a change, and one that has made a change can
     expect ask("ann", "ONCE phone 5 POST tea ho") == "OK 2\n"
     expect ask("ann", "CANCEL tea phone 8") == "OK canceled\n"
     expect ask("ann", "ONCE phone 5 POST tea ho") == "OK 2 again\n"
-    expect read_history("cy") == "OK 2\nPOSTED tea 1 ann hi\nPOSTED tea 2 ann ho\n"
+    expect visit("cy", "JOIN tea") == "OK 2\nPOSTED tea 1 ann hi\nPOSTED tea 2 ann ho\n"
   })
 }
 
@@ -1061,12 +1061,6 @@ test "on a full disk, settled numbers are still answered, and a refusal settles 
     wait(2s)
     expect ask("ann", "ONCE phone 2 POST tea b") == "OK 2\n"
   })
-}
-
-// Puts a new connection in the place of the member's last one, and joins "tea".
-fn come_back(member: Str) {
-  close(member)
-  _ = read_history(member)
 }
 
 // What the server wrote before there were numbers, in hex: a checkpoint of two marks and a post,
@@ -1091,14 +1085,16 @@ test "data from before there were numbers opens, and a restore takes numbers and
     backup = back_up()
 
     start([])
-    come_back("ann")
+    close("ann")
+    enter("ann", last_id: 3)
     expect ask("ann", "ONCE phone 2 POST tea two\nCANCEL tea phone 3") == "OK 4\nOK canceled\n"
     send_sigterm()
     put_back(backup)
 
     start([])
-    come_back("ann")
-    _ = read_history("bob")
+    close("ann")
+    enter("ann", last_id: 3)
+    enter("bob", last_id: 3)
     expect ask("bob", "POST tea hello") == "OK 4\n"
     expect ask("ann", "ONCE phone 1 POST tea one") == "OK 3 again\n"
     expect ask("ann", "ONCE phone 2 POST tea two") == "OK 5\n"
@@ -1115,9 +1111,10 @@ test "a change that was lost with the log's end can be sent again, and the other
     kill()
     cut_log_at("number 2")
     start([])
-    come_back("ann")
+    close("ann")
+    enter("ann", last_id: 1)
     expect ask("ann", posts) == "OK 1 again\nOK 2\nOK 3\n"
-    expect join("tea") == "OK 3\n{posted_lines(1, 3)}"
+    expect visit("bob", "JOIN tea") == "OK 3\n{posted_lines(1, 3)}"
   })
 }
 
@@ -1136,10 +1133,10 @@ test "a post, its repeat and its cancel that race all get the same story" {
     posting = [replies.0, replies.1].sorted()
     if replies.2 == "OK canceled\n" {
       expect posting == [refused(:overtaken), refused(:overtaken)]
-      expect join("tea") == "OK 0\n"
+      expect visit("bob", "JOIN tea") == "OK 0\n"
     } else {
       expect replies.2 == "OK made 1\n" and posting == ["OK 1\n", "OK 1 again\n"]
-      expect join("tea") == "OK 1\nPOSTED tea 1 ann hi\n"
+      expect visit("bob", "JOIN tea") == "OK 1\nPOSTED tea 1 ann hi\n"
     }
   })
 }
@@ -1152,12 +1149,13 @@ test "whatever fails, a resent post is made once, and a cancel that was confirme
 
     wait(10s)
     restart(:power_loss)
-    was_kept = join("tea") != "OK 0\n"
+    was_kept = visit("bob", "JOIN tea") != "OK 0\n"
     expect was_kept or not heard.contains("1")
-    come_back("ann")
+    close("ann")
+    enter("ann", last_id: if was_kept { 1 } else { 0 })
     expect ask("ann", "ONCE phone 1 POST tea one")
       == if was_kept { "OK 1 again\n" } else { "OK 1\n" }
-    expect join("tea") == "OK 1\nPOSTED tea 1 ann one\n"
+    expect visit("bob", "JOIN tea") == "OK 1\nPOSTED tea 1 ann one\n"
     if heard.contains("OK canceled") {
       expect ask("ann", "ONCE laptop 1 POST tea two") == refused(:overtaken)
     }
@@ -1211,7 +1209,7 @@ test "a reply names the message that it answers, live and after restarts" {
     expect send("ann", "REPLY tea 01 bring cake\n") == "OK 4\n{cake}"
     for how in [Stop.kill, Stop.sigterm] {
       restart(how)
-      expect visit("cy", "JOIN tea 1\n") == "OK 4\n{bobs_yes}{good}{cake}"
+      expect visit("cy", "JOIN tea 1") == "OK 4\n{bobs_yes}{good}{cake}"
     }
   })
 }
@@ -1235,10 +1233,10 @@ test "a reply is its author's to edit and delete, and a refused one takes no id"
     expect ask("ann", "EDIT tea 2 no") == refused(:not_author)
     edited = "EDITED tea 3 2 bob [re 1 ann: at three?] maybe\n"
     expect send("bob", "EDIT tea 2 maybe\n") == "OK 3\n{edited}"
-    expect visit("cy", "JOIN tea 1\n")
+    expect visit("cy", "JOIN tea 1")
       == "OK 3\nPOSTED tea 2 bob [re 1 ann: at three?] maybe\n{edited}"
     expect send("bob", "DELETE tea 2\n") == "OK 4\nDELETED tea 4 2\n"
-    expect visit("cy", "JOIN tea\n")
+    expect visit("cy", "JOIN tea")
       == "OK 4\nPOSTED tea 1 ann at three?\nDELETED tea 2 2\nDELETED tea 3 2\nDELETED tea 4 2\n"
 
     for id in [0, 3, 5] {
@@ -1290,10 +1288,10 @@ test "no quote shows or keeps text that was edited away or deleted" {
     expect send("bob", "EDIT tea 2 no\n") == "OK 4\n{edited}"
 
     history = "OK 4\nPOSTED tea 2 bob {shown} no\n{change}\n{edited}"
-    expect visit("cy", "JOIN tea 1\n") == history
+    expect visit("cy", "JOIN tea 1") == history
     for how in [Stop.kill, Stop.sigterm] {
       restart(how)
-      expect visit("cy", "JOIN tea 1\n") == history
+      expect visit("cy", "JOIN tea 1") == history
       expect count_files_containing("at three") == 0
     }
   })
@@ -1335,7 +1333,8 @@ test "data from before there were replies opens, and a numbered reply is made on
     repeat_numbered_reply()
     for how in [Stop.kill, Stop.sigterm] {
       restart(how)
-      come_back("ann")
+      close("ann")
+      enter("ann", last_id: 2)
       repeat_numbered_reply()
     }
 
@@ -1353,7 +1352,7 @@ test "a reply that races its message's deletion is refused, or loses its quote" 
       () => tasks.all(() => ask("ann", "DELETE tea 1"), () => ask("bob", "REPLY tea 1 what")),
     )
 
-    history = read_history("cy")
+    history = visit("cy", "JOIN tea")
     if reply == "OK 2\n" {
       expect history
         == "OK 3\nDELETED tea 1 1\nPOSTED tea 2 bob [re 1 deleted] what\nDELETED tea 3 1\n"
@@ -1521,13 +1520,6 @@ fn model_resume(room: Str, model: [ModelChange], seen: Int) -> Text {
   output
 }
 
-// Sends a command to a room on a new connection, and returns its reply.
-fn ask_once(member: Member, room: Str, command: Str) -> Text {
-  received = send("once", "HELLO {token(member.name)}\nJOIN {room}\n{command}\nLEAVE {room}\n")
-  close("once")
-  "{received.lines()[2]}\n"
-}
-
 // Each room starts with a message from each member, under ids that the other room gives the other.
 const first_steps: List<Step> = [
   :post(:tea, :ann),
@@ -1562,12 +1554,12 @@ test "replies, and resumes from every id of each room, agree with a plain model"
       }
 
       edit model = models[Int(topic)]
-      reply = ask_once(change.author, topic.name, command)
+      received = visit(change.author.name, "JOIN {topic.name}\n{command}\nLEAVE {topic.name}")
       if step is not :post(_, _) and model_refusal(model, change) is some(reason) {
-        expect reply == refused(reason)
+        expect received == "OK {model.size}\n{refused(reason)}OK\n"
       } else {
+        expect received == "OK {model.size}\nOK {model.size + 1}\nOK\n"
         model.push(change)
-        expect reply == "OK {model.size}\n"
       }
     }
 
@@ -1612,7 +1604,7 @@ test "whatever is restored, a mark lets in just the clients whose copy is still 
     var model = ModelData {}, witnesses = List<Witness>(), backups = List<(Backup, ModelData)>()
     for index, turn in turns {
       if turn is :post(topic) {
-        _ = ask_once(:ann, topic.name, "POST {topic.name} text {index}")
+        _ = visit("ann", "JOIN {topic.name}\nPOST {topic.name} text {index}")
         model.rooms[Int(topic)].push("text {index}")
         continue
       }
@@ -1651,14 +1643,15 @@ fn check_resumes(topic: Topic, witness: Witness, model: ModelData, left: List<Li
   (held, posts) = (witness.rooms[Int(topic)], model.rooms[Int(topic)])
   reached = left.map(rooms => rooms[Int(topic)].size) else 0
   for seen in 0..=max(held.size, posts.size) + 1 {
-    reply = join("{topic.name} {seen} {witness.mark}")
+    reply = visit("bob", "JOIN {topic.name} {seen} {witness.mark}")
     if reply.starts_with("OK ") {
       // Whatever the rule says, a client that's let in has missed nothing.
       expect seen <= min(held.size, posts.size) and held[..seen] == posts[..seen]
     }
 
     if seen <= reached {
-      expect reply == join("{topic.name} {seen}") and reply.starts_with("OK {posts.size}\n")
+      expect reply == visit("bob", "JOIN {topic.name} {seen}")
+        and reply.starts_with("OK {posts.size}\n")
     } else {
       expect reply.starts_with("ERR history_changed ")
     }
@@ -1747,7 +1740,9 @@ fn NumberModel.reply(edit self, attempt: Attempt, text: Text) -> Text {
 
 fn check_attempt(edit model: NumberModel, attempt: Attempt, text: Text) {
   (member, _, topic) = attempt.sender()
-  expect ask_once(member, topic.name, attempt.line(text)) == model.reply(attempt, text)
+  last_id = model.rooms[Int(topic)].size
+  expect visit(member.name, "JOIN {topic.name}\n{attempt.line(text)}\nLEAVE {topic.name}")
+    == "OK {last_id}\n{model.reply(attempt, text)}OK\n"
 }
 
 test "numbered changes and cancels agree with a plain model, through restarts and restores" (
@@ -1783,7 +1778,8 @@ test "numbered changes and cancels agree with a plain model, through restarts an
     for attempt in sent { check_attempt(edit model, attempt, "late") }
 
     for topic in Topic.all {
-      expect join(topic.name) == model_resume(topic.name, model.rooms[Int(topic)], 0)
+      expect visit("bob", "JOIN {topic.name}")
+        == model_resume(topic.name, model.rooms[Int(topic)], 0)
     }
   })
 }

@@ -410,7 +410,7 @@ fn views_agree() -> Bool {
 }
 
 // Connects, resumes, sends `commands`, and hangs up after at most `max_lines` lines.
-fn visit(client: Int, commands: Str, max_lines: Int) {
+fn resume_view(client: Int, commands: Str, max_lines: Int) {
   at_start = room_history()
   var peer = connect()
   seen = Views.get(client).ids.last() else 0
@@ -448,7 +448,7 @@ test "on a flaky network, each resumed view agrees with the room at every step"
         own = client + 1
         last = if round == 3 { "DELETE tea {own}" } else { "EDIT tea {own} {round}" }
         commands = "POST tea {round}\n{last}\n"
-        tasks.limit_waits(1s, () => visit(client, commands, Sim.below(10))) catch _ {}
+        tasks.limit_waits(1s, () => resume_view(client, commands, Sim.below(10))) catch _ {}
         _ = tasks.sleep(100ms)
       }
     }))
@@ -458,7 +458,7 @@ test "on a flaky network, each resumed view agrees with the room at every step"
     _ = tasks.sleep(15m)  // A simulated disk may hang for ten.
     for client in 0..2 {
       // An accept that began during the faults may still be a slow one.
-      tasks.limit_waits(1m, () => visit(client, "", 100)) catch _ {}
+      tasks.limit_waits(1m, () => resume_view(client, "", 100)) catch _ {}
       expect Views.get(client).ids.size == History.last_id("tea")
     }
   }))

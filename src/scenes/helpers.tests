@@ -15,45 +15,48 @@ pub fn with_server(scene: fn()) {
 }
 
 // ## Talking to the server
+//
+// A connection is named after its member, as in "ann" or "ann phone", and stays open between calls.
+// So after a restart, `close` it or use another name.
 
-// Sends text on the named connection, which stays open, and returns what arrives within a second.
+// Sends exactly this text, and returns all that arrives within a second.
 pub fn send(connection: Str, text: Str) -> Text {
   write_bytes(connection, text, 1s).bytes().utf8_lossy()
 }
 
 pub fn receive(connection: Str) -> Text { send(connection, "") }
 
-// Sends one line, and returns its reply without any of the rooms' lines.
-pub fn ask(connection: Str, line: Str) -> Text {
-  received = send(connection, "{line}\n")
+// Sends commands, adding the last LF, and returns their replies without any of the rooms' lines.
+pub fn ask(connection: Str, commands: Str) -> Text {
+  received = send(connection, "{commands}\n")
   replies = received.lines().filter(got => got.starts_with("OK") or got.starts_with("ERR "))
   replies.map(reply => "{reply}\n").join("")
 }
 
-// A connection is named after its member, as in "ann" or "ann phone".
 pub fn sign_in(connection: Str) {
   (member, _) = connection.cut(' ')
   expect send(connection, "HELLO {token(member)}\n") == "OK {member}\n"
 }
 
-// Signs in, and joins the room "tea" while it's still empty.
-pub fn enter(connection: Str) {
+// Signs in, and joins the room "tea" at its end, which has to be this id.
+pub fn enter(connection: Str, last_id: Int = 0) {
   sign_in(connection)
-  expect send(connection, "JOIN tea\n") == "OK 0\n"
+  expect send(connection, "JOIN tea {last_id}\n") == "OK {last_id}\n"
 }
 
-// Sends a member's lines on a new connection, and returns what follows the reply to HELLO.
-pub fn visit(member: Str, lines: Str) -> Text {
-  sign_in(member)
-  received = send(member, lines)
-  close(member)
-  received
+// Sends a member's commands, adding the last LF, on a connection that's only opened for them.
+// Returns all that follows the reply to HELLO, including the rooms' lines.
+pub fn visit(member: Str, commands: Str) -> Text {
+  received = send("visitor", "HELLO {token(member)}\n{commands}\n")
+  close("visitor")
+  expect received.starts_with("OK {member}\n")
+  received.trim_prefix("OK {member}\n")
 }
 
 pub fn refused(reason: Refusal) -> Text { "ERR {reason.name} {reason.explanation}\n" }
 
 pub fn ask_mark() -> Text {
-  reply = visit("bob", "MARK\n")
+  reply = visit("bob", "MARK")
   expect reply.starts_with("OK ")
   mark = reply.trim_prefix("OK ").trim_suffix("\n")
   expect mark.size == 16 and mark.bytes.all(byte => "0123456789abcdef".has(byte))
@@ -120,8 +123,8 @@ pub fn cut_log_at(text: Str) {
 // ## Histories for "tea"
 
 pub fn post_numbers(first: Int, last: Int) {
-  var lines = "JOIN tea\n"
-  for id in first..=last { lines.add("POST tea number {id}\n") }
+  var lines = "JOIN tea"
+  for id in first..=last { lines.add("\nPOST tea number {id}") }
 
   expect visit("ann", lines).contains("OK {last}\n")
 }
