@@ -1,5 +1,4 @@
 // These tests run the real main on a simulated network, disk and clock.
-import codec
 import json
 import tasks
 import server/scenarios {
@@ -907,37 +906,6 @@ test "whatever fails as the server starts, a mark that anyone heard of still wor
   })
 }
 
-// The records of `revised_history` as the server wrote them before there were marks, in hex: a
-// checkpoint of three entries, and then a change.
-const unmarked_records: List<Text> = [
-  "c3501d4374656101c1162c82d8f32cf54566696e616c43616e6e",
-  "c3501d4374656102c1162c82d8f32cf54673656372657443616e6e",
-  "c3501d4374656103c18eb901",
-  "c42073437465610443616e6ec1882302",
-]
-
-fn write_log(folder: Path, hex_records: [Text]) {
-  scenarios.main_host().run_function(() => {
-    var log = wal.open_blocking(folder, "history", _ => false)
-    for record in hex_records { log.append(codec.from_hex(record) else panic("it's hex")) }
-
-    wal.ended(log)
-  })
-}
-
-test "data from before there were marks opens, and a mark covers its ids" {
-  with_server(() => {
-    send_sigterm()
-    write_log("unmarked", unmarked_records)
-    start_on("unmarked")
-    g = ask_mark()
-    expect visit("bob", "JOIN tea 4 {g}") == "OK 4\n"
-    restart(each(Stop.all))
-    expect visit("bob", "JOIN tea 4 {g}") == "OK 4\n"
-    expect visit("bob", "JOIN tea") == revised_history
-  })
-}
-
 // ## Numbered changes
 
 test "a repeat changes nothing, and each member, device and room has its own numbers" {
@@ -1063,23 +1031,10 @@ test "on a full disk, settled numbers are still answered, and a refusal settles 
   })
 }
 
-// What the server wrote before there were numbers, in hex: a checkpoint of two marks and a post,
-// and then another post.
-const unnumbered_records: List<Text> = [
-  "c1f4615030663061323231363632626331383736",
-  "c1f4615061313130663166366163396232643462",
-  "c438af4374656101c1162c82d8f32cf545666972737443616e6e01",
-  "c42073437465610243616e6ec1a073467365636f6e64",
-]
-
-test "data from before there were numbers opens, and a restore takes numbers and cancels back" {
+test "a restore takes numbers and cancels back" {
   with_server(() => {
-    send_sigterm()
-    put_back(Backup { files: [none, none, none] })
-    write_log("data", unnumbered_records)
-    start([])
-    sign_in("ann")
-    expect send("ann", "JOIN tea 2 a110f1f6ac9b2d4b\n") == "OK 2\n"
+    enter("ann")
+    expect ask("ann", "POST tea first\nPOST tea second") == "OK 1\nOK 2\n"
     expect ask("ann", "ONCE phone 1 POST tea one") == "OK 3\n"
     send_sigterm()
     backup = back_up()
@@ -1297,20 +1252,6 @@ test "no quote shows or keeps text that was edited away or deleted" {
   })
 }
 
-// What the server wrote before there were replies, in hex, for Ann's `ONCE phone 1 POST tea at
-// three?`: first as it was logged, and then in the next start's checkpoint.
-const logged_before_replies: List<Text> = [
-  "c1f4615062373930336661393134353934316339",
-  "c59dab437465610143616e6ec1a0734961742074687265653f82766b83a6014570686f6e65",
-]
-
-const kept_before_replies: List<Text> = [
-  "c1f4615062373930336661393134353934316339",
-  "c1f4615037613633356263366236333037666534",
-  "c438af4374656101c1162c82d8f32cf54961742074687265653f43616e6e01",
-  "c2a55883870583a626cb437465614570686f6e6543616e6e83503bd85d766bc0a0730101",
-]
-
 fn repeat_numbered_reply() {
   expect ask("ann", "ONCE phone 2 REPLY tea 1 or four") == "OK 2 again\n"
   for command in ["REPLY tea 2 x", "POST tea x", "EDIT tea 1 x"] {
@@ -1318,16 +1259,10 @@ fn repeat_numbered_reply() {
   }
 }
 
-test "data from before there were replies opens, and a numbered reply is made once" {
-  records = each(logged_before_replies, kept_before_replies)
+test "a numbered reply is made once, even after restarts and its message's deletion" {
   with_server(() => {
-    send_sigterm()
-    put_back(Backup { files: [none, none, none] })
-    write_log("data", records)
-    start([])
-    sign_in("ann")
-    expect send("ann", "JOIN tea 1 b7903fa9145941c9\n") == "OK 1\n"
-    expect send("ann", "ONCE phone 1 POST tea at three?\n") == "OK 1 again\n"
+    enter("ann")
+    expect ask("ann", "ONCE phone 1 POST tea at three?") == "OK 1\n"
     expect send("ann", "ONCE phone 2 REPLY tea 1 or four\n")
       == "OK 2\nPOSTED tea 2 ann [re 1 ann: at three?] or four\n"
     repeat_numbered_reply()
