@@ -8,8 +8,8 @@ import server/scenarios {
 import server/wal
 import ./refusal { Refusal }
 import ./scenes/helpers {
-  Backup, Stop, ask, ask_mark, back_up, cut_log_at, enter, make_revised_history, post_numbers,
-  posted_lines, put_back, receive, refused, restart, revised_history, send, sign_in, start_on,
+  Backup, Stop, ask, ask_mark, back_up, cut_log_at, enter, make_revised_history, note_lines,
+  post_notes, put_back, receive, refused, restart, revised_history, send, sign_in, start_on,
   start_on_full_disk, stop, token, visit, with_server,
 }
 
@@ -651,11 +651,11 @@ test "whatever fails during the hourly rewrite, old text goes soon after" {
 
 test "the log isn't rewritten while nothing changes" {
   with_server(() => {
-    post_numbers(1, 1)
+    post_notes(1, 1)
     wait(2h)
-    writes = count_writes_containing("number 1")
+    writes = count_writes_containing("note 1")
     wait(5h)
-    expect count_writes_containing("number 1") == writes
+    expect count_writes_containing("note 1") == writes
   })
 }
 
@@ -745,12 +745,12 @@ test "a mark that's saved is still given when the disk fills" {
 
 test "a mark that can't be saved is refused until it can, and reading goes on" {
   with_server(() => {
-    post_numbers(1, 2)
+    post_notes(1, 2)
     send_sigterm()
     set_disk_fault(:full)
     start([])
     sign_in("cy")
-    expect send("cy", "MARK\nJOIN tea\n") == "{refused(:not_saved)}OK 2\n{posted_lines(1, 2)}"
+    expect send("cy", "MARK\nJOIN tea\n") == "{refused(:not_saved)}OK 2\n{note_lines(1, 2)}"
     expect send("cy", "POST tea lost\nMARK\n") == refused(:not_saved).repeat(2)
 
     set_disk_fault(:ok)
@@ -803,40 +803,40 @@ test "after a restore, a client that saw lost changes is told to start over, and
 test "after a crash that lost the log's end, a client that saw the end is told to start over" {
   with_server(() => {
     d = ask_mark()
-    post_numbers(1, 20)
+    post_notes(1, 20)
     kill()
-    cut_log_at("number 11")
+    cut_log_at("note 11")
     start([])
-    post_numbers(11, 25)
-    expect visit("bob", "JOIN tea 10 {d}") == "OK 25\n{posted_lines(11, 25)}"
+    post_notes(11, 25)
+    expect visit("bob", "JOIN tea 10 {d}") == "OK 25\n{note_lines(11, 25)}"
     expect is_told_to_start_over("tea 11 {d}") and is_told_to_start_over("tea 20 {d}")
   })
 }
 
 test "a mark outlasts fifty starts, even if its own changed nothing and was killed" {
   with_server(() => {
-    post_numbers(1, 2)
+    post_notes(1, 2)
     restart(:sigterm)
     f = ask_mark()
     kill()
     for id in 3..=52 {
       start([])
-      post_numbers(id, id)
+      post_notes(id, id)
       stop(if id % 2 == 0 { :sigterm } else { :kill })
     }
 
     start([])
-    expect visit("bob", "JOIN tea 2 {f}") == "OK 52\n{posted_lines(3, 52)}"
+    expect visit("bob", "JOIN tea 2 {f}") == "OK 52\n{note_lines(3, 52)}"
     expect is_told_to_start_over("tea 3 {f}")
   })
 }
 
 test "a mark that no start gave is refused, and the client is told what to do" {
   with_server(() => {
-    post_numbers(1, 1)
+    post_notes(1, 1)
     expect visit("bob", "JOIN tea 1 0123456789abcdef")
       == "ERR history_changed the history has changed, so drop your copy of the room and join from 0\n"
-    expect visit("bob", "JOIN tea 0 0123456789abcdef") == "OK 1\n{posted_lines(1, 1)}"
+    expect visit("bob", "JOIN tea 0 0123456789abcdef") == "OK 1\n{note_lines(1, 1)}"
     expect visit("bob", "JOIN tea 1 abc") == refused(:bad_mark)
     expect visit("bob", "JOIN tea 1\nJOIN tea 1 0123456789abcdef")
       == "OK 1\n{refused(:already_joined)}"
@@ -845,14 +845,14 @@ test "a mark that no start gave is refused, and the client is told what to do" {
 
 test "a start that couldn't save its mark at first never passes for the one before it" {
   with_server(() => {
-    post_numbers(1, 1)
+    post_notes(1, 1)
     (mark, backup) = (ask_mark(), back_up())
-    post_numbers(2, 2)
+    post_notes(2, 2)
     send_sigterm()
     put_back(backup)
 
     start_on_full_disk()
-    post_numbers(2, 2)
+    post_notes(2, 2)
     own = ask_mark()
     restart(each(Stop.all))
     expect is_told_to_start_over("tea 2 {mark}")
@@ -889,7 +889,7 @@ test "members who post and ask for an unsaved mark at once all get one that cove
 test "whatever fails as the server starts, a mark that anyone heard of still works" {
   set_time_limit(120s)
   with_server(() => {
-    post_numbers(1, 1)
+    post_notes(1, 1)
     earlier = ask_mark()
     send_sigterm()
     heard = simulate(() => {
@@ -1058,18 +1058,17 @@ test "a restore takes numbers and cancels back" {
 }
 
 test "a change that was lost with the log's end can be sent again, and the others are repeats" {
-  posts =
-    List.filled_by(3, index => "ONCE phone {index + 1} POST tea number {index + 1}").join("\n")
+  posts = List.filled_by(3, index => "ONCE phone {index + 1} POST tea note {index + 1}").join("\n")
   with_server(() => {
     enter("ann")
     expect ask("ann", "{posts}\nCANCEL tea phone 9") == "OK 1\nOK 2\nOK 3\nOK canceled\n"
     kill()
-    cut_log_at("number 2")
+    cut_log_at("note 2")
     start([])
     close("ann")
     enter("ann", last_id: 1)
     expect ask("ann", posts) == "OK 1 again\nOK 2\nOK 3\n"
-    expect visit("bob", "JOIN tea") == "OK 3\n{posted_lines(1, 3)}"
+    expect visit("bob", "JOIN tea") == "OK 3\n{note_lines(1, 3)}"
   })
 }
 
@@ -1404,13 +1403,13 @@ test "a member's lines are logged again a minute after a flood, with no count wh
 
 type Member = ann | bob
 type Topic = tea | chess
-type Target = Int where 0 <= it <= 5
+type MessageId = Int where 0 <= it <= 5
 
 type Step =
   | post(Topic, Member)
-  | reply(Topic, Member, Target)
-  | rewrite(Topic, Member, Target)
-  | delete(Topic, Member, Target)
+  | reply(Topic, Member, MessageId)
+  | rewrite(Topic, Member, MessageId)
+  | delete(Topic, Member, MessageId)
   | restart(Stop)
 
 type Steps = List<Step> where it.size <= 12
@@ -1522,12 +1521,15 @@ data ModelData {
 // What a client holds that read everything until a start ended.
 data Witness { mark: Text, rooms: List<List<Text>> }
 
+// How many later ones a drawn step passes over, as it picks an earlier backup or attempt.
+type Age = Int where 0 <= it <= 5
+
 type Turn =
   | post(Topic)
   | copy_while_running  // Restoring this is like losing the log's end.
   | restart(Stop)
   | restart_on_full_disk
-  | restore(Stop, age: Target)
+  | restore(Stop, age: Age)
 
 type Turns = List<Turn> where it.size <= 12
 
@@ -1597,14 +1599,14 @@ fn check_resumes(topic: Topic, witness: Witness, model: ModelData, left: List<Li
 
 type Device = phone | laptop
 type SmallNumber = Int where 1 <= it <= 4
-type Request = post | reply(Target) | rewrite(Target) | delete(Target) | cancel
+type Request = post | reply(MessageId) | rewrite(MessageId) | delete(MessageId) | cancel
 
 // Most steps are from one sender, so that their numbers often meet.
 type Origin = usual | other(Member, Device, Topic)
 
 data Attempt { origin: Origin, number: SmallNumber, request: Request }
 
-type Move = attempt(Attempt) | resend(age: Target) | restart(Stop) | back_up | restore
+type Move = attempt(Attempt) | resend(age: Age) | restart(Stop) | back_up | restore
 type Moves = List<Move> where it.size <= 16
 
 fn Attempt.sender(self) -> (Member, Device, Topic) {

@@ -122,25 +122,28 @@ pub fn cut_log_at(text: Str) {
 
 // ## Histories for "tea"
 
-pub fn post_numbers(first: Int, last: Int) {
+// Has Ann make the posts with these ids, whose texts are "note 1", "note 2" and so on.
+pub fn post_notes(first: Int, last: Int) {
   var lines = "JOIN tea"
-  for id in first..=last { lines.add("\nPOST tea number {id}") }
+  for id in first..=last { lines.add("\nPOST tea note {id}") }
 
   expect visit("ann", lines).contains("OK {last}\n")
 }
 
-// The lines for Ann's posts in "tea" with these ids, each of which has its id for a text.
-pub fn posted_lines(first: Int, last: Int) -> Text {
+// The lines for those posts.
+pub fn note_lines(first: Int, last: Int) -> Text {
   var lines = ""
-  for id in first..=last { lines.add("POSTED tea {id} ann number {id}\n") }
+  for id in first..=last { lines.add("POSTED tea {id} ann note {id}\n") }
 
   lines
 }
 
+// Has Ann edit one post and delete another, and leaves her in the room.
 pub fn make_revised_history() {
   enter("ann")
   _ = send("ann", "POST tea draft\nPOST tea secret\nEDIT tea 1 final\nDELETE tea 2\n")
 }
 
+// What a JOIN then gets.
 pub const revised_history =
   "OK 4\nPOSTED tea 1 ann final\nDELETED tea 2 2\nEDITED tea 3 1 ann final\nDELETED tea 4 2\n"
