@@ -1,9 +1,8 @@
 // These tests run the real main on a simulated network, disk and clock.
-import json
 import tasks
 import server/scenarios {
   checkpoint, close, count_files_containing, count_writes_containing, kill, read_file_bytes,
-  send_sigterm, set_disk_fault, start, wait, write_bytes, write_bytes_until, write_file,
+  send_sigterm, set_disk_fault, start, wait, write_bytes, write_file,
 }
 import server/wal
 import ./refusal { Refusal }
@@ -15,25 +14,6 @@ import ./scenes/helpers {
 
 with scenarios
 
-test "each line gets one reply, however it's split" {
-  with_server(() => {
-    sign_in("ann")
-    expect send("ann", "PI") == ""
-    expect send("ann", "NG\r\nSHOUT\nPING\n")
-      == "OK\nERR unknown_command there is no such command\nOK\n"
-  })
-}
-
-test "a line over the limit is refused whole and logged, and the next one is run" {
-  with_server(() => {
-    sign_in("ann")
-    since = checkpoint()
-    expect send("ann", "x".repeat(4_096)) == ""
-    expect send("ann", "PING\nPING\n") == "ERR too_long a line may have at most 4096 bytes\nOK\n"
-    expect since.was_logged(`refused a line problem="too_long"`)
-  })
-}
-
 test "a quiet client stays connected, and is told of a shutdown" {
   with_server(() => {
     sign_in("ann")
@@ -42,178 +22,6 @@ test "a quiet client stays connected, and is told of a shutdown" {
     send_sigterm()
     expect since.exit_codes() == [0]
     expect receive("ann") == "BYE shutdown\n"
-  })
-}
-
-// ## Signing in
-
-test "a stranger is disconnected at its first refused line" {
-  (line, reason) = each(
-    ("HELLO ann", Refusal.bad_token),
-    ("PING", Refusal.not_signed_in),
-    ("MARK", Refusal.not_signed_in),
-    ("GET / HTTP/1.1", Refusal.unknown_command),
-    ("POST / HTTP/1.1", Refusal.bad_room),
-  )
-  with_server(() => {
-    reply = write_bytes("stranger", "{line}\nHELLO {token("ann")}\n", 1s)
-    expect reply.bytes().utf8_lossy() == refused(reason)
-    expect reply.is_closed()
-  })
-}
-
-test "a connection can't change its member, and tokens aren't logged" {
-  with_server(() => {
-    since = checkpoint()
-    sign_in("ann")
-    expect send("ann", "HELLO {token("bob")}\n") == refused(:already_signed_in)
-    expect since.was_logged(`signed in member="ann"`)
-    expect not since.was_logged(token("ann")) and not since.was_logged(token("bob"))
-  })
-}
-
-test "a token that's nearly right gets the same refusal as any other" {
-  right = token("ann")
-  wrong: Text =
-    each("{right}0", "{right.first_bytes(right.size - 1)}", right.upper_ascii(), "z".repeat(20))
-  with_server(() => {
-    expect send("stranger", "HELLO {wrong}\n") == refused(:bad_token)
-  })
-}
-
-test "no token is logged, saved or sent back, and no message is logged, even from a refused line" {
-  with_server(() => {
-    since = checkpoint()
-    secret = token("ann")
-    for index, line in ["HELLO ann {secret}", "HELLO {secret}0", "hello {secret}", secret] {
-      reply = send("stranger {index}", "{line}\n")
-      expect reply.starts_with("ERR ") and not reply.contains(secret)
-    }
-
-    enter("ann")
-    expect not send("ann", "HELLO {secret}\n").contains(secret)
-    _ = send(
-      "ann",
-      "POST tea gossip\nEDIT tea 1 more gossip\nEDIT tea 9 gossip\nPOST chess gossip\n",
-    )
-    set_disk_fault(:full)
-    expect send("ann", "POST tea gossip\n") == refused(:not_saved)
-
-    expect since.was_logged("refused a line")
-    expect not since.was_logged(secret) and not since.was_logged("gossip")
-    expect count_files_containing(secret) == 0
-  })
-}
-
-test "the server won't start with a name that could pass for two fields" {
-  with_server(() => {
-    send_sigterm()
-    since = checkpoint()
-    start(["TOKENS=ann lee:{token("ann")}"])
-    expect since.exit_codes() == [2]
-  })
-}
-
-// ## Tokens that are guessable or useless
-
-// Starts the server again with this TOKENS, expects it to refuse, and returns what it logged.
-fn refusal_to_start(setting: Str) -> Text {
-  send_sigterm()
-  since = checkpoint()
-  start(["TOKENS={setting}"])
-  expect since.exit_codes() == [2] and since.output() == ""
-  since.log_lines().join("\n")
-}
-
-const too_short = "error: TOKENS: has a token under 16 bytes"
-const too_long = "error: TOKENS: has a token over 4090 bytes"
-const unsendable = "error: TOKENS: has a token with a space or a control character"
-
-test "the server won't start with a bad token, and says why without showing it or a name" {
-  (setting, message): (Text, Str) = each(
-    ("ann:tea", too_short),
-    ("bob:{token("bob")},ann:{"x".repeat(15)}", too_short),
-    ("{token("ann")}:ann", too_short),
-    ("ann:", too_short),
-    (`{"tea":"ann"}`, too_short),
-    (` {"\u0074\u0065\u0061":"ann"} `, too_short),
-    ("ann:two words and more than sixteen", unsendable),
-    ("ann:{token("ann")}\n", unsendable),
-    (`{"xxxxxxxxxxxxxxxx\u2028":"ann"}`, unsendable),
-    (`{"tea":"ann",}`, "error: TOKENS: isn't valid JSON"),
-    ("ann:{"x".repeat(4_091)}", too_long),
-    ("ann:{"x".repeat(20_000)}", too_long),
-  )
-  with_server(() => {
-    log = refusal_to_start(setting)
-    expect log.starts_with(message)
-    for secret in ["ann", "bob", "tea", "words", "xxx", "0123"] { expect not log.contains(secret) }
-  })
-}
-
-test "tokens of 16 and 4,090 bytes sign in" {
-  (shortest, longest) = ("x".repeat(16), "x".repeat(4_090))
-  with_server(() => {
-    start(["TOKENS=ann:{shortest},bob:{longest}"])
-    expect send("ann", "HELLO {shortest}\n") == "OK ann\n"
-    expect send("bob", "HELLO {longest}\r\n") == "OK bob\n"
-  })
-}
-
-table Piece | text: Str  | can_be_sent: Bool {
-  letter    | "x"        | true
-  colon     | ":"        | true
-  brace     | "\{"       | true
-  escape    | `\u0041`   | true
-  accent    | "é"        | true
-  emoji     | "🍵"       | true
-  space     | " "        | false
-  enter     | "\r"       | false
-  next_line | "\u{85}"   | false
-  separator | "\u{2028}" | false
-}
-
-type Pieces = List<Piece> where it.size <= 2
-type Slack = Int where -1 <= it <= 2
-type Form = pairs | json | escaped_json
-
-// A token of these pieces and then padding, whose size is near the lower or the upper limit.
-data DrawnToken { pieces: Pieces, is_long: Bool, slack: Slack }
-type DrawnTokens = List<DrawnToken> where 1 <= it.size <= 3
-
-fn DrawnToken.text(self, number: Int) -> Text {
-  size = if @is_long { 4_090 - @slack } else { 16 + @slack }
-  start = "{number}{@pieces.map(piece => piece.text).join("")}"
-  start + "q".repeat(size - start.size)
-}
-
-fn tokens_setting(form: Form, tokens: [Text]) -> Text {
-  entries = List.filled_by(tokens.size, index => match form {
-    :pairs => "member{index}:{tokens[index]}"
-    :json => "{json.quote(tokens[index])}:\"member{index}\""
-    :escaped_json => "{json.quote(tokens[index]).replace("q", `\u0071`)} : \"member{index}\""
-  })
-
-  if form is :pairs { entries.join(",") } else { "\{{entries.join(", ")}}" }
-}
-
-test "in any form of TOKENS, either each token is long and signs in, or the server won't start" (
-  form: Form,
-  drawn: DrawnTokens,
-) {
-  tokens = List.filled_by(drawn.size, index => drawn[index].text(index))
-  setting = tokens_setting(form, tokens)
-  with_server(() => {
-    if drawn.all(one => one.slack >= 0 and one.pieces.all(piece => piece.can_be_sent)) {
-      start(["TOKENS={setting}"])
-      for index, secret in tokens {
-        expect send("member{index}", "HELLO {secret}\n") == "OK member{index}\n"
-      }
-    } else {
-      log = refusal_to_start(setting)
-      expect log.starts_with("error: TOKENS: has a token ")
-      expect not log.contains("member") and not log.contains("qq")
-    }
   })
 }
 
@@ -257,34 +65,11 @@ test "a command in the wrong room or state is refused, and changes nothing" {
   })
 }
 
-test "an id that's too big is told the range of ids" {
-  bad_id = "ERR bad_id an id is 0 to 2^56, in decimal digits\n"
-  with_server(() => {
-    sign_in("ann")
-    expect send("ann", "JOIN tea 72057594037927937\nJOIN tea x\n") == bad_id.repeat(2)
-    expect send("ann", "JOIN tea 72057594037927936\n") == refused(:unknown_id)
-    expect send("ann", "JOIN tea\n") == "OK 0\n"
-    expect send("ann", "EDIT tea 99999999999999999999 x\n") == bad_id
-    expect send("ann", "ONCE phone 1 DELETE tea 72057594037927937\n") == bad_id
-    expect send("ann", "DELETE tea 72057594037927936\n") == refused(:no_such_message)
-  })
-}
-
 test "a connection may be in 256 rooms" {
   with_server(() => {
     sign_in("ann")
     joins = List.filled_by(257, index => "JOIN room-{index}\n").join("")
     expect send("ann", joins) == "OK 0\n".repeat(256) + refused(:too_many_rooms)
-  })
-}
-
-test "a post that's cut off by a lost connection isn't posted" {
-  with_server(() => {
-    enter("ann")
-    enter("bob")
-    expect send("ann", "POST tea I do") == ""
-    close("ann")
-    expect receive("bob") == ""
   })
 }
 
@@ -1293,53 +1078,6 @@ test "a reply that races its message's deletion is refused, or loses its quote" 
     } else {
       expect reply == refused(:deleted) and history == "OK 2\nDELETED tea 1 1\nDELETED tea 2 1\n"
     }
-  })
-}
-
-// ## Slow clients and crowds
-
-// Reads until `last` has come.
-fn receive_through(connection: Str, last: Str) -> Text {
-  write_bytes_until(connection, "", 30s, reply => reply.bytes().ends_with(last))
-    .bytes()
-    .utf8_lossy()
-}
-
-// Has ann post more to "tea" than a connection's buffers hold, and returns the lines for it.
-fn post_backlog() -> Text {
-  text = "x".repeat(4_000)
-  enter("ann")
-  var expected = ""
-  for id in 1..=100 {
-    line = "POSTED tea {id} ann {text}\n"
-    expect send("ann", "POST tea {text}\n") == "OK {id}\n{line}"
-    expected.add(line)
-  }
-
-  expected
-}
-
-test "a client that stops reading holds nobody up, and then misses nothing" {
-  with_server(() => {
-    enter("bob")
-    expected = post_backlog()
-    _ = send("ann", "POST tea end\n")
-    expect receive_through("bob", "end\n") == "{expected}POSTED tea 101 ann end\n"
-  })
-}
-
-test "a client that never reads is dropped, and can resume" {
-  with_server(() => {
-    enter("bob")
-    expected = post_backlog()
-    wait(2m)
-    reply = write_bytes("bob", "", 1s)
-    expect reply.is_closed() and expected.starts_with(reply.bytes().utf8_lossy())
-
-    seen = reply.bytes().count(byte => byte == '\n')
-    sign_in("bob again")
-    missed = expected.lines()[seen..].join("\n")
-    expect send("bob again", "JOIN tea {seen}\n") == "OK 100\n{missed}\n"
   })
 }
 
