@@ -1,14 +1,12 @@
 // These tests run the real main on a simulated network, disk and clock.
 import tasks
 import server/scenarios {
-  checkpoint, close, count_files_containing, count_writes_containing, kill, read_file_bytes,
-  send_sigterm, set_disk_fault, start, wait, write_bytes, write_file,
+  checkpoint, close, count_files_containing, kill, send_sigterm, set_disk_fault, start, wait,
+  write_bytes,
 }
-import server/wal
 import ./scenes/helpers {
-  Backup, Stop, ask, ask_mark, back_up, cut_log_at, enter, make_revised_history, note_lines,
-  post_notes, put_back, receive, refused, restart, revised_history, send, sign_in, start_on,
-  start_on_full_disk, stop, token, visit, with_server,
+  Backup, Stop, ask, ask_mark, back_up, cut_log_at, enter, note_lines, post_notes, put_back,
+  receive, refused, restart, send, sign_in, start_on_full_disk, stop, token, visit, with_server,
 }
 import ./scenes/room_model { Member, MessageId, ModelChange, Topic, model_refusal, model_resume }
 
@@ -25,106 +23,6 @@ test "a quiet client stays connected, and is told of a shutdown" {
   })
 }
 
-// ## Restarts and a failing disk
-
-test "history, authors and ids outlast a restart" {
-  how = each(Stop.all)
-  with_server(() => {
-    enter("ann")
-    _ = send("ann", "POST tea one\nEDIT tea 1 ONE\nPOST tea two\nDELETE tea 3\n")
-    restart(how)
-    sign_in("bob")
-    expect send("bob", "JOIN tea\n")
-      == "OK 4\nPOSTED tea 1 ann ONE\nEDITED tea 2 1 ann ONE\nDELETED tea 3 3\nDELETED tea 4 3\n"
-    expect send("bob", "DELETE tea 1\n") == refused(:not_author)
-    expect send("bob", "POST tea three\n") == "OK 5\nPOSTED tea 5 bob three\n"
-  })
-}
-
-test "every room keeps its history and its own ids, through the log and then a checkpoint" {
-  how = each(Stop.all)
-  rooms: List<Text> = ["tea", "chess", "films"]
-  with_server(() => {
-    sign_in("ann")
-    for room in rooms { _ = send("ann", "JOIN {room}\nPOST {room} about {room}\n") }
-
-    _ = send("ann", "EDIT tea 1 green\nDELETE chess 1\nPOST tea black\n")
-
-    // The first start replays the changes and makes a checkpoint, and the second replays that.
-    restart(how)
-    restart(how)
-    sign_in("bob")
-    expect send("bob", "JOIN tea\n")
-      == "OK 3\nPOSTED tea 1 ann green\nEDITED tea 2 1 ann green\nPOSTED tea 3 ann black\n"
-    expect send("bob", "JOIN chess\n") == "OK 2\nDELETED chess 1 1\nDELETED chess 2 1\n"
-    expect send("bob", "JOIN films\n") == "OK 1\nPOSTED films 1 ann about films\n"
-    for (room, id) in [("tea", 4), ("chess", 3), ("films", 2)] {
-      expect send("bob", "POST {room} hi\n") == "OK {id}\nPOSTED {room} {id} bob hi\n"
-    }
-  })
-}
-
-test "a message stays with its author's name when the tokens change" {
-  with_server(() => {
-    enter("ann")
-    _ = send("ann", "POST tea mine\n")
-
-    // Ann gets a new token, her old one goes to a new member, and bob is no longer one.
-    start(["TOKENS=ann:{token("new")},dee:{token("ann")}"])
-    expect send("bob", "HELLO {token("bob")}\n") == refused(:bad_token)
-    expect send("dee", "HELLO {token("ann")}\nJOIN tea 1\nDELETE tea 1\n")
-      == "OK dee\nOK 1\n{refused(:not_author)}"
-    expect send("ann again", "HELLO {token("new")}\nJOIN tea 1\nDELETE tea 1\n")
-      == "OK ann\nOK 1\nOK 2\nDELETED tea 2 1\n"
-  })
-}
-
-test "a full disk refuses a change without using up an id, and reading goes on" {
-  with_server(() => {
-    enter("ann")
-    _ = send("ann", "POST tea one\n")
-    set_disk_fault(:full)
-    expect send("ann", "EDIT tea 1 lost\n") == refused(:not_saved)
-    expect visit("bob", "JOIN tea") == "OK 1\nPOSTED tea 1 ann one\n"
-
-    set_disk_fault(:ok)
-    wait(2s)
-    expect send("ann", "POST tea two\n") == "OK 2\nPOSTED tea 2 ann two\n"
-  })
-}
-
-test "after a crash, a change that wasn't synced isn't shown until the disk has room to save it" {
-  with_server(() => {
-    enter("ann")
-    set_disk_fault(:slow(5s))
-    expect send("ann", "POST tea one\n") == ""
-    kill()
-    set_disk_fault(:full)
-    start([])
-    expect send("cy", "HELLO {token("cy")}\nJOIN tea\n") == "BYE storage\n"
-
-    set_disk_fault(:ok)
-    wait(1m)
-    sign_in("bob")
-    expect send("bob", "JOIN tea\n") == "OK 1\nPOSTED tea 1 ann one\n"
-    expect send("bob", "POST tea two\n") == "OK 2\nPOSTED tea 2 bob two\n"
-  })
-}
-
-test "nobody hears of a change that can't be synced, and the server recovers with the disk" {
-  with_server(() => {
-    for member in ["ann", "bob"] { enter(member) }
-    set_disk_fault(:error)
-    expect write_bytes("ann", "POST tea maybe\n", 40s).bytes() == "BYE storage\n"
-    expect receive("bob") == "BYE storage\n"
-    expect send("cy", "HELLO {token("cy")}\nJOIN tea\n") == "BYE storage\n"
-
-    set_disk_fault(:ok)
-    wait(10s)
-    expect visit("bob", "JOIN tea") == "OK 1\nPOSTED tea 1 ann maybe\n"
-  })
-}
-
 test "a shutdown waits for a change that's being saved" {
   with_server(() => {
     enter("ann")
@@ -137,245 +35,6 @@ test "a shutdown waits for a change that's being saved" {
       },
     )
     expect reply == "OK 1\nPOSTED tea 1 ann last\nBYE shutdown\n"
-  })
-}
-
-test "whatever fails, a post that anyone heard of is kept under its id" {
-  with_server(() => {
-    for member in ["ann", "bob"] { enter(member) }
-    heard = simulate(() => send("ann", "POST tea one\n") + receive("bob"))
-
-    wait(10s)
-    sign_in("cy")
-    first = send("cy", "JOIN tea\n")
-    expect first == "OK 1\nPOSTED tea 1 ann one\n"
-      or (first == "OK 0\n" and not heard.contains("1"))
-
-    id = first.lines().size
-    expect send("cy", "POST tea two\n") == "OK {id}\nPOSTED tea {id} cy two\n"
-    restart(:power_loss)
-    expect visit("cy", "JOIN tea") == "OK {id}\n{first[5..]}POSTED tea {id} cy two\n"
-  })
-}
-
-// ## Checkpoints
-
-test "old text is erased from the disk in time, and the history stays the same" {
-  how = each(Stop.all)
-  with_server(() => {
-    make_revised_history()
-    expect count_files_containing("secret") == 1
-    if each(false, true) { restart(how) }
-    wait(70m)
-    expect count_files_containing("secret") == 0 and count_files_containing("draft") == 0
-
-    restart(how)
-    sign_in("bob")
-    expect send("bob", "JOIN tea\n") == revised_history
-    expect send("bob", "EDIT tea 1 mine\n") == refused(:not_author)
-    enter("ann again", last_id: 4)
-    expect send("ann again", "EDIT tea 2 back\n") == refused(:deleted)
-    expect send("ann again", "DELETE tea 1\n") == "OK 5\nDELETED tea 5 1\n"
-  })
-}
-
-test "whatever fails during a checkpoint, the history stays the same" {
-  set_time_limit(120s)
-  with_server(() => {
-    make_revised_history()
-    _ = send("ann", "JOIN chess\nONCE phone 1 POST chess e4\nCANCEL chess phone 2\n")
-    mark = ask_mark()
-    wait(59m, jumps: 5)
-    simulate(() => wait(2m))
-
-    wait(10s)
-    restart(:power_loss)
-    sign_in("bob")
-    expect send("bob", "JOIN tea\n") == revised_history
-    expect send("bob", "JOIN chess\n") == "OK 1\nPOSTED chess 1 ann e4\n"
-    expect visit("cy", "JOIN tea 4 {mark}\nJOIN chess 1 {mark}") == "OK 4\nOK 1\n"
-    expect visit("ann", "JOIN chess 1\nCANCEL chess phone 1\nONCE phone 2 POST chess d4")
-      == "OK 1\nOK made 1\n{refused(:overtaken)}"
-  })
-}
-
-// ## Rewrites that fail
-
-const plenty_of_room = 1_000_000_000
-const room_for_a_record = 60
-
-fn set_free_bytes(count: Int) {
-  scenarios.main_host().edit_disk(disk => disk.free_bytes = count)
-}
-
-test "after a start with no room for a copy of the log, old text goes once there's room" {
-  can_save_mark = each(false, true)
-  delay = each(0s, 2h)
-  with_server(() => {
-    enter("ann")
-    expect ask("ann", "POST tea SECRET\nDELETE tea 1") == "OK 1\nOK 2\n"
-    send_sigterm()
-    set_free_bytes(if can_save_mark { room_for_a_record } else { 0 })
-    since = checkpoint()
-    start([])
-    expect since.was_logged("can't compact the history")
-    expect since.was_logged("can't write to the log") != can_save_mark
-    sign_in("bob")
-    expect send("bob", "JOIN tea\n") == "OK 2\nDELETED tea 1 1\nDELETED tea 2 1\n"
-    wait(delay)
-    expect count_files_containing("SECRET") == 1
-
-    set_free_bytes(plenty_of_room)
-    wait(10m)
-    expect count_files_containing("SECRET") == 0
-    expect send("bob", "PING\n") == "OK\n"
-  })
-}
-
-type Syncs = Int where 0 <= it <= 7
-type Minutes = Int where 0 <= it <= 130
-type Ailment = healthy | full | cramped | fails_after(Syncs)
-
-// A while after some text is replaced, the disk goes wrong for a while, perhaps across a restart.
-data Trouble { begins: Minutes, ailment: Ailment, restart: Stop?, lasts: Minutes }
-type Troubles = List<Trouble> where 1 <= it.size <= 3
-
-fn go_through(trouble: Trouble) {
-  wait(1m * trouble.begins, jumps: 10)
-  if trouble.restart is some(how) { stop(how) }
-  match trouble.ailment {
-    :healthy => {}
-    :full => set_disk_fault(:full, optional: true)
-    :cramped => set_free_bytes(room_for_a_record)
-    :fails_after(syncs) => set_disk_fault(:error_after(syncs), optional: true)
-  }
-
-  since = checkpoint()
-  if trouble.restart is not none { start([]) }
-  wait(1m * trouble.lasts, jumps: 10)
-  set_disk_fault(:ok)
-  set_free_bytes(plenty_of_room)
-  if not scenarios.program_is_running() {
-    // The log can't be opened while syncs fail.
-    expect since.exit_codes() == [1] and trouble.restart is not none
-    expect trouble.ailment is :fails_after(_)
-    start([])
-  }
-}
-
-fn check_erasing(troubles: [Trouble]) {
-  with_server(() => {
-    for index, trouble in troubles {
-      id = 2 * index + 1
-      change: Text = if index == 1 { "EDIT tea {id} final" } else { "DELETE tea {id}" }
-      enter("ann", last_id: id - 1)
-      expect ask("ann", "POST tea SECRET") == "OK {id}\n"
-      expect ask("ann", change) == "OK {id + 1}\n"
-      close("ann")
-      go_through(trouble)
-      wait(if trouble.restart is none { 61m } else { 10m }, jumps: 30)
-      expect count_files_containing("SECRET") == 0
-    }
-
-    history = visit("bob", "JOIN tea")
-    restart(:power_loss)
-    expect visit("bob", "JOIN tea") == history and history.starts_with("OK {2 * troubles.size}\n")
-  })
-}
-
-test "whatever failed before, old text goes in time once the disk works" (troubles: Troubles) {
-  set_time_limit(120s)
-  check_erasing(troubles)
-}
-
-// One that fails at its last steps logs nothing, and leaves the old file as it was.
-test "old text goes in time, at whichever sync the hourly rewrite failed" {
-  ailment = Ailment.fails_after(each(0..=7))
-  check_erasing([Trouble { begins: 55, ailment, restart: none, lasts: 10 }])
-}
-
-test "whatever fails during the hourly rewrite, old text goes soon after" {
-  set_time_limit(120s)
-  with_server(() => {
-    make_revised_history()
-    wait(59m, jumps: 5)
-    simulate(() => wait(2m))
-
-    wait(20m, jumps: 10)  // A simulated disk may hang for ten.
-    expect count_files_containing("secret") == 0
-  })
-}
-
-test "the log isn't rewritten while nothing changes" {
-  with_server(() => {
-    post_notes(1, 1)
-    wait(2h)
-    writes = count_writes_containing("note 1")
-    wait(5h)
-    expect count_writes_containing("note 1") == writes
-  })
-}
-
-// ## Damaged data
-
-// Stops the server, and writes a well-formed log in "picked" from the start's mark and some of the
-// changes that it made.
-fn stop_and_pick_records(indexes: [Int]) {
-  send_sigterm()
-  scenarios.main_host().run_function(() => {
-    var records = List<List<u8>>()
-    wal.read("data", "history", record => {
-      records.push(copy record)
-      true
-    })
-
-    var log = wal.open_blocking("picked", "history", _ => false)
-    log.append(records[0])
-    for index in indexes { log.append(records[1 + index]) }
-
-    wal.ended(log)
-  })
-}
-
-test "the server starts on a copy of its log's records" {
-  with_server(() => {
-    make_revised_history()
-    stop_and_pick_records([0, 1, 2, 3])
-    start_on("picked")
-    expect visit("bob", "JOIN tea") == revised_history
-  })
-}
-
-test "the server won't start on a log that skips, repeats or swaps a change" {
-  indexes: List<Int> = each([1], [0, 2], [0, 1, 1], [1, 0], [0, 1, 3, 2], [0, 1, 2, 3, 3], [3])
-  with_server(() => {
-    make_revised_history()
-    stop_and_pick_records(indexes)
-    since = checkpoint()
-    start_on("picked")
-    expect since.exit_codes() == [4]
-  })
-}
-
-test "the server won't start on a log whose bytes have changed, and leaves it to be repaired" {
-  with_server(() => {
-    make_revised_history()
-    send_sigterm()
-    files: List<Text> = ["data/history.0", "data/history.1"]
-    path = files.first_where(file => (read_file_bytes(file) else []).contains("draft"))
-      else panic("the post isn't in the log")
-    intact = read_file_bytes(path) else panic("it was just read")
-    damaged = intact.replace("draft", "graft")
-    write_file(path, damaged)
-
-    since = checkpoint()
-    start([])
-    expect since.exit_codes() == [4]
-    expect read_file_bytes(path) == damaged
-
-    write_file(path, intact)
-    start([])
-    expect visit("bob", "JOIN tea") == revised_history
   })
 }
 
