@@ -1,7 +1,9 @@
 // REPLY, and the quote that it shows.
 import tasks
-import server/scenarios { count_files_containing, set_disk_fault, wait }
-import ./helpers { Stop, ask, enter, receive, refused, restart, send, visit, with_server }
+import server/scenarios { count_files_containing, set_disk_fault, start, wait }
+import ./helpers {
+  Stop, ask, enter, receive, refused, restart, send, sign_in, token, visit, with_server,
+}
 
 with scenarios
 
@@ -77,6 +79,23 @@ test "the bracket doesn't count toward the limit on a line, and a reply's words 
     expect ask("bob", "REPLY tea 1 {words}x") == refused(:too_long)
     expect ask("bob", "REPLY tea 1 {words}") == "OK 2\n"
     expect receive("ann") == "POSTED tea 2 bob [re 1 ann: at three?] {words}\n"
+  })
+}
+
+test "a line has all of two names of 255 bytes, a full quote and the longest reply" {
+  (asker, answerer, words) = ("a".repeat(255), "b".repeat(255), "x".repeat(4_086))
+  with_server(() => {
+    start(["TOKENS={asker}:{token(asker)},{answerer}:{token(answerer)}"])
+    for member in [asker, answerer] {
+      sign_in(member)
+      expect ask(member, "JOIN t") == "OK 0\n"
+    }
+
+    expect ask(asker, "POST t {"🍵".repeat(41)}") == "OK 1\n"
+    _ = receive(answerer)
+    line = "POSTED t 2 {answerer} [re 1 {asker}: {"🍵".repeat(40)}...] {words}\n"
+    expect send(answerer, "REPLY t 1 {words}\n") == "OK 2\n{line}"
+    expect receive(asker) == line and line.size == 4_782
   })
 }
 

@@ -1,7 +1,7 @@
 // Joining, posting, editing, deleting and resuming, while the server runs.
 import tasks
 import server/scenarios { checkpoint }
-import ./helpers { Stop, enter, receive, refused, restart, send, sign_in, visit, with_server }
+import ./helpers { Stop, ask, enter, receive, refused, restart, send, sign_in, visit, with_server }
 import ./room_model { Member, MessageId, ModelChange, Topic, model_refusal, model_resume }
 
 with scenarios
@@ -16,6 +16,16 @@ test "a post reaches everyone in its room until they leave, and nobody else" {
     expect send("bob", "LEAVE tea\n") == "POSTED tea 1 ann hi all\nOK\n"
     expect send("ann", "POST tea bye\n") == "OK 2\nPOSTED tea 2 ann bye\n"
     expect receive("bob") == "" and receive("cy") == ""
+  })
+}
+
+test "LEAVE drops the lines that are still owed, even for one's own post, and a resume brings them" {
+  with_server(() => {
+    for member in ["ann", "bob"] { enter(member) }
+    expect send("ann", "POST tea bye\nLEAVE tea\n") == "OK 1\nOK\n"
+    expect receive("ann") == ""
+    expect receive("bob") == "POSTED tea 1 ann bye\n"
+    expect send("ann", "JOIN tea 0\n") == "OK 1\nPOSTED tea 1 ann bye\n"
   })
 }
 
@@ -49,6 +59,19 @@ test "a connection may be in 256 rooms" {
     sign_in("ann")
     joins = List.filled_by(257, index => "JOIN room-{index}\n").join("")
     expect send("ann", joins) == "OK 0\n".repeat(256) + refused(:too_many_rooms)
+  })
+}
+
+test "the limit on rooms comes before a mark's check, and only a room that's joined counts" {
+  with_server(() => {
+    sign_in("ann")
+    joins = List.filled_by(256, index => "JOIN r{index + 1}").join("\n")
+    expect ask("ann", joins) == "OK 0\n".repeat(256)
+    expect ask("ann", "JOIN tea 1 0123456789abcdef") == refused(:too_many_rooms)
+    expect ask("ann", "LEAVE r1") == "OK\n"
+    expect ask("ann", "JOIN tea 1 0123456789abcdef") == refused(:history_changed)
+    expect ask("ann", "JOIN tea") == "OK 0\n"
+    expect ask("ann", "JOIN r1") == refused(:too_many_rooms)
   })
 }
 
@@ -89,6 +112,17 @@ test "edits and deletions arrive live, and only the author's devices can make th
     expect receive("bob") == "DELETED tea 3 1\n"
     expect send("ann phone", "EDIT tea 1 back\n") == refused(:deleted)
     expect send("ann phone", "EDIT tea 2 what\n") == refused(:no_such_message)
+  })
+}
+
+test "a space is a text, and an edit that changes nothing takes an id, but a refused text doesn't" {
+  with_server(() => {
+    enter("ann")
+    expect send("ann", "POST tea  \n") == "OK 1\nPOSTED tea 1 ann  \n"
+    expect send("ann", "EDIT tea 1  \n") == "OK 2\nEDITED tea 2 1 ann  \n"
+    expect send("ann", "POST tea a\u{2029}b\n")
+      == "ERR control_char a line can't have control characters other than tab\n"
+    expect ask("ann", "POST tea hi") == "OK 3\n"
   })
 }
 

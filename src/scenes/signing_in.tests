@@ -86,6 +86,12 @@ test "the server won't start with a name that could pass for two fields" {
   })
 }
 
+test "the server won't start with a name of 256 bytes" {
+  with_server(() => {
+    expect refusal_to_start("{"a".repeat(256)}:{token("ann")}").contains("1 to 255 bytes")
+  })
+}
+
 const too_short = "error: TOKENS: has a token under 16 bytes"
 const too_long = "error: TOKENS: has a token over 4090 bytes"
 const unsendable = "error: TOKENS: has a token with a space or a control character"
