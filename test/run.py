@@ -28,7 +28,7 @@ def token(member):
     return f"{member}-0123456789abcdef"
 
 
-def launch(port, data="data", max_files=None, **settings):
+def launch(port, data, max_files=None, **settings):
     def limit_files():
         resource.setrlimit(resource.RLIMIT_NOFILE, (max_files, max_files))
 
@@ -43,20 +43,21 @@ def launch(port, data="data", max_files=None, **settings):
         )
 
 
-def start(**options):
-    server = launch(PORT, **options)
-    assert server.stdout.readline().startswith(b"listening on "), open("server.log").read()
-    return server
-
-
 @contextlib.contextmanager
-def running(**options):
-    server = start(**options)
+def running(data, **options):
+    """Starts a server on this data folder, and kills it at the end unless it has stopped."""
+    server = launch(PORT, data, **options)
     try:
+        assert server.stdout.readline().startswith(b"listening on "), open("server.log").read()
         yield server
     finally:
         server.kill()
         server.wait()
+
+
+def stop_cleanly(server):
+    server.terminate()
+    assert server.wait(timeout=30) == 0
 
 
 def connect():
@@ -100,13 +101,14 @@ class Client:
 
 
 def check_line_limit():
-    ann = Client("ann")
-    assert ann.ask("JOIN long") == "OK 0"
-    longest = "POST long ".ljust(MAX_LINE, "x")
-    assert ann.ask(longest + "x").startswith("ERR too_long ")
-    assert ann.ask(longest + "x" * 50_000_000).startswith("ERR too_long ")
-    assert ann.ask(longest) == "OK 1"
-    assert ann.line() == "POSTED long 1 ann " + longest.removeprefix("POST long ")
+    with running(data="long-lines"):
+        ann = Client("ann")
+        assert ann.ask("JOIN long") == "OK 0"
+        longest = "POST long ".ljust(MAX_LINE, "x")
+        assert ann.ask(longest + "x").startswith("ERR too_long ")
+        assert ann.ask(longest + "x" * 50_000_000).startswith("ERR too_long ")
+        assert ann.ask(longest) == "OK 1"
+        assert ann.line() == "POSTED long 1 ann " + longest.removeprefix("POST long ")
 
 
 def check_replies(count=100_000):
@@ -136,34 +138,30 @@ def check_replies(count=100_000):
                 assert bob.line() == posted(id)
 
 
-def flood_text(id):
-    return str(id).ljust(4000 if id % 20 == 0 else 50, ".")
+def check_resume_after_kill(confirmed=100_000):
+    """A kill amid posts loses none that was confirmed, read back over connections that each drop."""
 
+    def text(id):
+        return str(id).ljust(4000 if id % 20 == 0 else 50, ".")
 
-def kill_during_flood(server):
-    """Returns the last id that a client heard of, and its mark."""
-    ann = Client("ann")
-    mark = ann.mark()
-    assert ann.ask("JOIN flood") == "OK 0"
-    ann.send_in_background(f"POST flood {flood_text(id)}" for id in range(1, 120_001))
-    while ann.line() != "OK 100000":
-        assert server.poll() is None
-    server.kill()
-    server.wait()
-    return 100_000, mark
+    with running(data="many-posts") as server:
+        ann = Client("ann")
+        mark = ann.mark()
+        assert ann.ask("JOIN tea") == "OK 0"
+        ann.send_in_background(f"POST tea {text(id)}" for id in range(1, confirmed + 20_001))
+        while ann.line() != f"OK {confirmed}":
+            assert server.poll() is None
 
-
-def check_resume(confirmed, mark):
-    """Reads the flood back over connections that each drop partway."""
-    seen, last = 0, confirmed
-    while seen < last:
-        bob = Client("bob")
-        last = int(bob.ask(f"JOIN flood {seen} {mark}").removeprefix("OK "))
-        assert last >= confirmed
-        for seen in range(seen + 1, min(seen + 7001, last) + 1):
-            assert bob.line() == f"POSTED flood {seen} ann {flood_text(seen)}"
-    assert bob.ask("POST flood after") == f"OK {last + 1}"
-    assert Client("bob").ask(f"JOIN flood {last + 1} {mark}").startswith("ERR history_changed ")
+    with running(data="many-posts"):
+        seen, last = 0, confirmed
+        while seen < last:
+            bob = Client("bob")
+            last = int(bob.ask(f"JOIN tea {seen} {mark}").removeprefix("OK "))
+            assert last >= confirmed
+            for seen in range(seen + 1, min(seen + 7001, last) + 1):
+                assert bob.line() == f"POSTED tea {seen} ann {text(seen)}"
+        assert bob.ask("POST tea after") == f"OK {last + 1}"
+        assert Client("bob").ask(f"JOIN tea {last + 1} {mark}").startswith("ERR history_changed ")
 
 
 def post_and_stop(data, text):
@@ -174,8 +172,7 @@ def post_and_stop(data, text):
         ann.socket.sendall(f"JOIN tea\nPOST tea {text}\n".encode())
         ann.socket.shutdown(socket.SHUT_WR)
         assert ann.reader.read().endswith(f" ann {text}\n".encode())
-        server.terminate()
-        assert server.wait(timeout=30) == 0
+        stop_cleanly(server)
     return mark
 
 
@@ -211,8 +208,7 @@ def posts_in(data):
         ids = range(1, int(bob.ask("JOIN tea").removeprefix("OK ")) + 1)
         texts = [bob.line().removeprefix(f"POSTED tea {id} ann ") for id in ids]
         bob.socket.shutdown(socket.SHUT_WR)
-        server.terminate()
-        assert server.wait(timeout=30) == 0
+        stop_cleanly(server)
     return texts
 
 
@@ -339,8 +335,7 @@ def logging_to(lines):
     with running(data="floods") as server, open("server.log") as log:
         log.seek(0, os.SEEK_END)
         yield
-        server.terminate()
-        assert server.wait(timeout=30) == 0
+        stop_cleanly(server)
         lines += log.read().splitlines()
 
 
@@ -392,17 +387,42 @@ def check_token_sizes():
             assert link.makefile("rb").readline() == b"OK ann\n"
 
 
-def check_crowds():
-    strangers = [connect() for _ in range(MAX_CLIENTS + 200)]
-    crowd = [Client(MEMBERS[2 + n % 70]) for n in range(MAX_CLIENTS)]
-    for client in crowd:
-        assert client.ask("JOIN hall") == "OK 0"
-    assert crowd[0].ask("POST hall hello") == "OK 1"
-    for client in crowd:
-        assert client.line() == "POSTED hall 1 member0 hello"
-    for stranger in strangers:
-        stranger.close()
-    return crowd
+def check_data_in_use():
+    with running(data="in-use"):
+        assert launch(PORT + 1, "in-use").wait(timeout=60) == 3, "a second server opened the data"
+        ann = Client("ann")
+        assert ann.ask("JOIN tea") == "OK 0" and ann.ask("POST tea hi") == "OK 1"
+
+
+def sign_in_crowd(count):
+    """Returns this many clients, which are spread over the members other than Ann and Bob."""
+    return [Client(MEMBERS[2 + n % 70]) for n in range(count)]
+
+
+def check_crowd():
+    """Members take every place from strangers, and a post reaches them all."""
+    with running(data="crowd"):
+        strangers = [connect() for _ in range(MAX_CLIENTS + 200)]
+        crowd = sign_in_crowd(MAX_CLIENTS)
+        for client in crowd:
+            assert client.ask("JOIN hall") == "OK 0"
+        assert crowd[0].ask("POST hall hello") == "OK 1"
+        for client in crowd:
+            assert client.line() == "POSTED hall 1 member0 hello"
+        for stranger in strangers:
+            stranger.close()
+
+
+def check_shutdown():
+    """SIGTERM stops a full server cleanly, and every client is told."""
+    with running(data="shutdown") as server:
+        crowd = sign_in_crowd(MAX_CLIENTS)
+        for client in crowd:
+            assert client.ask("JOIN hall") == "OK 0"
+        server.terminate()
+        for client in crowd:
+            assert client.line() == "BYE shutdown"
+        assert server.wait(timeout=30) == 0
 
 
 def check_file_limit(max_files):
@@ -410,7 +430,7 @@ def check_file_limit(max_files):
     with running(data="few-files", max_files=max_files):
         ann = Client("ann")
         strangers = [connect() for _ in range(max_files + 100)]
-        crowd = [Client(MEMBERS[2 + n % 70]) for n in range(max_files // 2)]
+        crowd = sign_in_crowd(max_files // 2)
         for client in [ann] + crowd:
             assert client.ask("PING") == "OK"
         for stranger in strangers:
@@ -510,18 +530,12 @@ def check_full_server(text, posts):
 
 def check_memory_limit():
     text = "x" * 4000
-    server = start(data="small", STET_MEMORY="32M")
-    try:
+    with running(data="small", STET_MEMORY="32M"):
         posts = fill_memory(text, 32 << 20)
-        server.kill()
-        server.wait()
 
-        # With a lower limit it's well past full, so no buffer that's freed can let a post in.
-        server = start(data="small", STET_MEMORY="28M")
+    # With a lower limit it's well past full, so no buffer that's freed can let a post in.
+    with running(data="small", STET_MEMORY="28M"):
         check_full_server(text, posts)
-    finally:
-        server.kill()
-        server.wait()
 
 
 def check_numbers_when_full():
@@ -648,20 +662,11 @@ def main():
     check_unread_replies()
     for crowd in CROWDS:
         check_crowd_memory(*crowd)
-    server = start()
-    try:
-        assert launch(PORT + 1).wait(timeout=60) == 3, "a second server opened the same data"
-        check_line_limit()
-        confirmed, mark = kill_during_flood(server)
-        server = start()
-        check_resume(confirmed, mark)
-        crowd = check_crowds()
-        server.terminate()
-        for client in crowd:
-            assert client.line() == "BYE shutdown"
-        assert server.wait(timeout=30) == 0
-    finally:
-        server.kill()
+    check_data_in_use()
+    check_line_limit()
+    check_resume_after_kill()
+    check_crowd()
+    check_shutdown()
 
 
 main()
