@@ -328,7 +328,7 @@ Each `HELLO` checks its token's length, and it's proved that no token under 16 b
   the server with exit code 4. After a crash, damage at the log's end isn't refused (see NOTES.md).
 - That several rooms' history and ids are intact after a restart, a crash, a power failure or a
   failing disk, and that old text is erased from the disk in time, also after drawn runs of those.
-- That a restore brings back the latest finished backup. test/run.py runs the commands above as they're
+- That a restore brings back the latest finished backup. test/readme.py runs the commands above as they're
   written, in drawn orders, and has them fail at any step or for want of room. It doesn't cut the power.
 - That a client who's let in with a mark has missed nothing, across restores and lost log ends. A plain
   model checks every id with every mark after drawn runs of those. That starts get different marks,
