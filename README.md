@@ -334,7 +334,7 @@ Each `HELLO` checks its token's length, and it's proved that no token under 16 b
   model checks every id with every mark after drawn runs of those. That starts get different marks,
   and that data from before marks opens, is only tested too.
 - That numbers and cancels outlast real restarts, crashes and failing disks, and go back with a restore
-  or a lost log end. A plain model checks their replies, and test/run.py has four members resend 4,000
+  or a lost log end. A plain model checks their replies, and test/big_histories.py has four members resend 4,000
   posts through drops and kills. That no device or number is shown to others or logged is only tested.
 - That replies outlast real restarts, and that data from before them opens. The plain models draw
   replies too. The longest that a server's line can be is only worked out by hand.
@@ -352,8 +352,8 @@ Each `HELLO` checks its token's length, and it's proved that no token under 16 b
 - Which of a member's connections makes way for a 33rd. A plain model checks that after drawn lines.
 - The limits on connections, rooms, slow readers and wrong tokens, and that a crowd of connections
   can't use up the server's descriptors or memory.
-- When memory counts as full. test/run.py fills the built server's, and also runs it with 100,000
-  messages and 2,048 clients.
+- When memory counts as full. test/limits.py fills the built server's, and other scripts run it with
+  100,000 messages and 2,048 clients.
 
 ## The code
 

@@ -90,3 +90,14 @@ class Client:
                 pass  # The server was killed, which the reader notices too.
 
         threading.Thread(target=send, daemon=True).start()
+
+
+def sign_in_crowd(count):
+    """Returns this many clients, which are spread over the members other than Ann and Bob."""
+    return [Client(MEMBERS[2 + n % 70]) for n in range(count)]
+
+
+def allow_crowds():
+    """Lets this script, and the servers that it starts, have a descriptor for each connection."""
+    _, max_files = resource.getrlimit(resource.RLIMIT_NOFILE)
+    resource.setrlimit(resource.RLIMIT_NOFILE, (min(max_files, 8192), max_files))
