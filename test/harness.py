@@ -20,15 +20,19 @@ def token(member):
     return f"{member}-0123456789abcdef"
 
 
-def launch(port, data, max_files=None, **settings):
+def launch(data, port=PORT, max_files=None, **settings):
+    """Starts a server. A port or a setting that's None is left out."""
+
     def limit_files():
         resource.setrlimit(resource.RLIMIT_NOFILE, (max_files, max_files))
 
     tokens = ",".join(f"{member}:{token(member)}" for member in MEMBERS)
+    variables = {**os.environ, "TOKENS": tokens, **settings}
+    listen = [] if port is None else ["--listen", f"127.0.0.1:{port}"]
     with open("server.log", "a") as log:
         return subprocess.Popen(
-            [os.environ["PROGRAM"], "--listen", f"127.0.0.1:{port}", "--data", data],
-            env={**os.environ, "TOKENS": tokens, **settings},
+            [os.environ["PROGRAM"], *listen, "--data", data],
+            env={name: value for name, value in variables.items() if value is not None},
             stdout=subprocess.PIPE,
             stderr=log,
             preexec_fn=limit_files if max_files else None,
@@ -38,7 +42,7 @@ def launch(port, data, max_files=None, **settings):
 @contextlib.contextmanager
 def running(data, **options):
     """Starts a server on this data folder, and kills it at the end unless it has stopped."""
-    server = launch(PORT, data, **options)
+    server = launch(data, **options)
     try:
         assert server.stdout.readline().startswith(b"listening on "), open("server.log").read()
         yield server

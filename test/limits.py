@@ -4,7 +4,9 @@ import contextlib
 import signal
 import socket
 
-from harness import MAX_CLIENTS, MEMBERS, PORT, Client, allow_crowds, connect, running, sign_in_crowd, token
+from harness import (
+    MAX_CLIENTS, MEMBERS, PORT, Client, allow_crowds, connect, running, sign_in_crowd, token,
+)
 
 
 def check_file_limit(max_files):

@@ -98,6 +98,22 @@ def check_marks_after_restore():
         assert bob.line() == "POSTED tea 2 ann new"
 
 
+def check_restore_undoes_deletion():
+    post_and_stop("undone/data", "oops")
+    assert succeeds(BACK_UP, "undone")
+    with running(data="undone/data") as server:
+        mark = Client("bob").mark()
+        ann = Client("ann")
+        assert ann.ask("JOIN tea 1") == "OK 1" and ann.ask("DELETE tea 1") == "OK 2"
+        ann.socket.shutdown(socket.SHUT_WR)
+        stop_cleanly(server)
+    assert succeeds(RESTORE, "undone")
+    with running(data="undone/data"):
+        bob = Client("bob")
+        assert bob.ask(f"JOIN tea 2 {mark}").startswith("ERR history_changed ")
+        assert bob.ask("JOIN tea") == "OK 1" and bob.line() == "POSTED tea 1 ann oops"
+
+
 def files_in(folder):
     """Returns each file's bytes and mode, and the folder's own mode. None if there's no folder."""
     if not folder.is_dir():
@@ -183,6 +199,7 @@ def main():
     check_latest_backup()
     check_failed_backup()
     check_marks_after_restore()
+    check_restore_undoes_deletion()
     for seed in range(20):
         check_drawn_backups(seed)
 

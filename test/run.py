@@ -2,16 +2,29 @@
 """Checks the built server's exit codes, signals, real sockets and standard error."""
 import contextlib
 import os
+import signal
 import socket
 import time
 
-from harness import MAX_CLIENTS, MAX_LINE, PORT, Client, allow_crowds, connect, launch, running, sign_in_crowd, stop_cleanly, token
+from harness import (
+    MAX_CLIENTS, MAX_LINE, PORT, Client, allow_crowds, connect, launch, running, sign_in_crowd,
+    stop_cleanly, token,
+)
+
+
+def refusal_to_start(data, **options):
+    """Returns the exit code of a server that has to stop by itself, with no standard output."""
+    server = launch(data, **options)
+    try:
+        assert server.communicate(timeout=60)[0] == b""
+    finally:
+        server.kill()
+    return server.returncode
 
 
 def check_token_sizes():
     for size in [15, MAX_LINE - 5]:
-        server = launch(PORT, data="tokens", TOKENS=f"ann:{'x' * size}")
-        assert server.stdout.readline() == b"" and server.wait(timeout=60) == 2
+        assert refusal_to_start("tokens", TOKENS=f"ann:{'x' * size}") == 2
     for size in [16, MAX_LINE - 6]:
         with running(data="tokens", TOKENS=f"ann:{'x' * size}"), connect() as link:
             link.sendall(f"HELLO {'x' * size}\n".encode())
@@ -20,9 +33,29 @@ def check_token_sizes():
 
 def check_data_in_use():
     with running(data="in-use"):
-        assert launch(PORT + 1, "in-use").wait(timeout=60) == 3, "a second server opened the data"
+        assert refusal_to_start("in-use", port=PORT + 1) == 3, "a second server opened the data"
         ann = Client("ann")
         assert ann.ask("JOIN tea") == "OK 0" and ann.ask("POST tea hi") == "OK 1"
+
+
+def check_failed_starts_and_sigint():
+    """Servers that can't start leave a running one alone, and SIGINT stops that one cleanly."""
+    # A shell's background job ignores SIGINT, and the server mustn't inherit that.
+    signal.signal(signal.SIGINT, signal.default_int_handler)
+    with running(data="first") as server:
+        ann = Client("ann")
+        assert ann.ask("JOIN tea") == "OK 0"
+        assert ann.ask("POST tea hi") == "OK 1" and ann.line() == "POSTED tea 1 ann hi"
+        assert refusal_to_start("second") == 1, "a second server took the same port"
+        assert refusal_to_start("second", port=None) == 2
+        assert refusal_to_start("second", port=PORT + 1, TOKENS=None) == 2
+        assert ann.ask("PING") == "OK"
+        server.send_signal(signal.SIGINT)
+        assert ann.line() == "BYE shutdown"
+        assert server.wait(timeout=30) == 0
+    with running(data="first"):
+        ann = Client("ann")
+        assert ann.ask("JOIN tea") == "OK 1" and ann.line() == "POSTED tea 1 ann hi"
 
 
 def check_shutdown():
@@ -114,6 +147,7 @@ def main():
     allow_crowds()
     check_token_sizes()
     check_data_in_use()
+    check_failed_starts_and_sigint()
     check_shutdown()
     check_line_limit()
     check_crowd()
