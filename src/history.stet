@@ -1,7 +1,6 @@
 // Every room's history, which is held in memory and logged to disk. A room comes into being with
 // its first post.
 import bytes { Bytes }
-import logging
 import tasks
 import server/config
 import server/wal
@@ -16,9 +15,6 @@ part history_proofs
 
 const empty_room = Room.new()
 const empty_ledger = Ledger.new()
-
-const compact_interval = 1h
-const compact_retry_delay = 5m
 
 pub shared port History = Rooms { save_mark, commit, cancel, last_id, resume, next_change, dump }
 
@@ -633,25 +629,6 @@ pub fn run_log_writer() {
     },
     record => bytes.try_decode<Record>(record) is not none,
   )
-}
-
-// Erases the old text from the disk, and returns the number of the last record that this covers.
-// If it fails, as on a full disk, it returns none and the old log stays in use.
-pub fn compact() -> Int? {
-  newest = wal.last_seq()
-  if wal.checkpoint_now() { return newest }
-  logging.warn("can't compact the history")
-  none
-}
-
-// Goes on from a `compact` that returned `compacted`, until it's canceled. The log's own timer
-// can't be relied on to erase text: it only counts new records, and doesn't repeat a checkpoint
-// that failed, or tell us of one.
-pub fn keep_compacting(compacted: Int?) {
-  var covered = compacted
-  while tasks.sleep(if covered is none { compact_retry_delay } else { compact_interval }) is :woke {
-    if covered != wal.last_seq() { covered = compact() }
-  }
 }
 
 // Waits until every change so far would survive a power failure, even during a shutdown. Returns

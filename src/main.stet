@@ -10,6 +10,7 @@ import system
 import tasks
 import server/config { Tokens }
 import server/wal
+import ./erasing
 import ./history { History, Rooms }
 import ./log_limit
 import ./marks
@@ -41,8 +42,8 @@ fn main() {
 
 // Serves until SIGTERM or SIGINT.
 fn serve(address: net.Address, tokens: Tokens) {
-  _ = History.save_mark() catch _ {}  // It's tried again at each MARK and each change.
-  compacted = history.compact()       // The last run may have left old text on the disk.
+  _ = History.save_mark() catch _ {}   // It's tried again at each MARK and each change.
+  first_attempt = erasing.erase_now()  // The last run may have left old text on the disk.
   max_clients = server.clients_that_fit()
   _serving = serving.begin()
   listener = net.listen(address.host, address.port)
@@ -52,7 +53,7 @@ fn serve(address: net.Address, tokens: Tokens) {
     () => server.run(listener.id(), tokens, max_clients),
     () => tasks.cancel_when(
       () => _ = Signal.wait_for_term(),
-      () => history.keep_compacting(compacted),
+      () => erasing.keep_erasing(first_attempt),
     ),
   )
 }

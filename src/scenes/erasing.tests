@@ -29,7 +29,7 @@ test "old text is erased from the disk in time, and the history stays the same" 
   })
 }
 
-test "the log isn't rewritten while nothing changes" {
+test "no checkpoint is made while nothing changes" {
   with_server(() => {
     post_notes(1, 1)
     wait(2h)
@@ -149,12 +149,12 @@ test "whatever failed before, old text goes in time once the disk works" (troubl
 }
 
 // One that fails at its last steps logs nothing, and leaves the old file as it was.
-test "old text goes in time, at whichever sync the hourly rewrite failed" {
+test "old text goes in time, at whichever sync the hourly checkpoint failed" {
   ailment = Ailment.fails_after(each(0..=7))
   check_erasing([Trouble { begins: 55, ailment, restart: none, lasts: 10 }])
 }
 
-test "whatever fails during the hourly rewrite, old text goes soon after" {
+test "whatever fails during the hourly checkpoint, old text goes soon after" {
   set_time_limit(120s)
   with_server(() => {
     make_revised_history()
