@@ -1,5 +1,5 @@
 // Every room's history, which is held in memory and logged to disk. A room comes into being with
-// its first post.
+// its first post. This file has the rules for changes, cancels and marks.
 import bytes { Bytes }
 import tasks
 import server/config
@@ -11,32 +11,12 @@ import ./marks { Mark, Start }
 import ./refusal { Refusal }
 import ./room { Action, Entry, Room }
 
-part history_specs, history_proofs
+part history_log, history_replay, history_checkpoint, history_specs, history_proofs
 
 const empty_room = Room.new()
 const empty_ledger = Ledger.new()
 
 pub shared port History = Rooms { save_mark, commit, cancel, last_id, resume, next_change, dump }
-
-// The log begins with a checkpoint, which has every start's mark, each room's entries as
-// they stood, and then each sender's receipts and last cancel. It goes on with the starts and
-// changes since. So a checkpoint erases the text that was edited away or deleted.
-type Record =
-  | entry(room: Text, id: Int, entry: Entry)  // Only in checkpoints from before there were marks.
-  | change(room: Text, id: Int, member: Text, action: Action)
-  | start(mark: Mark)
-  | kept(room: Text, id: Int, entry: Entry, made_by: Start)
-  // A change and its number share a record, so that a crash can't keep one without the other.
-  | numbered(room: Text, id: Int, member: Text, action: Action, label: Label)
-  | receipt(sender: Sender, receipt: Receipt)
-  | cancel(sender: Sender, number: Number)
-
-Record is Bytes
-
-fn change_record(name: Str, id: Int, member: Str, action: Action, label: Label?) -> Record {
-  named = label else return :change(name, id, member, action)
-  :numbered(name, id, member, action, named)
-}
 
 pub type Rooms {
   by_name: Map<Text, Room> = Map(),
@@ -372,156 +352,4 @@ pub fn Rooms.next_change(self, name: Str, edit place: Feed) -> Change? {
   }
 
   place.next(@room(name))
-}
-
-// ## The log
-
-// Opens the log in `folder`, and replays it into `rooms`.
-pub fn open_log(folder: Path, edit rooms: Rooms) -> wal.Writer {
-  wal.open(folder, "history", record => rooms.replay(record))
-}
-
-fn write(record: Record) fails Refusal {
-  _ = wal.write(bytes.encode(record)) catch e {
-    log_limit.log(:disk_writes, :error, "can't write to the log", [("cause", "{e}")])
-    fail Refusal.not_saved
-  }
-}
-
-// Returns false if the bytes aren't a record that follows from the ones before it.
-fn Rooms.replay(edit self, saved: [u8]) -> Bool {
-  claim if bytes.try_decode<Record>(saved) is some(record) {
-    result == (old self).is_followed_by(record) and (not result or @is_after(old self, record))
-  } else {
-    not result
-  }
-
-  match bytes.try_decode<Record>(saved) else return false {
-    :entry(name, id, entry) => @restore(name, id, entry, made_by: 0)
-    :kept(name, id, entry, made_by) => @restore(name, id, entry, made_by)
-    :change(name, id, member, action) => {
-      (@apply(name, member, action, none) catch _ { return false }) == id
-    }
-    :numbered(name, id, member, action, label) => {
-      (@apply(name, member, action, label) catch _ { return false }) == id
-    }
-    :receipt(sender, receipt) => @restore_receipt(sender, receipt)
-    :cancel(sender, number) => @restore_cancel(sender, number)
-    :start(mark) => {
-      @marks.push(mark)
-      true
-    }
-  }
-}
-
-fn Rooms.restore(edit self, name: Str, id: Int, take entry: Entry, made_by: Start) -> Bool {
-  if made_by > @marks.size { return false }
-  edit restored = @by_name.get_or_insert(name, Room.new())
-  restored.restore(entry, made_by) and restored.last_id() == id
-}
-
-fn Rooms.restore_receipt(edit self, sender: Sender, receipt: Receipt) -> Bool {
-  if not @ledger(sender).is_open(receipt.number) { return false }
-  if not (1 <= receipt.id <= @last_id(sender.room)) { return false }
-  @ledgers.get_or_insert(sender, Ledger.new()).record(receipt)
-  true
-}
-
-fn Rooms.restore_cancel(edit self, sender: Sender, number: Number) -> Bool {
-  if not @ledger(sender).is_open(number) { return false }
-  @ledgers.get_or_insert(sender, Ledger.new()).cancel(number)
-  true
-}
-
-// Gives `checkpoint` the records that rebuild every mark, room and ledger.
-pub fn Rooms.dump(self, checkpoint: wal.Checkpoint) {
-  claim if succeeds {
-    Rooms.dump_rooms.calls.size == 1 and Rooms.dump_ledgers.calls.size == 1
-  }
-
-  claim before Rooms.dump_ledgers(_, _) { Rooms.dump_rooms returned _ }
-  claim never uses wal.Checkpoint.put except [Rooms.dump_rooms, Rooms.dump_ledgers]
-
-  @dump_rooms(checkpoint)
-  @dump_ledgers(checkpoint)
-}
-
-fn Rooms.dump_rooms(self, checkpoint: wal.Checkpoint) {
-  spec records = @checkpoint_records(@by_name.size)
-  claim if succeeds { wal.Checkpoint.put.calls.size == records.size }
-  claim before wal.Checkpoint.put(_, saved) {
-    records.get(wal.Checkpoint.put.calls.size) is some(record) and bytes.spells(saved, record)
-  }
-
-  proof later_rooms_come_after(self, 0, @by_name.size)
-  for index, mark in @marks {
-    invariant wal.Checkpoint.put.calls.size == index
-
-    checkpoint.put(bytes.encode(Record.start(mark)))
-  }
-
-  for position in 0..@by_name.size {
-    invariant wal.Checkpoint.put.calls.size == @checkpoint_records(position).size
-
-    name = @by_name.key_at(position)
-    spec start = @checkpoint_records(position).size
-    proof later_rooms_come_after(self, position + 1, @by_name.size)
-    saved_room = @by_name.value_at(position)
-    for index, entry in saved_room.entries {
-      invariant wal.Checkpoint.put.calls.size == start + index
-
-      made_by = saved_room.made_by[index]
-      prove records[start + index] == Record.kept(name, index + 1, entry, made_by)
-      checkpoint.put(bytes.encode(Record.kept(name, index + 1, entry, made_by)))
-    }
-  }
-}
-
-fn Rooms.dump_ledgers(self, checkpoint: wal.Checkpoint) {
-  spec records = @ledger_records(@ledgers.size)
-  claim if succeeds { wal.Checkpoint.put.calls.size == records.size }
-  claim before wal.Checkpoint.put(_, saved) {
-    records.get(wal.Checkpoint.put.calls.size) is some(record) and bytes.spells(saved, record)
-  }
-
-  for position in 0..@ledgers.size {
-    invariant wal.Checkpoint.put.calls.size == @ledger_records(position).size
-
-    sender = @ledgers.key_at(position)
-    spec start = @ledger_records(position).size
-    proof later_ledgers_come_after(self, position + 1, @ledgers.size)
-    saved_ledger = @ledgers.value_at(position)
-    for index, receipt in saved_ledger.receipts {
-      invariant wal.Checkpoint.put.calls.size == start + index
-
-      prove records[start + index] == Record.receipt(sender, receipt)
-      checkpoint.put(bytes.encode(Record.receipt(sender, receipt)))
-    }
-
-    if saved_ledger.last_cancel() is some(number) {
-      prove records[start + saved_ledger.receipts.size] == Record.cancel(sender, number)
-      checkpoint.put(bytes.encode(Record.cancel(sender, number)))
-    }
-  }
-}
-
-// Syncs the log and makes its checkpoints until it's canceled, and then closes it.
-pub fn run_log_writer() {
-  wal.run_writer(
-    checkpoint => {
-      History.dump(checkpoint)
-      true
-    },
-    record => bytes.try_decode<Record>(record) is not none,
-  )
-}
-
-// Waits until every change so far would survive a power failure, even during a shutdown. Returns
-// false if the disk fails or hangs, and then the latest changes may or may not survive.
-pub fn wait_until_saved() -> Bool {
-  claim before wal.wait_synced(record) {
-    any wal.last_seq() returned newest { record == newest }
-  }
-
-  tasks.uncanceled(forever, () => wal.wait_synced(wal.last_seq()))
 }
