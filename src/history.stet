@@ -48,7 +48,7 @@ pub type Rooms {
 
   // While the server runs, nobody who could resume has to start over, and no new change passes for
   // one that another start showed.
-  claim every method except [replay, restore, apply] {
+  claim every method except [replay, load_entry, apply] {
     every name: Text, seen: Size, mark: Mark {
       if mark == @own_mark {
         @is_unchanged(name, seen, mark) or not (old self).is_unchanged(name, seen, mark)

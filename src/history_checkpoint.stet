@@ -32,14 +32,14 @@ fn Rooms.dump_rooms(self, checkpoint: wal.Checkpoint) {
     invariant wal.Checkpoint.put.calls.size == @checkpoint_records(position).size
 
     name = @by_name.key_at(position)
-    spec start = @checkpoint_records(position).size
+    spec offset = @checkpoint_records(position).size
     proof later_rooms_come_after(self, position + 1, @by_name.size)
     saved_room = @by_name.value_at(position)
     for index, entry in saved_room.entries {
-      invariant wal.Checkpoint.put.calls.size == start + index
+      invariant wal.Checkpoint.put.calls.size == offset + index
 
       made_by = saved_room.made_by[index]
-      prove records[start + index] == Record.kept(name, index + 1, entry, made_by)
+      prove records[offset + index] == Record.kept(name, index + 1, entry, made_by)
       checkpoint.put(bytes.encode(Record.kept(name, index + 1, entry, made_by)))
     }
   }
@@ -56,18 +56,18 @@ fn Rooms.dump_ledgers(self, checkpoint: wal.Checkpoint) {
     invariant wal.Checkpoint.put.calls.size == @ledger_records(position).size
 
     sender = @ledgers.key_at(position)
-    spec start = @ledger_records(position).size
+    spec offset = @ledger_records(position).size
     proof later_ledgers_come_after(self, position + 1, @ledgers.size)
     saved_ledger = @ledgers.value_at(position)
     for index, receipt in saved_ledger.receipts {
-      invariant wal.Checkpoint.put.calls.size == start + index
+      invariant wal.Checkpoint.put.calls.size == offset + index
 
-      prove records[start + index] == Record.receipt(sender, receipt)
+      prove records[offset + index] == Record.receipt(sender, receipt)
       checkpoint.put(bytes.encode(Record.receipt(sender, receipt)))
     }
 
     if saved_ledger.last_cancel() is some(number) {
-      prove records[start + saved_ledger.receipts.size] == Record.cancel(sender, number)
+      prove records[offset + saved_ledger.receipts.size] == Record.cancel(sender, number)
       checkpoint.put(bytes.encode(Record.cancel(sender, number)))
     }
   }

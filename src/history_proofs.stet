@@ -73,11 +73,7 @@ proof fn later_rooms_come_after(rooms: Rooms, some_rooms: Int, more_rooms: Int) 
 
 // Replaying the records that `dump_rooms` puts, in order, accepts them all and rebuilds every mark
 // and room.
-pub fn replay_restores_checkpoint(
-  live: Rooms,
-  log: [List<u8>],
-  next_mark: Mark,
-) -> ProofOnly<Bool> {
+pub fn replay_rebuilds_rooms(live: Rooms, log: [List<u8>], next_mark: Mark) -> ProofOnly<Bool> {
   spec records = live.checkpoint_records(live.by_name.size)
   proved require log.size == records.size
   proved require every at in 0..log.size { bytes.spells(log[at], records[at]) }
@@ -132,7 +128,7 @@ proof fn later_ledgers_come_after(rooms: Rooms, some_senders: Int, more_senders:
 
 // Going on from there, replaying the records that `dump_ledgers` puts accepts them all and rebuilds
 // every ledger.
-pub fn replay_restores_ledgers(
+pub fn replay_rebuilds_ledgers(
   live: Rooms,
   edit rebuilt: Rooms,
   log: [List<u8>],

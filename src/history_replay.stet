@@ -10,16 +10,16 @@ fn Rooms.replay(edit self, saved: [u8]) -> Bool {
   }
 
   match bytes.try_decode<Record>(saved) else return false {
-    :entry(name, id, entry) => @restore(name, id, entry, made_by: 0)
-    :kept(name, id, entry, made_by) => @restore(name, id, entry, made_by)
+    :entry(name, id, entry) => @load_entry(name, id, entry, made_by: 0)
+    :kept(name, id, entry, made_by) => @load_entry(name, id, entry, made_by)
     :change(name, id, member, action) => {
       (@apply(name, member, action, none) catch _ { return false }) == id
     }
     :numbered(name, id, member, action, label) => {
       (@apply(name, member, action, label) catch _ { return false }) == id
     }
-    :receipt(sender, receipt) => @restore_receipt(sender, receipt)
-    :cancel(sender, number) => @restore_cancel(sender, number)
+    :receipt(sender, receipt) => @load_receipt(sender, receipt)
+    :cancel(sender, number) => @load_cancel(sender, number)
     :start(mark) => {
       @marks.push(mark)
       true
@@ -27,20 +27,20 @@ fn Rooms.replay(edit self, saved: [u8]) -> Bool {
   }
 }
 
-fn Rooms.restore(edit self, name: Str, id: Int, take entry: Entry, made_by: Start) -> Bool {
+fn Rooms.load_entry(edit self, name: Str, id: Int, take entry: Entry, made_by: Start) -> Bool {
   if made_by > @marks.size { return false }
-  edit restored = @by_name.get_or_insert(name, Room.new())
-  restored.restore(entry, made_by) and restored.last_id() == id
+  edit loaded = @by_name.get_or_insert(name, Room.new())
+  loaded.load_entry(entry, made_by) and loaded.last_id() == id
 }
 
-fn Rooms.restore_receipt(edit self, sender: Sender, receipt: Receipt) -> Bool {
+fn Rooms.load_receipt(edit self, sender: Sender, receipt: Receipt) -> Bool {
   if not @ledger(sender).is_open(receipt.number) { return false }
   if not (1 <= receipt.id <= @last_id(sender.room)) { return false }
   @ledgers.get_or_insert(sender, Ledger.new()).record(receipt)
   true
 }
 
-fn Rooms.restore_cancel(edit self, sender: Sender, number: Number) -> Bool {
+fn Rooms.load_cancel(edit self, sender: Sender, number: Number) -> Bool {
   if not @ledger(sender).is_open(number) { return false }
   @ledgers.get_or_insert(sender, Ledger.new()).cancel(number)
   true

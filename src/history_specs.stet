@@ -34,8 +34,8 @@ spec fn Rooms.is_after(self, before: Rooms, record: Record) -> Bool {
 
   match record {
     :start(mark) => @marks == before.marks + [mark] and identical(@by_name, before.by_name)
-    :entry(name, _, entry) => @has_restored(before, name, entry, made_by: 0)
-    :kept(name, _, entry, made_by) => @has_restored(before, name, entry, made_by)
+    :entry(name, _, entry) => @has_loaded(before, name, entry, made_by: 0)
+    :kept(name, _, entry, made_by) => @has_loaded(before, name, entry, made_by)
     :change(name, id, member, action) => @has_changed(before, name, member, action)
       and @has_noted(before, name, id, member, action, none)
     :numbered(name, id, member, action, label) => @has_changed(before, name, member, action)
@@ -73,7 +73,7 @@ spec fn Rooms.has_noted(
       .gained(Receipt { number: named.number, id, kind: kind_of(action) }, before.ledger(sender))
 }
 
-spec fn Rooms.has_restored(self, before: Rooms, name: Str, entry: Entry, made_by: Start) -> Bool {
+spec fn Rooms.has_loaded(self, before: Rooms, name: Str, entry: Entry, made_by: Start) -> Bool {
   @room(name).entries == before.room(name).entries + [entry]
     and @room(name).gained(made_by, before.room(name))
     and @differs_only_in(before, name)

@@ -8,7 +8,7 @@ import ./refusal { Refusal }
 pub type Action =
   | post(text: Text)
   | reply(message_id: Int, text: Text)
-  | rewrite(message_id: Int, text: Text)
+  | rewrite(message_id: Int, text: Text)  // An EDIT. The word `edit` is reserved in Stet.
   | delete(message_id: Int)
 
 // A deleted message has no text, and answers nothing.
@@ -147,8 +147,8 @@ pub fn Room.apply(edit self, member: Str, action: Action, start: Start) -> Int f
   @last_id()
 }
 
-// Adds an entry from a saved copy of a room. Returns false if it can't come next.
-pub fn Room.restore(edit self, take entry: Entry, start: Start) -> Bool {
+// Adds an entry from a checkpoint. Returns false if it can't come next.
+pub fn Room.load_entry(edit self, take entry: Entry, start: Start) -> Bool {
   claim result == (old self).can_hold(entry)
   claim @entries == if result { old @entries + [entry] } else { old @entries }
   claim @made_by == if result { old @made_by + [start] } else { old @made_by }

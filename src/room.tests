@@ -39,8 +39,8 @@ test "only a post's id names a message" {
 
 test "a saved revision has to be of an earlier message" {
   var room = room_with_greeting()
-  expect room.restore(:revision(1), start: 1)
-  expect not room.restore(:revision(each(0, 2, 3)), start: 1)
+  expect room.load_entry(:revision(1), start: 1)
+  expect not room.load_entry(:revision(each(0, 2, 3)), start: 1)
 }
 
 test "anyone may answer a message until it's deleted" {
@@ -67,6 +67,6 @@ test "a saved reply has to answer an earlier message, which may have been delete
   var room = room_with_greeting()
   _ = room.apply("ann", :delete(1), start: 1)
   reply = Message { author: "bob", text: "hey" }
-  expect not room.restore(:message(Message { ..reply, answers: each(-1, 0, 2, 3, 4) }), start: 1)
-  expect room.restore(:message(Message { ..reply, answers: 1 }), start: 1)
+  expect not room.load_entry(:message(Message { ..reply, answers: each(-1, 0, 2, 3, 4) }), start: 1)
+  expect room.load_entry(:message(Message { ..reply, answers: 1 }), start: 1)
 }
