@@ -5,6 +5,8 @@ import ./lines { is_field }
 import ./marks { Start }
 import ./refusal { Refusal }
 
+part room_proofs
+
 pub type Action =
   | post(text: Text)
   | reply(message_id: Int, text: Text)
@@ -164,6 +166,8 @@ pub fn Room.load_entry(edit self, take entry: Entry, start: Start) -> Bool {
   true
 }
 
+// ## What the claims are stated in
+
 // Whether this room has one more change than `before`, which `start` made.
 pub spec fn Room.gained(self, start: Int, before: Room) -> Bool {
   @made_by.size == before.made_by.size + 1
@@ -184,41 +188,6 @@ spec fn Room.holds(self, id: Int, author: Str, text: Text?) -> Bool {
     and @entries[id - 1] is :message(message)
     and message.author == author
     and message.text == text
-}
-
-// Take two rooms that differ only in one message's text. An edit or a deletion of that message has
-// the same outcome in both, and leaves them the same, so no later reply can depend on the old text.
-// Nothing calls this function.
-pub fn old_text_leaves_no_trace(
-  edit one: Room,
-  edit other: Room,
-  member: Str,
-  id: Int,
-  action: Action,
-  start: Start,
-) -> ProofOnly<Bool> {
-  proved require action is :rewrite(target, _) | :delete(target) and target == id
-  proved require one.differs_only_in_text(other, id)
-  claim result
-
-  outcome = one.outcome_of(member, action, start)
-  other_outcome = other.outcome_of(member, action, start)
-  proof_only(outcome == other_outcome and (outcome is :refused(_) or identical(one, other)))
-}
-
-type Outcome = done(id: Int) | refused(Refusal)
-
-fn Room.outcome_of(edit self, member: Str, action: Action, start: Start) -> Outcome {
-  :done(@apply(member, action, start) catch reason { return :refused(reason) })
-}
-
-spec fn Room.differs_only_in_text(self, other: Room, id: Int) -> Bool {
-  @message(id) is some(message)
-    and @has_live_message(id, message.author)
-    and other.has_live_message(id, message.author)
-    and other.message(id)?.answers == message.answers
-    and other.entries == @entries.with_item_at(id - 1, other.entries[id - 1])
-    and other.made_by == @made_by
 }
 
 // Anyone may post. Until a message is deleted, anyone may answer it, and its author may edit or
