@@ -1,4 +1,4 @@
-// These tests run the event loop on simulated sockets. Unlike those in main.tests, they control
+// These tests run the event loop on simulated sockets. Unlike those in scenes/, they control
 // each read, and can look at the rooms while it runs.
 import fake_net
 import sim
@@ -57,12 +57,22 @@ fn Peer.remaining_lines(edit self) -> List<Text> {
   lines
 }
 
+// Returns none if the connection has been reset.
+fn Peer.ask(edit self, line: Str) -> Text? {
+  @socket.add("{line}\n") catch _ { return none }
+  @next_line() catch _ { none }
+}
+
+fn Peer.is_connected(edit self) -> Bool { @ask("PING") == "OK" }
+
 // Gives "tea" 100 posts, which is more than a connection's buffers hold.
 fn add_backlog() {
   for _ in 0..100 {
     _ = History.commit("tea", "ann", :post("x".repeat(4_000)), none)
   }
 }
+
+// ## Input and output
 
 test "a client that has finished sending gets all that it's owed, but its cut line isn't run" {
   add_backlog()
@@ -120,13 +130,7 @@ test "a flood of lines is answered in order and in full, however late the client
   })
 }
 
-// Returns none if the connection has been reset.
-fn Peer.ask(edit self, line: Str) -> Text? {
-  @socket.add("{line}\n") catch _ { return none }
-  @next_line() catch _ { none }
-}
-
-fn Peer.is_connected(edit self) -> Bool { @ask("PING") == "OK" }
+// ## A member's 33rd connection
 
 test "a member's 33rd connection takes the place of the one that has been quiet for longest" {
   with_server(() => {
@@ -238,6 +242,35 @@ test "lines that arrive together are a tie, which the oldest loses unless it's t
     for index, edit ann in anns { expect ann.is_connected() == (index != loser) }
   })
 }
+
+test "connections that sign in together each take a place, and one that has ended leaves its own" {
+  ended = each(0, 1, 2)
+  with_server(() => {
+    var anns = List<Peer>()
+    for _ in 0..32 { anns.push(sign_in("ann")) }
+
+    for _ in 0..ended {
+      var leaver = anns.remove(anns.size - 1)
+      Net.shutdown(leaver.socket)
+      expect leaver.remaining_lines().is_empty()
+    }
+
+    var newcomers: List<Peer> = [connect(), connect()]
+    _ = tasks.sleep(1s)
+    Network.set_faults(fake_net.no_faults)
+    for newcomer in newcomers {
+      _ = Net.write_some(newcomer.socket, "HELLO {token("ann")}\n")
+    }
+
+    for edit newcomer in newcomers {
+      expect newcomer.next_line() == "OK ann" and newcomer.is_connected()
+    }
+
+    for index, edit ann in anns { expect ann.is_connected() == (index >= 2 - ended) }
+  })
+}
+
+// ## Crowds
 
 test "a crowd of strangers can't keep a member out, or push one out" {
   with_server(() => {
