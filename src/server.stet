@@ -11,10 +11,10 @@ import server/listener { Options }
 import server/wal
 import ./history { History }
 import ./log_limit { Source }
+import ./seats { Seats }
 import ./session { Session }
 
 const wanted_clients = 2_048
-const max_clients_per_member = 32
 const goodbye_timeout = 2s
 
 // The most that a connection holds is a 64 KB read and several batches of output.
@@ -24,7 +24,6 @@ type Client {
   session: Session,
   unread: List<u8> = [],  // Input that the session hasn't taken, since many replies were waiting.
   has_sent_all: Bool = false,
-  last_line_round: Int = 0,  // The round in which the end of its latest line was read.
   held: Text = "",  // Output that didn't fit in the socket's buffer. It waits for :writable.
   is_blocked: Bool = false,
 }
@@ -35,8 +34,7 @@ type Server {
   sockets: Conns<Int>,
   clients: Map<Int, Client> = Map(),
   last_number: Int = 0,
-  round: Int = 0,
-  just_signed_in: Set<Int> = Set(),  // Connections that `limit_members` has yet to make room for.
+  seats: Seats = Seats.new(),
 }
 
 // How many connections the process's limits have room for. Strangers are only dropped once the
@@ -98,9 +96,7 @@ pub fn run(listener: net.ConnId, tokens: Tokens, max_clients: u16) {
     tasks.limit_waits(patience, () => server.sockets.wait_and_accept([listener]))
     for number in ready { server.run_input(number) }
 
-    server.round += 1
-    while server.sockets.next() is some(event) { server.handle(event) }
-    server.limit_members()
+    server.handle_events()
     if history.wait_until_saved() {
       server.send_output()
     } else {
@@ -114,25 +110,42 @@ pub fn run(listener: net.ConnId, tokens: Tokens, max_clients: u16) {
   tasks.uncanceled(goodbye_timeout, () => server.wait_for_closes())
 }
 
-fn Server.handle(edit self, take event: conns.Event<Int>) {
-  match take event {
-    :accepted(socket, _) => @admit(socket)
-    :data(number, bytes) => if edit @clients.get(number) is some(client) {
-      if bytes.has('\n') { client.last_line_round = @round }
-      client.unread.append(bytes)
-      @run_input(number)
+// Seats are given out once all of the round's lines have been handled, or a line that came along
+// with a HELLO wouldn't count. That's so by the first new connection, since `Conns.next` gives
+// those after all other events. It's done before any is admitted, as it may make room for them.
+fn Server.handle_events(edit self) {
+  var arrival = @next_arrival()
+  for number in @seats.end_round() { @drop(number, "member_limit") }
+
+  while take arrival is some(socket) {
+    @admit(socket)
+    arrival = @next_arrival()
+  }
+}
+
+// Handles events until one brings a new connection, and returns that.
+fn Server.next_arrival(edit self) -> net.Conn? {
+  loop {
+    match try @sockets.next() {
+      :accepted(socket, _) => return socket
+      :data(number, bytes) => if edit @clients.get(number) is some(client) {
+        if bytes.has('\n') { @seats.note_line(number) }
+        client.unread.append(bytes)
+        @run_input(number)
+      }
+      :read_closed(number) => if edit @clients.get(number) is some(client) {
+        client.has_sent_all = true
+        @run_input(number)
+      }
+      :writable(number) => if edit @clients.get(number) is some(client) {
+        client.is_blocked = false
+      }
+      :closed(number, _) => _ = @remove(number)
     }
-    :read_closed(number) => if edit @clients.get(number) is some(client) {
-      client.has_sent_all = true
-      @run_input(number)
-    }
-    :writable(number) => if edit @clients.get(number) is some(client) { client.is_blocked = false }
-    :closed(number, _) => _ = @clients.swap_remove(number)
   }
 }
 
 fn Server.admit(edit self, take socket: net.Conn) {
-  @limit_members()  // The round's input has all been read, and this may free a place.
   @last_number += 1
   client = Client { session: Session.new(@last_number, socket.id()) }
   if @sockets.add(@last_number, socket) { @clients[@last_number] = client }
@@ -154,30 +167,7 @@ fn Server.run_input(edit self, number: Int) {
   edit client = @clients.get(number) else return
   was_stranger = client.session.member is none
   client.run_input(@tokens)
-  if was_stranger and client.session.member is not none { @just_signed_in.add(number) }
-}
-
-// A flaky link leaves dead connections behind, so a member's new one takes the place of the one
-// that has gone longest without a line. Call this once the round's input has been read, or a line
-// that came along with the HELLO wouldn't count.
-fn Server.limit_members(edit self) {
-  for number in @just_signed_in.keys() {
-    if @displaced_by(number) is some(quietest) { @drop(quietest, "member_limit") }
-    @just_signed_in.swap_remove(number)
-  }
-}
-
-// Returns the connection that has to make way for one that has just signed in, if any does.
-fn Server.displaced_by(self, newcomer: Int) -> Int? {
-  member = (try @clients.get(newcomer)).session.member
-  others = @clients.filter_map((number, client) => {
-    is_rival = client.session.member == member and not @just_signed_in.has(number)
-    if is_rival { (client.last_line_round, number) } else { none }
-  })
-
-  if others.size < max_clients_per_member { return none }
-  (_, quietest) = try others.min()  // On a tie, the oldest has the lowest number.
-  quietest
+  if was_stranger and client.session.member is some(member) { @seats.note_sign_in(number, member) }
 }
 
 fn Client.run_input(edit self, tokens: Tokens) {
@@ -200,9 +190,15 @@ fn Server.strangers(self) -> List<Int> {
   @clients.filter_map((number, client) => if client.session.member is none { number } else { none })
 }
 
+// However a client goes, it has to go by this, or it would keep its seat.
+fn Server.remove(edit self, number: Int) -> Client? {
+  @seats.note_gone(number)
+  @clients.swap_remove(number)
+}
+
 // Resets the connection, which frees its place at once.
 fn Server.drop(edit self, number: Int, reason: LogLine) {
-  client = @clients.swap_remove(number) else return
+  client = @remove(number) else return
   source = Source.of_client(client.session.member)
   log_limit.log(
     source,
@@ -271,7 +267,7 @@ fn Server.dismiss_everyone(edit self, reason: Str) {
 // Closes a connection, and drops any output that isn't in its buffer yet. A client that's behind
 // doesn't get the last line, which would have to follow what was dropped.
 fn Server.dismiss(edit self, number: Int, reason: Str) {
-  client = @clients.swap_remove(number) else return
+  client = @remove(number) else return
   if client.held.is_empty() { _ = @sockets.send(number, "BYE {reason}\n") }
   @sockets.close(number)
 }
