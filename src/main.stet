@@ -32,6 +32,8 @@ fn main() {
   var log = history.open_log(options.data?.path() else "data", edit rooms)
   with wal.Wal = edit log {
     with History = take rooms {
+      // These stop from the inside out. `serve` ends first, so that the log's last counts cover
+      // every client. The writer ends last, since the last round waits for it to sync.
       tasks.cancel_when(
         () => tasks.cancel_when(() => serve(options.listen, tokens), log_limit.run),
         history.run_log_writer,
@@ -49,6 +51,9 @@ fn serve(address: net.Address, tokens: Tokens) {
   listener = net.listen(address.host, address.port)
   port = LocalPort.of_conn(listener) else address.port.number()
   Console.line("listening on {address.line_with_port(port)}")
+
+  // The signal stops the erasing, and then the event loop, which finishes its round and says
+  // goodbye before this returns. Both need the log's writer, which `main` keeps running until then.
   tasks.cancel_when(
     () => server.run(listener.id(), tokens, max_clients),
     () => tasks.cancel_when(
