@@ -59,26 +59,8 @@ fn is_room_name(name: Str) -> Bool {
 pub fn parse(line: Line) -> Command fails Refusal {
   claim if line is :too_long { fails Refusal.too_long }
 
-  // A line is only taken for the command and room that it names, and a post is never cut.
-  claim if succeeds and line is :whole(sent) {
-    match result {
-      :hello(token) => sent == "HELLO ".bytes + token.bytes
-      :ping => sent == "PING".bytes
-      :mark => sent == "MARK".bytes
-      :join(room, _, _) => sent.starts_with("JOIN ".bytes + room.bytes)
-      :leave(room) => sent == "LEAVE ".bytes + room.bytes
-      :act(room, :post(posted), none) =>
-        sent == "POST ".bytes + room.bytes + " ".bytes + posted.bytes
-      :act(room, :reply(_, _), none) => sent.starts_with("REPLY ".bytes + room.bytes + " ".bytes)
-      :act(room, :rewrite(_, _), none) => sent.starts_with("EDIT ".bytes + room.bytes + " ".bytes)
-      :act(room, :delete(_), none) => sent.starts_with("DELETE ".bytes + room.bytes + " ".bytes)
-      :act(_, _, some(label)) => sent.starts_with("ONCE ".bytes + label.device.bytes + " ".bytes)
-      :cancel(room, _) => sent.starts_with("CANCEL ".bytes + room.bytes + " ".bytes)
-    }
-  }
-
-  // It's accepted if, and only if, it spells a command, and then that's the only one that it
-  // spells.
+  // A line is accepted if, and only if, it spells a command, and then that's the only one that it
+  // spells. So it's never taken for another room, and a text is never cut.
   claim if succeeds {
     line is :whole(sent) and is_printable(sent) and spells(sent, result)
   }
