@@ -15,6 +15,9 @@ spec fn is_room(word: [u8]) -> Bool {
   }
 }
 
+// A device's name is spelled like a room's.
+spec fn is_device(word: [u8]) -> Bool { is_room(word) }
+
 spec fn is_mark(word: [u8]) -> Bool {
   word.size == 16 and every byte in word { '0' <= byte <= '9' or 'a' <= byte <= 'f' }
 }
@@ -90,7 +93,7 @@ spec fn spells_change(verb: [u8], first: [u8]?, room: Str, action: Action) -> Bo
 
 spec fn begins_with_label(part: [u8]?, label: Label) -> Bool {
   first_word(part) == label.device
-    and is_room(label.device)
+    and is_device(label.device)
     and id_in(first_word(after_space(part))) == some(label.number)
 }
 
@@ -108,8 +111,8 @@ spec fn has_problem(sent: [u8], problem: Refusal) -> Bool {
     :not_utf8 => not is_utf8(sent)
     :control_char => is_utf8(sent) and not is_printable(sent)
     :empty_line => sent.size == 0
-    :bad_device => (verb == "ONCE" and not is_room(first_word(first)))
-      or (verb == "CANCEL" and not is_room(first_word(second)))
+    :bad_device => (verb == "ONCE" and not is_device(first_word(first)))
+      or (verb == "CANCEL" and not is_device(first_word(second)))
     :bad_number => (verb == "ONCE" and not is_number(first_word(second)))
       or (verb == "CANCEL" and not is_number(first_word(third)))
     :not_a_change => verb == "ONCE" and not is_change_verb(first_word(third))

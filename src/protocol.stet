@@ -8,7 +8,7 @@ import ./room { Action }
 
 part grammar
 
-pub const max_room_name_size = 64
+pub const max_slug_size = 64   // A slug is a room's or a device's name.
 pub const min_token_size = 16  // A shorter one could be guessed.
 pub const max_token_size = lines.max_line_size - "HELLO ".size
 
@@ -49,10 +49,11 @@ pub fn is_member_name(name: Str) -> Bool {
   is_field(name) and not name.chars.any(char => char.is_space() or is_control(char))
 }
 
-fn is_room_name(name: Str) -> Bool {
+// Whether this can name a room or a device.
+fn is_slug(name: Str) -> Bool {
   claim result == is_room(name)
 
-  1 <= name.size <= max_room_name_size
+  1 <= name.size <= max_slug_size
     and name.bytes.all(byte => byte is 'a'..='z' | '0'..='9' | '-' | '_')
 }
 
@@ -126,7 +127,7 @@ fn Arguments.word(edit self, if_missing: Refusal) -> Text {
 
 fn Arguments.room(edit self) -> Text {
   name = @word(:missing_room)
-  if not is_room_name(name) { fail Refusal.bad_room }
+  if not is_slug(name) { fail Refusal.bad_room }
   name
 }
 
@@ -139,7 +140,7 @@ fn Arguments.mark(edit self) -> Mark { Mark.of(@word(:bad_mark)) else fail Refus
 
 fn Arguments.label(edit self) -> Label {
   device = @word(:bad_device)
-  if not is_room_name(device) { fail Refusal.bad_device }
+  if not is_slug(device) { fail Refusal.bad_device }
   number = @word(:bad_number).parse_digits(10) else fail Refusal.bad_number
   Label { device, number: Number.of(number) else fail Refusal.bad_number }
 }

@@ -15,10 +15,10 @@ pub table Refusal   | explanation: Str {
   missing_room      | "the command needs a room"
   missing_id        | "the command needs an id"
   missing_text      | "the command needs a text"
-  bad_room          | "a room's name is 1 to {protocol.max_room_name_size} of a-z, 0-9, - and _"
+  bad_room          | "a room's name is 1 to {protocol.max_slug_size} of a-z, 0-9, - and _"
   bad_id            | "an id is 0 to 2^56, in decimal digits"
   bad_mark          | "a mark is 16 of 0-9 and a-f"
-  bad_device        | "a device's name is 1 to {protocol.max_room_name_size} of a-z, 0-9, - and _"
+  bad_device        | "a device's name is 1 to {protocol.max_slug_size} of a-z, 0-9, - and _"
   bad_number        | "a number is 1 to 2^56, in decimal digits"
   not_a_change      | "ONCE has to carry a POST, a REPLY, an EDIT or a DELETE"
   bad_token         | "no member has that token"

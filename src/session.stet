@@ -12,7 +12,9 @@ import ./refusal { Refusal }
 
 pub const max_rooms = 256
 
-const batch_size = 16 << 10  // About how many bytes of changes are taken at a time.
+// About how many bytes of output are taken at a time. It also limits the replies that can wait,
+// since no more of a client's lines are run once there are this many bytes of them.
+const batch_size = 16 << 10
 
 type Subscription { room: Text, feed: Feed }
   claim is_field(@room)
