@@ -1,29 +1,27 @@
 # Resumable chat rooms
 
-A line-based TCP chat server for a club or a small company. Rooms keep their history, with replies,
-edits and deletions, across restarts. A client that reconnects names the last id that it saw in each
-room, and gets exactly what it missed. If it names that id's mark too, it's told when the history has
-gone back. A client that numbers its changes can send them again safely, or call them off.
+This is a chat server for a club or a small company whose people are on flaky connections and mustn't
+miss anything. Clients connect over TCP and speak in lines of text. Any member may join any room, read
+all of its history, post, reply, and edit or delete their own messages. A room comes into being with its
+first post, and its history outlasts restarts.
 
-## Running it
+Every change in a room gets an id. A client that reconnects names the last id that it saw, and gets
+exactly what it missed. It can also find out that the history has gone back, as after a restore from a
+backup, and it can send a change again without making it twice.
+
+The server is written in Stet. The rules of its parts are [proved](#whats-proved), such as that only a
+message's author can change it. That the parts work together, through crashes, failing disks and bad
+networks, is [only tested](#whats-only-tested).
+
+## Trying it
+
+Build the server, and start it with two members and a new folder for its data:
 
     stet build
     TOKENS=ann:ann-0123456789abcdef,bob:bob-0123456789abcdef tmp/main --listen 127.0.0.1:7000 --data data
 
-`TOKENS` lists the members, as `name:token` with commas between, or as JSON like `{"token":"name"}`.
-The server won't start unless each token has 16 to 4,090 bytes, and no space or control character.
-Length alone doesn't stop a guess, so make real tokens at random, as with `openssl rand -hex 16`. To
-change the list, restart the server, which SIGTERM stops cleanly. There's no TLS, so put it behind a
-tunnel or a TLS proxy on a network that you don't trust. The log goes to standard error, and records
-sign-ins, joins, resumes and refused lines, but no token or message.
-
-Each member's connections together add at most 1,000 lines to that log in a minute, and all those that
-haven't signed in share another 1,000. A disk that can't be written, or can't be synced, gets one line
-a minute of its own, whoever runs into it. The rest are counted, and at the end of the minute or at a
-clean stop, a line such as `warn: left lines out of the log member="ann" count=99001` says whose they
-were. Clients get their replies all the same.
-
-Connect with `nc 127.0.0.1 7000`. The lines that you type are marked with `>` here:
+In another terminal, connect with `nc 127.0.0.1 7000`. Type the lines that begin with `>`, one at a
+time and without the `> `. The other lines are the server's.
 
     > HELLO ann-0123456789abcdef
     OK ann
@@ -44,7 +42,11 @@ Connect with `nc 127.0.0.1 7000`. The lines that you type are marked with `>` he
     OK 4
     DELETED tea 4 2
 
-If Bob lost his connection after id 1, and had been given that mark too, he resumes like this:
+The reply to `MARK` is a random *mark* that stands for this start of the server, so yours will differ.
+**Wherever this page has `5d1f0c9ab37e4862`, put your own mark in its place.**
+
+Suppose that Bob was in the room too, and lost his connection after id 1. Connect again as Bob, and
+resume from there. Your mark goes at the end of the `JOIN` line, or you'll get `ERR history_changed`.
 
     > HELLO bob-0123456789abcdef
     OK bob
@@ -56,7 +58,37 @@ If Bob lost his connection after id 1, and had been given that mark too, he resu
     EDITED tea 3 1 ann at four?
     DELETED tea 4 2
 
-## Backing up and restoring
+Bob gets each change that he missed, but never the words that Ann deleted. The later examples on this
+page go on from here.
+
+## Running a server
+
+`--listen` gives the address that clients connect to, and `--data` gives the folder that holds the
+history, which is `data` by default. There's no TLS, so put the server behind a tunnel or a TLS proxy on
+a network that you don't trust. NOTES.md has its limits on connections and memory, and says what it does
+when the disk fails and when it erases old text.
+
+### Members
+
+`TOKENS` lists the members, as `name:token` with commas between, or as JSON like `{"token":"name"}`.
+The server won't start unless each name has 1 to 255 bytes, each token has 16 to 4,090, and neither has
+a space or a control character. Length alone doesn't stop a guess, so make real tokens at random, as
+with `openssl rand -hex 16`. To change the list, restart the server.
+
+### Stopping
+
+SIGTERM stops the server cleanly, and so does SIGINT, which Ctrl-C sends. The exit code says why the
+server ended:
+
+| Code | Meaning |
+|-|-|
+| 0 | It stopped cleanly. |
+| 1 | It failed in some way that isn't listed here, such as that its port was in use. |
+| 2 | An option or `TOKENS` is missing or bad. |
+| 3 | Another server has the data open, or there's no descriptor left to listen with, as at `ulimit -n 10`. |
+| 4 | The data is damaged. |
+
+### Backing up and restoring
 
 To back up, stop the server with SIGTERM, run this beside the data folder, and start it again. It packs
 the whole folder, and only replaces the last `backup.tar` once the new one is whole and on disk. So it
@@ -87,13 +119,25 @@ Back up before you upgrade from a release without `REPLY`. Its data opens, but i
 folder afterwards, even if nobody has replied, and exits with code 4. Each id also takes 16 bytes more
 memory than it did there, which is about 15% more for short messages.
 
+### Standard error
+
+The server logs sign-ins, joins, resumes and refused lines to standard error, but no token or message.
+
+Each member's connections together add at most 1,000 lines there in a minute, and all those that
+haven't signed in share another 1,000. A disk that can't be written, or can't be synced, gets one line
+a minute of its own, whoever runs into it. The rest are counted, and at the end of the minute or at a
+clean stop, a line such as `warn: left lines out of the log member="ann" count=99001` says whose they
+were. Clients get their replies all the same.
+
 ## The protocol
 
 A client's line is UTF-8, has at most 4,096 bytes, and ends with LF or CR LF. One space comes before
-each argument, and a text is the rest of the line. A room's name is 1 to 64 of `a-z`, `0-9`, `-` and
-`_`. The server's lines end with LF. They add ids, an author and a reply's bracket to a text, so one
-can have 4,307 bytes, plus two members' names. So 4,400 bytes is enough if no name is over 46 bytes,
-and 4,900 if none is over 296.
+each argument. A text is the rest of the line, and can't be empty. A room's name is 1 to 64 of `a-z`,
+`0-9`, `-` and `_`. A line gets `ERR control_char` if it has a control character other than tab, and
+also if it has U+2028 or U+2029, though the explanation doesn't name those two.
+
+The server's lines end with LF. They add ids, an author and a reply's bracket to a text, so one can have
+4,307 bytes, plus two members' names. A name has at most 255 bytes, so 4,900 bytes always holds a line.
 
 | Command | Reply | What it does |
 |-|-|-|
@@ -124,6 +168,9 @@ gaps, its own changes included. A line shows its message as it is when the line 
 sending. So a post that has since been edited comes with its latest text, and any change to a message
 that has since been deleted comes as a tombstone.
 
+`LEAVE` drops the room's lines that you're still owed, even the one for your own post. A resume brings
+them.
+
 A member may have 32 connections. When a 33rd signs in, the server resets the one of the others that has
 gone longest without sending a line, or the oldest of those that tie. Any whole line counts, even a
 refused one. The server can't tell a dead connection from one that only listens, so send a `PING` now
@@ -135,8 +182,8 @@ A reply comes as a `POSTED` line, whose text begins with the answered message's 
 quote. The quote is that message's first 40 Unicode code points, and then `...` if there are more.
 
     > REPLY tea 1 yes
-    OK 2
-    POSTED tea 2 bob [re 1 ann: at three?] yes
+    OK 5
+    POSTED tea 5 bob [re 1 ann: at four?] yes
 
 - A reply is its author's message like any other. `EDIT` replaces its own words, and the `EDITED` line
   has the bracket too. The bracket doesn't count toward the client's 4,096 bytes.
@@ -205,25 +252,35 @@ For each room, keep a counter and a queue of unanswered changes, where they'll o
    under a new number. After any other error, `CANCEL` its number before you do that or drop it, if
    a copy may still be on its way on an old connection.
 
-Here Ann's connection drops with two changes unanswered, of which the server got the first:
+Here Bob numbers a post:
 
-    > ONCE phone 1 POST tea at three?
-    > ONCE phone 2 EDIT tea 1 at four?
+    > ONCE phone 1 POST tea bring cake
+    OK 6
+    POSTED tea 6 bob bring cake
 
-She signs in and joins again, and sends both. The room's lines are left out here:
+Suppose that his connection had dropped before those lines came, and that his next post was lost on the
+way. He connects again, and sends both:
 
-    > ONCE phone 1 POST tea at three?
-    OK 1 again
-    > ONCE phone 2 EDIT tea 1 at four?
-    OK 2
+    > HELLO bob-0123456789abcdef
+    OK bob
+    > MARK
+    OK 5d1f0c9ab37e4862
+    > JOIN tea 5 5d1f0c9ab37e4862
+    OK 6
+    POSTED tea 6 bob bring cake
+    > ONCE phone 1 POST tea bring cake
+    OK 6 again
+    > ONCE phone 2 POST tea and cups
+    OK 7
+    POSTED tea 7 bob and cups
 
 To give up on a change, send `CANCEL room device number` until it's answered. `OK canceled` means that
 it hasn't been made and never will be. That goes for every lower number that hasn't made a change too,
 so wait for the replies to those that you still want. `OK made id` means that it was too late, and the
 change stays. A cancel that isn't already covered can get `ERR not_saved` or `ERR full`.
 
-- **If you lose count, take a new device name.** Numbers never expire, so a new post under an old
-  number would get `OK id again` and never be posted. Don't let two programs share a name either.
+- **If you lose count, take a new device name.** Numbers and cancels never expire, so a new post under
+  an old number would get `OK id again` and never be posted. Don't let two programs share a name either.
 - **After `ERR history_changed`, a waiting `REPLY`, `EDIT` or `DELETE` may name another message.**
   Read the room again, and check each one before you send it. So wait for the `JOIN`'s reply first.
 - A restore or a lost log end takes numbers and cancels back with the history. A change that was lost

@@ -1,5 +1,5 @@
 #!/usr/bin/env python3
-"""Runs the shell steps that README.md shows for a backup and a restore, just as they're written."""
+"""Runs README.md's examples, and its shell steps for a backup and a restore, as they're written."""
 import pathlib
 import random
 import re
@@ -9,18 +9,37 @@ import signal
 import socket
 import subprocess
 
-from harness import Client, running, stop_cleanly
+from harness import Client, connect, running, stop_cleanly
 
-README = pathlib.Path(__file__).resolve().parent.parent / "README.md"
-
-
-def readme_steps():
-    """Returns the commands that README.md shows for a backup, and those for a restore."""
-    section = README.read_text().split("## Backing up and restoring\n")[1].split("\n## ")[0]
-    return re.findall(r"(?:^    .*\n)+", section, re.MULTILINE)
+README = (pathlib.Path(__file__).resolve().parent.parent / "README.md").read_text()
+SAMPLE_MARK = "5d1f0c9ab37e4862"
 
 
-BACK_UP, RESTORE = readme_steps()
+def indented_blocks(text):
+    return re.findall(r"(?:^    .*\n)+", text, re.MULTILINE)
+
+
+BACK_UP, RESTORE = indented_blocks(README.split("# Backing up and restoring\n")[1].split("\n#")[0])
+
+
+def check_examples():
+    """Plays the conversations in order, on a new connection at each HELLO, with this start's mark."""
+    [tokens] = re.findall(r"TOKENS=(\S+) tmp/main --listen 127.0.0.1:7000 --data data\n", README)
+    examples = [block for block in indented_blocks(README) if block.startswith("    > ")]
+    assert examples
+    with running(data="examples", TOKENS=tokens):
+        mark = Client("ann").mark()
+        for example in examples:
+            if example.startswith("    > HELLO "):
+                link = connect()
+                reader = link.makefile("rb")
+            for line in example.replace(SAMPLE_MARK, mark).splitlines(keepends=True):
+                if line.startswith("    > "):
+                    link.sendall(line.removeprefix("    > ").encode())
+                else:
+                    assert (got := reader.readline().decode()) == line.lstrip(), (got, line)
+            link.sendall(b"PING\n")
+            assert reader.readline() == b"OK\n", f"the server sent more than this:\n{example}"
 
 
 def succeeds(commands, folder, room=None):
@@ -196,6 +215,7 @@ def check_drawn_backups(seed):
 
 
 def main():
+    check_examples()
     check_latest_backup()
     check_failed_backup()
     check_marks_after_restore()
