@@ -319,11 +319,11 @@ disk that loses data.
   It changes no room. It's only refused if the number isn't settled, and for want of disk or memory.
 - A change or a cancel leaves the numbers of every other member, device and room as they were.
 
-**Saving**
+**Saving to the history's log on disk**
 - A change or a cancel is made only after the log has taken a record of exactly that, with its number
   if it has one. Nobody is told of it until the log has been synced to disk.
-- When the log is rewritten, it begins with a checkpoint of every mark, room and number. Replaying that,
-  and then each later change and cancel, rebuilds them all exactly.
+- A *checkpoint*, which begins a new log, has every mark, room and number. Replaying it, and then each
+  later change and cancel, rebuilds them all exactly.
 - A replay only takes a change if it has its room's next id and the room allows it. It never settles a
   number twice.
 
@@ -381,41 +381,65 @@ Each `HELLO` checks its token's length, and it's proved that no token under 16 b
 
 ## What's only tested
 
-- That the log's records reach the replay in order, and that a refused record or a damaged file stops
-  the server with exit code 4. After a crash, damage at the log's end isn't refused (see NOTES.md).
-- That several rooms' history and ids are intact after a restart, a crash, a power failure or a
-  failing disk, and that old text is erased from the disk in time, also after drawn runs of those.
-- That a restore brings back the latest finished backup. test/readme.py runs the commands above as they're
+Nothing in this section is proved. Most of it is tested in *scenes*, which run the real server on a
+simulated network, disk and clock. Some scenes draw their steps at random, and compare the server with a
+short, plain model of the rules.
+
+**Saving and restoring**
+- The log's records reach the replay in order, and a refused record or a damaged file stops the server
+  with exit code 4. After a crash, damage at the log's end isn't refused (see NOTES.md).
+- Several rooms' history and ids are intact after a restart, a crash, a power failure or a failing disk.
+  Old text is erased from the disk in time, also after drawn runs of those.
+- A restore brings back the latest finished backup. test/readme.py runs the commands above as they're
   written, in drawn orders, and has them fail at any step or for want of room. It doesn't cut the power.
-- That a client who's let in with a mark has missed nothing, across restores and lost log ends. A plain
-  model checks every id with every mark after drawn runs of those. That starts get different marks,
-  and that data from before marks opens, is only tested too.
-- That numbers and cancels outlast real restarts, crashes and failing disks, and go back with a restore
-  or a lost log end. A plain model checks their replies, and test/big_histories.py has four members resend 4,000
-  posts through drops and kills. That no device or number is shown to others or logged is only tested.
-- That replies outlast real restarts, and that data from before them opens. The plain models draw
-  replies too. The longest that a server's line can be is only worked out by hand.
-- That the event loop gives each connection its own bytes, comes back to lines that were left for
-  later, and goes on sending until it's owed nothing.
-- That a connection keeps its place in each feed from one change to the next. One simulation checks
-  resuming clients' views against the room at every step, on a flaky network, and a plain model
-  checks replies and resumes in two rooms.
-- The id that `JOIN` replies with, that a line's leftmost problem is the one named, and which error a
-  well-formed command gets when it's refused, except as said above.
-- Which tokens sign in, that a bad one stops the server from starting, and that no token or message
-  is logged.
-- That each line is charged to the right member, that the log's allowances are renewed once a minute
-  and no sooner, and that what's left out is counted.
-- Which of a member's connections makes way for a 33rd. A plain model checks that after drawn lines.
-- The limits on connections, rooms, slow readers and wrong tokens, and that a crowd of connections
-  can't use up the server's descriptors or memory.
-- When memory counts as full. test/limits.py fills the built server's, and other scripts run it with
-  100,000 messages and 2,048 clients.
+- A client who's let in with a mark has missed nothing, across restores and lost log ends. A plain model
+  checks every id with every mark after drawn runs of those. Different starts get different marks.
+- Numbers and cancels outlast real restarts, crashes and failing disks, and go back with a restore or a
+  lost log end. A plain model checks their replies, and test/big_histories.py has four members resend
+  4,000 posts through drops and kills.
+- Replies outlast real restarts. The plain models draw replies too.
+- Data from before there were marks, numbers or replies still opens.
+
+**Connections**
+- The examples on this page get the lines that they show.
+- The event loop gives each connection its own bytes, comes back to lines that were left for later, and
+  goes on sending until the connection is owed nothing.
+- A connection keeps its place in each feed from one change to the next. One simulation checks resuming
+  clients' views against the room at every step, on a flaky network, and a plain model checks replies
+  and resumes in two rooms.
+- `JOIN` replies with the room's last id, and an error names a line's leftmost problem. Except as said
+  above, it's also only tested which error a well-formed command gets when it's refused.
+- The longest that a server's line can be is worked out by hand. A test sends one of 4,782 bytes.
+- The right tokens sign in, and a bad token or name stops the server from starting.
+- No token, message, device or number goes to standard error, and no device or number to another member.
+
+**Limits and stopping**
+- Each line on standard error is charged to the right member, the allowances are renewed once a minute
+  and no sooner, and what's left out is counted.
+- A member's quietest connection makes way for a 33rd. A plain model checks that after drawn lines.
+- The limits on connections, rooms, slow readers and wrong tokens hold, and a crowd of connections can't
+  use up the server's descriptors or memory.
+- Memory counts as full when it should. test/limits.py fills the built server's, and other scripts run
+  it with 100,000 messages and 2,048 clients.
+- SIGTERM and SIGINT stop the server cleanly. Each exit code is tested, though 3 only for data that's
+  in use.
 
 ## The code
 
-In src/, `lines` and `protocol` turn bytes into commands, `room` and `feed` have the rules, `ledger`
-has those for numbers, and `history` keeps the rooms, the ledgers and their log. `session` is one
-client's conversation, and `server` is the event loop that holds them all. `members` reads `TOKENS`,
-`marks` makes a start's mark, and `log_limit` limits what goes to standard error. `grammar` and
-`history_proofs` are only for the prover.
+`stet prove` proves the claims, and `stet test --scripts` runs all of the tests.
+
+| In src/ | What it does |
+|-|-|
+| `main` | It starts the parts, and stops them in order. |
+| `server`, `seats` | The event loop holds every connection, and `seats` limits each member's to 32. |
+| `session` | It carries on one client's conversation. |
+| `lines`, `protocol`, `refusal` | They turn bytes into commands, and changes and errors into lines. |
+| `room`, `feed`, `ledger` | They have the rules for a room, a client's place in it, and a sender's numbers. |
+| `history` | It keeps all the rooms, numbers and marks. Its parts `history_log`, `history_replay` and `history_checkpoint` keep them on disk. |
+| `erasing` | It asks for the checkpoints that erase old text. |
+| `members`, `marks`, `log_limit` | They read `TOKENS`, draw a start's mark, and limit what goes to standard error. |
+| `grammar`, `history_specs`, `history_proofs`, `room_proofs` | They're only for the prover. |
+
+A module's own tests are beside it, in a `.tests` file. The scenes are in src/scenes/, which has a file
+for each subject and their helpers in `helpers.tests`, and those on stopping are in src/main.tests. The
+scripts in test/ run the built server, and each begins by saying what it checks.
