@@ -168,8 +168,9 @@ gaps, its own changes included. A line shows its message as it is when the line 
 sending. So a post that has since been edited comes with its latest text, and any change to a message
 that has since been deleted comes as a tombstone.
 
-`LEAVE` drops the room's lines that you're still owed, even the one for your own post. A resume brings
-them.
+A connection may be in 256 rooms. It can't join one that it's already in, or name an id that the room
+hasn't reached. `LEAVE` drops the room's lines that you're still owed, even the one for your own post.
+A resume brings them.
 
 A member may have 32 connections. When a 33rd signs in, the server resets the one of the others that has
 gone longest without sending a line, or the oldest of those that tie. Any whole line counts, even a
