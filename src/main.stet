@@ -32,7 +32,7 @@ fn main() {
   var log = history.open_log(options.data?.path() else "data", edit rooms)
   with wal.Wal = edit log {
     with History = take rooms {
-      // These stop from the inside out. `serve` ends first, so that the log's last counts cover
+      // These stop from the inside out. `serve` ends first, so that log_limit's last counts cover
       // every client. The writer ends last, since the last round waits for it to sync.
       tasks.cancel_when(
         () => tasks.cancel_when(() => serve(options.listen, tokens), log_limit.run),

@@ -17,7 +17,7 @@ test "a line counts even if it's read after the sign-in, in the same round" {
   expect seats.end_round() == [2]
 }
 
-test "however many sign in together, each takes one seat, and at last from those before it" {
+test "however many sign in together, each takes one seat, even from another of them" {
   var seats = full_seats()
   for number in 33..=70 { seats.note_sign_in(number, "ann") }
 
